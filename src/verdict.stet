@@ -1,0 +1,45 @@
+import ./length { Millimeters, Tolerance }
+
+pub table Verdict | label: Str {
+  passed          | "PASS"
+  failed          | "FAIL"
+  no_verdict      | "NO VERDICT"
+  blocked         | "BLOCKED"
+}
+
+pub table Overall | label: Str   | exit_code: u8 {
+  passed          | "PASS"       | 0
+  failed          | "FAIL"       | 1
+  incomplete      | "INCOMPLETE" | 3
+}
+
+pub fn judge(nanometers: Int, tolerance: Tolerance) -> Verdict {
+  claim result == if nanometers <= tolerance.units * 100 { :passed } else { :failed }
+
+  // The verdict agrees with the figure that the report shows.
+  claim (result == :passed) == (length.rounded_up(nanometers) <= tolerance)
+
+  if length.rounded_up(nanometers) <= tolerance { :passed } else { :failed }
+}
+
+// One failure condemns a part, whatever else couldn't be judged.
+pub fn overall(verdicts: [Verdict]) -> Overall {
+  claim (result == :passed) == (verdicts.size > 0 and every each in verdicts { each == :passed })
+  claim (result == :failed) == any each in verdicts { each == :failed }
+
+  if verdicts.has(:failed) { return :failed }
+  if verdicts.is_empty() or verdicts.any(each => each != :passed) { return :incomplete }
+  :passed
+}
+
+test judge {
+  0, 0.05      => :passed
+  50_000, 0.05 => :passed
+  50_001, 0.05 => :failed
+}
+
+expect overall([:passed, :passed]) == :passed
+expect overall([:passed, :blocked]) == :incomplete
+expect overall([:no_verdict, :passed]) == :incomplete
+expect overall([:blocked, :failed, :passed]) == :failed
+expect overall([]) == :incomplete
