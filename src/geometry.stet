@@ -1,0 +1,91 @@
+import vectors { Vec3, vec3 }
+
+pub type Vector = Vec3<F64>
+
+pub fn unit(vector: Vector) -> Vector { vector.normalize() else panic("a direction has a length") }
+
+pub fn degrees_between(a: Vector, b: Vector) -> F64 {
+  a.cross(b).length().atan2(a.dot(b)).to_degrees()
+}
+
+pub fn centroid(positions: [Vector]) -> Vector {
+  require positions.size > 0
+
+  var total = vec3(0.0, 0.0, 0.0)
+  for position in positions { total += position }
+  total / F64(positions.size)
+}
+
+// The distance from `origin` to the farthest position.
+pub fn reach(origin: Vector, positions: [Vector]) -> F64 {
+  positions.map(position => (position - origin).length()).max() else panic("there are positions")
+}
+
+// How far the positions extend in a direction of length 1.
+pub fn span(positions: [Vector], direction: Vector) -> F64 {
+  heights = positions.map(position => position.dot(direction))
+  (some(low), some(high)) = (heights.min(), heights.max()) else panic("there are positions")
+  high - low
+}
+
+// Three directions of length 1 that are square to each other and right-handed.
+pub data Basis { u: Vector, v: Vector, w: Vector }
+
+pub fn Basis.around(w: Vector) -> Basis {
+  Basis.of(w.unit_perpendicular() else panic("a direction has a length"), w)
+}
+
+// Keeps the direction of `v`, and turns `w` just enough to be square to it.
+pub fn Basis.of(v: Vector, w: Vector) -> Basis {
+  u = unit(v.cross(w))
+  Basis { u, v: unit(v), w: u.cross(unit(v)) }
+}
+
+pub fn Basis.coordinates(self, vector: Vector) -> Vector {
+  vec3(vector.dot(@u), vector.dot(@v), vector.dot(@w))
+}
+
+// Leans `w` toward `u` and `v` by these slopes. If `toward_v` is 0, `v` stays as it is.
+pub fn Basis.tilted(self, toward_u: F64, toward_v: F64) -> Basis {
+  w = unit(@w + @u * toward_u + @v * toward_v)
+  Basis.of(@v - w * @v.dot(w), w)
+}
+
+// The positions spread most along `u` and least along `w`, so `w` is the normal of their
+// least-squares plane.
+pub fn principal_axes(positions: [Vector]) -> Basis {
+  center = centroid(positions)
+  offsets = positions.map(position => position - center)
+  var axes = [vec3(1.0, 0.0, 0.0), vec3(0.0, 1.0, 0.0), vec3(0.0, 0.0, 1.0)]
+
+  // Jacobi's method turns each pair of axes until the offsets along them are uncorrelated. It
+  // doubles its correct digits in each sweep.
+  for _ in 0..8 {
+    for (i, j) in [(0, 1), (0, 2), (1, 2)] {
+      a = axes[i]
+      b = axes[j]
+      difference = moment(offsets, a, a) - moment(offsets, b, b)
+      angle = ((2.0 * moment(offsets, a, b)).atan2(difference)) / 2.0
+      axes[i] = a * angle.cos() + b * angle.sin()
+      axes[j] = b * angle.cos() - a * angle.sin()
+    }
+  }
+
+  axes.sort_by(axis => moment(offsets, axis, axis))
+  Basis.of(axes[1], axes[0])
+}
+
+fn moment(offsets: [Vector], a: Vector, b: Vector) -> F64 {
+  var total = 0.0
+  for offset in offsets { total += offset.dot(a) * offset.dot(b) }
+  total
+}
+
+test "the principal axes of a slanted strip" {
+  strip = Basis.around(vec3(1.0, 2.0, 3.0))
+  corners = [(9.0, 2.0), (-9.0, 2.0), (9.0, -2.0), (-9.0, -2.0)]
+  axes = principal_axes(corners.map(((a, b)) => vec3(5.0, 6.0, 7.0) + strip.u * a + strip.v * b))
+  expect axes.u.cross(strip.u).length() < 1e-12
+  expect axes.w.cross(strip.w).length() < 1e-12
+  expect (axes.u.cross(axes.v) - axes.w).length() < 1e-12
+}
