@@ -1,0 +1,71 @@
+import random
+import vectors { vec3 }
+import ./samples { between, from_above, grid }
+
+// The thinnest slab around a set of points is parallel to two of the lines that join them.
+fn thinnest_slab(centers: [Vector]) -> F64 {
+  var lines = List<Vector>(), thinnest = F64.infinity()
+  for i, a in centers {
+    for b in centers[..i] { lines.push(a - b) }
+  }
+
+  for i, a in lines {
+    for b in lines[..i] {
+      normal = a.cross(b).normalize() else continue
+      var low = F64.infinity(), high = -F64.infinity()
+      for center in centers {
+        low = min(low, center.dot(normal))
+        high = max(high, center.dot(normal))
+      }
+
+      thinnest = min(thinnest, high - low)
+    }
+  }
+
+  thinnest
+}
+
+test "flatness is the thinnest slab, however the part sits" (seed: u32, is_gridded: Bool) {
+  var rng = random.new(seed), centers = List<Vector>()
+  for i in 0..rng.between(6, 12) {
+    on_grid = vec3(F64(i % 3) * 30.0, F64(i / 3) * 20.0, F64(rng.below(3)) * 0.01)
+    scatter = vec3(rng.float() * 20.0, rng.float() * 15.0, between(edit rng, -0.05, 0.05))
+    centers.push(if is_gridded { on_grid } else { on_grid + scatter })
+  }
+
+  points = samples.any_pose(edit rng).place(from_above(centers))
+  expect fit(points).width().is_near(thinnest_slab(centers), 1e-7)
+}
+
+test "one bump is the whole deviation, and is named" {
+  flatness = fit(grid([0.0, 0.0, 0.0, 0.0, 0.03, 0.0, 0.0, 0.0, 0.0]))
+  expect flatness.nanometers() == 30_000
+  expect flatness.contacts() == band.Contacts { low: [1, 2, 3, 4, 6, 7, 8, 9], high: [5] }
+}
+
+test "a raised corner takes less than least squares would say" {
+  // Least squares leaves 0.04 * 5 / 6.
+  expect fit(grid([0.04, 0.0, 0.0, 0.0, 0.0, 0.0, 0.0, 0.0, 0.0])).nanometers() == 30_000
+}
+
+test "too few points aren't fitted, however often they're repeated" {
+  points = grid([0.0; 9])
+  count = each(0..6)
+  expect fit(points[..count]) fails :too_few_points(_, 6)
+  expect fit(
+    points[..count].map(point => [point, point, point].list()).flat_map(xs => xs)
+  ) fails :too_few_points(_, 6)
+  expect fit(points[..6]) succeeds
+}
+
+test "points near one line aren't fitted" {
+  (spacing, breadth) = each((5.0, 0.0), (5.0, 0.9), (100.0, 5.0))
+  centers = List.filled_by(9, i => vec3(F64(i) * spacing, F64(i % 2) * breadth, 0.0))
+  expect fit(from_above(centers)) fails :along_a_line
+}
+
+test "a point from another side is named and not dropped" {
+  var points = grid([0.0; 9])
+  points[3].outward = each(vec3(0.0, 0.0, -1.0), vec3(1.0, 0.0, 0.0))
+  expect fit(points) fails :wrong_direction([4])
+}

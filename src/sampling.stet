@@ -1,0 +1,45 @@
+// The rules on whether a feature's points are good enough to judge it by.
+import ./geometry { Vector }
+import ./probe { Point }
+
+pub type Problem =
+  | too_few_points(found: Int, needed: Int)
+  | along_a_line
+  | wrong_direction(lines: List<Int>)
+
+// Twice what the shape would fit exactly, so that an error of form has room to show.
+pub const points_for_plane = 6
+
+// Touches closer than this are repeats. They stay in the band, but count as one point.
+const min_spacing = 0.1
+
+// No surface is over 55° from the nearest axis of the machine, so a direction may be that rough.
+const max_direction_degrees = 60.0
+
+pub fn check_count(points: [Point], needed: Int) {
+  claim if succeeds { points.size >= needed }
+
+  var spots = List<Vector>()
+  for point in points {
+    if spots.size >= needed { break }
+    if spots.all(spot => (spot - point.center).length() >= min_spacing) { spots.push(point.center) }
+  }
+
+  if spots.size < needed { fail Problem.too_few_points(spots.size, needed) }
+}
+
+// A plane could turn freely about a line of points, until any bow in the line was hidden.
+pub fn check_breadth(length: F64, breadth: F64) {
+  if breadth < max(1.0, length / 100.0) { fail Problem.along_a_line }
+}
+
+// A point that was touched from another side belongs to another surface, or the fit is wrong.
+pub fn check_directions(points: [Point], outward_at: fn(Vector) -> Vector) {
+  strays = points.filter(point => {
+    point.outward.dot(outward_at(point.center)) < max_direction_degrees.to_radians().cos()
+  })
+
+  if not strays.is_empty() {
+    fail Problem.wrong_direction(strays.map(point => point.line))
+  }
+}
