@@ -1,0 +1,90 @@
+// Writes the findings for an inspector to read.
+import printf
+import ./inspection { Check, Evidence, Findings, Refusal }
+import ./length
+import ./sampling { Problem }
+import ./verdict
+
+const verdict_column = 12
+
+pub fn write(part: Str, findings: [Findings]) -> Text {
+  var lines: List<Text> = ["Part: {part}", "Lengths are in mm. Lines are those of the points file."]
+  for feature in findings {
+    lines.push("")
+    lines.push("{feature.name}: {feature.point_count.with_noun("point", "points")}")
+    for check in feature.checks { lines.append(describe_check(check)) }
+    if feature.checks.is_empty() and feature.fit is :refused(refusal) {
+      lines.push("  not fitted: {describe_refusal(refusal)}")
+    }
+  }
+
+  lines.push("")
+  lines.push(summary(findings))
+
+  // A name from the drawing mustn't be able to start a line of its own.
+  lines.map(line => printf.replace_control_chars(line) + "\n").join("")
+}
+
+fn summary(findings: [Findings]) -> Text {
+  verdicts = inspection.verdicts(findings)
+  counts = [
+    "{verdicts.count(each => each == :passed)} passed",
+    "{verdicts.count(each => each == :failed)} failed",
+    "{verdicts.count(each => each == :no_verdict)} without a verdict",
+    "{verdicts.count(each => each == :blocked)} blocked",
+  ]
+
+  "Result: {verdict.overall(verdicts).label} ({counts.join(", ")})"
+}
+
+fn describe_check(check: Check) -> List<Text> {
+  (figure, details): (Text, List<Text>) = match check.outcome {
+    :done(deviation) =>
+      (" {length.rounded_up(deviation.nanometers)}", describe_evidence(deviation.evidence))
+    :refused(refusal) => ("", [describe_refusal(refusal)])
+  }
+
+  label = check.verdict().label.pad_end(verdict_column)
+  heading = "  {label}{check.characteristic.name}{figure}, tolerance {check.tolerance}"
+  [heading] + details.map(detail => "  {" ".repeat(verdict_column)}{detail}")
+}
+
+fn describe_evidence(evidence: Evidence) -> List<Text> {
+  match evidence {
+    :form(contacts) => [
+      "highest: {list_lines(contacts.high)}",
+      "lowest: {list_lines(contacts.low)}",
+    ]
+  }
+}
+
+fn describe_refusal(refusal: Refusal) -> Text {
+  match refusal {
+    :no_verdict(problem) => describe_problem(problem)
+  }
+}
+
+fn describe_problem(problem: Problem) -> Text {
+  match problem {
+    :too_few_points(found, needed) => "it needs {needed} separate points, and has {found}"
+    :along_a_line => "its points lie too close to one line"
+    :wrong_direction(lines) => "i, j and k don't point away from its surface at {list_lines(lines)}"
+  }
+}
+
+// Writes three or more lines in a row as a range.
+fn list_lines(lines: [Int]) -> Text {
+  var parts = List<Text>(), first = 0
+  while first < lines.size {
+    var last = first
+    while last + 1 < lines.size and lines[last + 1] == lines[last] + 1 { last += 1 }
+    if last - first < 2 { last = first }
+    parts.push(if last == first { "{lines[first]}" } else { "{lines[first]}-{lines[last]}" })
+    first = last + 1
+  }
+
+  "{if lines.size == 1 { "line" } else { "lines" }} {parts.join(", ")}"
+}
+
+expect list_lines([7]) == "line 7"
+expect list_lines([2, 3, 5, 6, 7, 9, 11, 12, 13, 14]) == "lines 2, 3, 5-7, 9, 11-14"
