@@ -68,6 +68,9 @@ fn describe_problem(problem: Problem) -> Text {
   match problem {
     :too_few_points(found, needed) => "it needs {needed} separate points, and has {found}"
     :along_a_line => "its points lie too close to one line"
+    :gap(degrees) =>
+      "its points leave a gap of {degrees}°, and {sampling.max_gap_degrees}° is the most allowed"
+    :ball_too_large => "correcting for the ball leaves no material, so check the probe's radius"
     :wrong_direction(lines) => "i, j and k don't point away from its surface at {list_lines(lines)}"
   }
 }

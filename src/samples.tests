@@ -43,3 +43,15 @@ pub fn from_above(centers: [Vector]) -> List<Point> {
 pub fn grid(heights: [F64; 9]) -> List<Point> {
   from_above(List.filled_by(9, i => vec3(F64(i % 3) * 20.0, F64(i / 3) * 20.0, heights[i])))
 }
+
+// Each touch is an angle in degrees, a radius and a height, in a hole around the z axis.
+pub fn in_hole(touches: [(F64, F64, F64)]) -> List<Point> {
+  numbered(touches.map(((degrees, radius, height)) => {
+    away = vec3(degrees.to_radians().cos(), degrees.to_radians().sin(), 0.0)
+    (away * radius + vec3(0.0, 0.0, height), -away)
+  }))
+}
+
+pub fn ring(count: Size, radius: F64, height: F64) -> List<(F64, F64, F64)> {
+  List.filled_by(count, i => (F64(i) * 360.0 / F64(count), radius, height))
+}

@@ -1,14 +1,20 @@
 // The rules on whether a feature's points are good enough to judge it by.
+import vectors { Vec2 }
 import ./geometry { Vector }
 import ./probe { Point }
 
 pub type Problem =
   | too_few_points(found: Int, needed: Int)
   | along_a_line
+  | gap(degrees: Int)
   | wrong_direction(lines: List<Int>)
+  | ball_too_large
 
 // Twice what the shape would fit exactly, so that an error of form has room to show.
 pub const points_for_plane = 6
+pub const points_for_circle = 6
+
+pub const max_gap_degrees = 90
 
 // Touches closer than this are repeats. They stay in the band, but count as one point.
 const min_spacing = 0.1
@@ -31,6 +37,16 @@ pub fn check_count(points: [Point], needed: Int) {
 // A plane could turn freely about a line of points, until any bow in the line was hidden.
 pub fn check_breadth(length: F64, breadth: F64) {
   if breadth < max(1.0, length / 100.0) { fail Problem.along_a_line }
+}
+
+// The widest angle around the origin that has no position in it, to the nearest degree.
+pub fn widest_gap(positions: [Vec2<F64>]) -> Int {
+  var angles = positions.map(position => position.y.atan2(position.x).to_degrees())
+  angles.sort_by(angle => angle)
+  (some(first), some(last)) = (angles.first(), angles.last()) else return 360
+  var widest = first + 360.0 - last
+  for i in 1..angles.size { widest = max(widest, angles[i] - angles[i - 1]) }
+  widest.round().to_int() else panic("an angle is finite")
 }
 
 // A point that was touched from another side belongs to another surface, or the fit is wrong.

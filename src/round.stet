@@ -1,0 +1,41 @@
+// Fits holes and bosses.
+import ./axis { Axis }
+import ./band { Band }
+import ./geometry { Vector }
+import ./probe { Point }
+import ./sampling { Problem }
+
+pub type Side = hole | boss
+
+// The size and the place come from least squares, since one stray point moves those very little.
+// The narrowest band has an axis of its own.
+pub data Round { axis: Axis, diameter: F64, band: Band<Axis> }
+
+// Fits the points as they're seen along `direction`. Fails with a `Problem`.
+pub fn fit_circle(points: [Point], direction: Vector, side: Side, probe_radius: F64) -> Round {
+  claim if succeeds { identical(result.band.points, points) and points.size >= 6 }
+  claim if succeeds { widest_gap(result.axis, points) <= 90 }
+
+  sampling.check_count(points, sampling.points_for_circle)
+  fitted = axis.fit_along(direction, points) else fail Problem.along_a_line
+  gap = widest_gap(fitted, points)
+  if gap > sampling.max_gap_degrees { fail Problem.gap(gap) }
+  measure(fitted, points, side, probe_radius)
+}
+
+fn widest_gap(around: Axis, points: [Point]) -> Int {
+  sampling.widest_gap(points.map(point => around.locate(point.center).xy()))
+}
+
+// The ball's center stays one radius off the surface: inside a hole, and outside a boss.
+fn measure(fitted: Axis, points: [Point], side: Side, probe_radius: F64) -> Round {
+  outward = match side {
+    :hole => -1.0
+    :boss => 1.0
+  }
+
+  sampling.check_directions(points, center => fitted.away_toward(center) * outward)
+  diameter = 2.0 * (fitted.mean_radius(points) - probe_radius * outward)
+  if diameter <= 0.0 { fail Problem.ball_too_large }
+  Round { axis: fitted, diameter, band: band.narrowest(fitted, points) }
+}

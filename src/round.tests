@@ -1,0 +1,92 @@
+import random
+import vectors { Vec2, vec2, vec3 }
+import ./samples { between, in_hole, ring }
+
+const up = vec3(0.0, 0.0, 1.0)
+
+fn hole_at(degrees: [Int]) -> Round {
+  fit_circle(in_hole(degrees.map(each => (F64(each), 10.0, 0.0))), up, :hole, 1.0)
+}
+
+// The center of the thinnest ring around a set of points is equally far from the two ends of one
+// chord, and from the two ends of another.
+fn thinnest_ring(positions: [Vec2<F64>]) -> F64 {
+  var bisectors = List<(Vec2<F64>, F64)>(), thinnest = F64.infinity()
+  for i, a in positions {
+    for b in positions[..i] { bisectors.push((a - b, (a - b).dot(a + b) / 2.0)) }
+  }
+
+  for i, (m, p) in bisectors {
+    for (n, q) in bisectors[..i] {
+      if m.cross(n).abs() < 1e-9 { continue }
+      center = vec2(p * n.y - q * m.y, q * m.x - p * n.x) / m.cross(n)
+      var low = F64.infinity(), high = 0.0
+      for position in positions {
+        low = min(low, (position - center).length())
+        high = max(high, (position - center).length())
+      }
+
+      thinnest = min(thinnest, high - low)
+    }
+  }
+
+  thinnest
+}
+
+test "roundness is the thinnest ring, however the part sits" (seed: u32, is_regular: Bool) {
+  var rng = random.new(seed), touches = List<(F64, F64, F64)>()
+  count = rng.between(6, 12)
+  radius = between(edit rng, 2.0, 80.0)
+  for i in 0..count {
+    degrees = F64(i) * 360.0 / F64(count)
+    touches.push(
+      if is_regular {
+        (degrees, radius + F64(rng.below(3)) * 0.01, 0.0)
+      } else {
+        (degrees + rng.float() * 20.0, radius + rng.float() * 0.1, rng.float())
+      }
+    )
+  }
+
+  points = in_hole(touches)
+  pose = samples.any_pose(edit rng)
+  circle = fit_circle(pose.place(points), pose.turn.coordinates(up), :hole, 1.0)
+  expect circle.band.width().is_near(thinnest_ring(points.map(point => point.center.xy())), 1e-7)
+}
+
+test "an oval's roundness is the difference of its radii, and its ends are named" {
+  radii = [10.02, 10.01, 10.0, 10.01]
+  circle =
+    fit_circle(in_hole(List.filled_by(8, i => (F64(i * 45), radii[i % 4], 0.0))), up, :hole, 0.0)
+  expect circle.band.nanometers() == 20_000
+  expect circle.band.contacts() == band.Contacts { low: [3, 7], high: [1, 5] }
+}
+
+test "the ball makes a hole look smaller, and a boss larger" {
+  inside = in_hole(ring(8, 10.0, 0.0))
+  outside = inside.map(point => Point { ..point, outward: -point.outward })
+  expect fit_circle(inside, up, :hole, 1.5).diameter.is_near(23.0, 1e-9)
+  expect fit_circle(outside, up, :boss, 1.5).diameter.is_near(17.0, 1e-9)
+  expect fit_circle(outside, up, :boss, 11.0) fails :ball_too_large
+  expect fit_circle(outside, up, :hole, 1.5) fails :wrong_direction([1, 2, 3, 4, 5, 6, 7, 8])
+}
+
+test "points that cover too little of a circle aren't fitted" {
+  expect hole_at([0, 72, 144, 216, 288]) fails :too_few_points(5, 6)
+  expect hole_at([0, 54, 108, 162, 216, 270]) succeeds
+  expect hole_at([0, 54, 108, 162, 216, 269]) fails :gap(91)
+  expect hole_at([-135, -90, -45, 0, 45, 90, 134]) fails :gap(91)
+  expect hole_at([0, 2, 4, 6, 8, 10]) fails :gap(350)
+  expect hole_at([0, 5, 10, 180, 185, 190]) fails :gap(170)
+  expect hole_at([0, 5, 120, 125, 240, 245]) fails :gap(115)
+}
+
+test "a small patch of a wall isn't taken for a small circle" {
+  patch = in_hole(ring(8, 0.2, 0.0)).map(point => Point { ..point, outward: vec3(1.0, 0.0, 0.0) })
+  expect fit_circle(patch, up, :hole, 1.0) fails :wrong_direction(_)
+}
+
+test "a circle that's seen edge on isn't fitted" {
+  edge_on = vec3(1.0, 0.0, 0.0)
+  expect fit_circle(in_hole(ring(8, 10.0, 0.0)), edge_on, :hole, 1.0) fails :gap(180)
+}
