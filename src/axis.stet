@@ -1,5 +1,5 @@
 // The axis of a circle or a cylinder, and its least-squares fit.
-import vectors { vec4 }
+import vectors { vec3, vec4 }
 import ./band { Shape }
 import ./geometry { Basis, Vector }
 import ./linear
@@ -8,20 +8,35 @@ import ./probe { Point }
 
 pub data Axis {
   origin: Vector,
-  basis: Basis,  // The axis runs along `w`.
+  basis: Basis,    // The axis runs along `w`.
+  middle: Vector,  // The centroid of the points. The origin stays level with it.
+
+  // A step tilts the axis by its own size at this distance from the origin. A circle's axis has
+  // none, since its direction is given.
+  reach: F64?,
 }
 
 pub Axis is Shape {
   fn distance(self, position: Vector) -> F64 { @locate(position).xy().length() }
 
   fn slope(self, position: Vector) -> Step {
-    inward = -@locate(position).xy().normalize_or_zero()
-    vec4(inward.x, inward.y, 0.0, 0.0)
+    place = @locate(position)
+    inward = -place.xy().normalize_or_zero()
+    lever = @tilt(place.z)
+    vec4(inward.x, inward.y, inward.x * lever, inward.y * lever)
   }
 
   fn moved(self, step: Step) -> Axis {
-    Axis { ..self, origin: @origin + @basis.u * step.x + @basis.v * step.y }
+    shifted = @origin + @basis.u * step.x + @basis.v * step.y
+    basis = @basis.tilted(@tilt(step.z), @tilt(step.w))
+
+    // About a far origin, a tilt would act like a shift, and a search would stall between the two.
+    Axis { ..self, origin: shifted + basis.w * (@middle - shifted).dot(basis.w), basis }
   }
+}
+
+fn Axis.tilt(self, amount: F64) -> F64 {
+  if @reach is some(reach) { amount / reach } else { 0.0 }
 }
 
 // x and y are across the axis, and z is along it.
@@ -52,17 +67,55 @@ pub fn fit_along(direction: Vector, points: [Point]) -> Axis? {
   settle(try first_guess(direction, points), points)
 }
 
+// Toward the faces, edges and corners of a cube. No direction is over 28° from one of these lines.
+const spread_directions = [
+  vec3(1.0, 0.0, 0.0),
+  vec3(0.0, 1.0, 0.0),
+  vec3(0.0, 0.0, 1.0),
+  vec3(1.0, 1.0, 0.0),
+  vec3(1.0, 0.0, 1.0),
+  vec3(0.0, 1.0, 1.0),
+  vec3(1.0, -1.0, 0.0),
+  vec3(1.0, 0.0, -1.0),
+  vec3(0.0, 1.0, -1.0),
+  vec3(1.0, 1.0, 1.0),
+  vec3(1.0, 1.0, -1.0),
+  vec3(1.0, -1.0, 1.0),
+  vec3(-1.0, 1.0, 1.0),
+]
+
+// A cylinder's fit can settle on a wrong axis, so this starts from several and keeps the best. One
+// principal axis is close for a long or a short bore, but not for one that's about as deep as wide.
+pub fn fit_freely(points: [Point]) -> Axis? {
+  centers = probe.centers(points)
+  reach = geometry.reach(geometry.centroid(centers), centers)
+  principal = geometry.principal_axes(centers)
+  directions = [principal.u, principal.v, principal.w].list() + spread_directions.list()
+  fits = directions.filter_map(direction => {
+    some(settle(Axis { ..try first_guess(direction, points), reach }, points))
+  })
+
+  try fits.min_by(fit => (fit.is_crosswise(points), fit.misfit(points)))
+}
+
+// Two rings in a slim hole also lie on a fat cylinder that runs across it, and may fit that one
+// better. Only the directions that they were touched from tell the two apart.
+fn Axis.is_crosswise(self, points: [Point]) -> Bool {
+  2 * points.count(point => point.outward.dot(@away_toward(point.center)).abs() < 0.5) > points.size
+}
+
 // Fits x² + y² = 2ax + 2by + c, which is linear in the center (a, b).
 fn first_guess(direction: Vector, points: [Point]) -> Axis? {
-  middle = Axis { origin: geometry.centroid(probe.centers(points)), basis: Basis.around(direction) }
+  middle = geometry.centroid(probe.centers(points))
+  centered = Axis { origin: middle, basis: Basis.around(direction), middle, reach: none }
   var equations = linear.LeastSquares<3> {}
   for point in points {
-    across = middle.locate(point.center).xy()
+    across = centered.locate(point.center).xy()
     equations.add([2.0 * across.x, 2.0 * across.y, 1.0], across.length_squared())
   }
 
   center = try equations.solve()
-  guess = middle.moved(vec4(center[0], center[1], 0.0, 0.0))
+  guess = centered.moved(vec4(center[0], center[1], 0.0, 0.0))
   if guess.misfit(points).is_finite() { guess } else { none }
 }
 

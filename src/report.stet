@@ -68,11 +68,16 @@ fn describe_problem(problem: Problem) -> Text {
   match problem {
     :too_few_points(found, needed) => "it needs {needed} separate points, and has {found}"
     :along_a_line => "its points lie too close to one line"
-    :gap(degrees) =>
-      "its points leave a gap of {degrees}°, and {sampling.max_gap_degrees}° is the most allowed"
+    :gap(degrees) => "its points {describe_gap(degrees)}"
+    :at_one_depth => "its points are all at one depth"
+    :gap_in_one_half(degrees) => "its points in one half of the depth {describe_gap(degrees)}"
     :ball_too_large => "correcting for the ball leaves no material, so check the probe's radius"
     :wrong_direction(lines) => "i, j and k don't point away from its surface at {list_lines(lines)}"
   }
+}
+
+fn describe_gap(degrees: Int) -> Text {
+  "leave a gap of {degrees}°, and {sampling.max_gap_degrees}° is the most allowed"
 }
 
 // Writes three or more lines in a row as a range.

@@ -18,9 +18,38 @@ pub fn fit_circle(points: [Point], direction: Vector, side: Side, probe_radius: 
 
   sampling.check_count(points, sampling.points_for_circle)
   fitted = axis.fit_along(direction, points) else fail Problem.along_a_line
-  gap = widest_gap(fitted, points)
-  if gap > sampling.max_gap_degrees { fail Problem.gap(gap) }
+  check_gap(fitted, points)
   measure(fitted, points, side, probe_radius)
+}
+
+// Fails with a `Problem`.
+pub fn fit_cylinder(points: [Point], side: Side, probe_radius: F64) -> Round {
+  claim if succeeds { identical(result.band.points, points) and points.size >= 10 }
+  claim if succeeds { widest_gap(result.axis, points) <= 90 }
+
+  sampling.check_count(points, sampling.points_for_cylinder)
+  fitted = axis.fit_freely(points) else fail Problem.along_a_line
+  check_gap(fitted, points)
+  check_halves(fitted, points)
+  measure(fitted, points, side, probe_radius)
+}
+
+fn check_gap(around: Axis, points: [Point]) {
+  gap = widest_gap(around, points)
+  if gap > sampling.max_gap_degrees { fail Problem.gap(gap) }
+}
+
+// It takes a ring toward each end to hold an axis. With less, it could lean to hide an error.
+fn check_halves(around: Axis, points: [Point]) {
+  depths = points.map(point => around.locate(point.center).z)
+  (some(low), some(high)) = (depths.min(), depths.max()) else panic("there are points")
+  if high - low < sampling.min_spread { fail Problem.at_one_depth }
+
+  middle = (low + high) / 2.0
+  lower = points.filter(point => around.locate(point.center).z < middle)
+  upper = points.filter(point => around.locate(point.center).z >= middle)
+  gap = max(widest_gap(around, lower), widest_gap(around, upper))
+  if gap > sampling.max_gap_degrees { fail Problem.gap_in_one_half(gap) }
 }
 
 fn widest_gap(around: Axis, points: [Point]) -> Int {

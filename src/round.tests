@@ -90,3 +90,73 @@ test "a circle that's seen edge on isn't fitted" {
   edge_on = vec3(1.0, 0.0, 0.0)
   expect fit_circle(in_hole(ring(8, 10.0, 0.0)), edge_on, :hole, 1.0) fails :gap(180)
 }
+
+// Each of two rings has four low points and four high ones between them, so no other axis can give
+// a narrower band. The other points lie inside that band, and pull least squares away from it.
+fn check_known_band(seed: u32, is_squat: Bool) {
+  var rng = random.new(seed), touches = List<(F64, F64, F64)>()
+  radius = between(edit rng, 0.5, 60.0)
+  depth = if is_squat {
+    2.0 + radius * between(edit rng, 1.3, 1.9)
+  } else {
+    between(edit rng, 2.0, 200.0)
+  }
+
+  width = between(edit rng, 0.0, 0.05)
+  for height in [0.0, depth] {
+    for i in 0..8 {
+      touches.push((F64(i * 45), radius + F64(i % 2) * width, height))
+    }
+  }
+
+  for _ in 0..rng.below(12) {
+    touches.push((rng.float() * 120.0, radius + rng.float() * width, rng.float() * depth))
+  }
+
+  pose = samples.any_pose(edit rng)
+  cylinder = fit_cylinder(pose.place(in_hole(touches)), :hole, 1.0)
+  expect cylinder.band.width().is_near(width, 1e-7)
+}
+
+test "cylindricity finds a known band, however the part sits" (seed: u32, is_squat: Bool) {
+  check_known_band(seed, is_squat)
+}
+
+test "narrowing doesn't stall in a long, slim hole" { check_known_band(1339731679, false) }
+
+test "the fewest points find a true cylinder's axis and size" (seed: u32) {
+  var rng = random.new(seed), touches = List<(F64, F64, F64)>()
+  radius = between(edit rng, 1.0, 50.0)
+  depth = 2.0 + radius * between(edit rng, 0.0, 4.0)
+  for i in 0..10 {
+    touches.push(
+      (F64(i * 72) + rng.float() * 15.0, radius, (F64(i / 5) + rng.float() * 0.2) * depth)
+    )
+  }
+
+  pose = samples.any_pose(edit rng)
+  cylinder = fit_cylinder(pose.place(in_hole(touches)), :hole, 1.0)
+  expect cylinder.diameter.is_near(2.0 * radius + 2.0, 1e-7)
+  expect cylinder.axis.distance(pose.shift) < 1e-7
+  expect cylinder.band.nanometers() == 0
+}
+
+test "a taper counts against cylindricity" {
+  cylinder = fit_cylinder(in_hole(ring(6, 10.0, 0.0) + ring(6, 10.03, 30.0)), :hole, 1.0)
+  expect cylinder.band.nanometers() == 30_000
+}
+
+fn bore(touches: [(F64, F64, F64)]) -> Round { fit_cylinder(in_hole(touches), :hole, 1.0) }
+
+test "a cylinder needs points all around it, toward both ends" {
+  expect bore(ring(5, 10.0, 0.0) + ring(4, 10.0, 9.0)) fails :too_few_points(9, 10)
+  expect bore(ring(12, 10.0, 0.0)) fails :at_one_depth
+  expect bore(ring(12, 10.0, 0.0) + ring(1, 10.0, 9.0)) fails :gap_in_one_half(360)
+  expect bore(ring(12, 10.0, 0.0)[..7] + ring(12, 10.0, 9.0)[..7]) fails :gap(180)
+  expect bore(ring(12, 10.0, 0.0)[..7] + ring(12, 10.0, 9.0)[5..]) fails :gap_in_one_half(180)
+}
+
+test "a slim hole isn't taken for a fat one that runs across it" {
+  lobed = List.filled_by(16, i => (F64(i * 45), 0.95 + F64(i % 2) * 0.04, F64(i / 8) * 30.0))
+  expect bore(lobed).band.nanometers() == 40_000
+}

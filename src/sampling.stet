@@ -7,14 +7,20 @@ pub type Problem =
   | too_few_points(found: Int, needed: Int)
   | along_a_line
   | gap(degrees: Int)
+  | at_one_depth
+  | gap_in_one_half(degrees: Int)
   | wrong_direction(lines: List<Int>)
   | ball_too_large
 
 // Twice what the shape would fit exactly, so that an error of form has room to show.
 pub const points_for_plane = 6
 pub const points_for_circle = 6
+pub const points_for_cylinder = 10
 
 pub const max_gap_degrees = 90
+
+// The least that points have to spread across a plane, or along a cylinder.
+pub const min_spread = 1.0
 
 // Touches closer than this are repeats. They stay in the band, but count as one point.
 const min_spacing = 0.1
@@ -36,7 +42,7 @@ pub fn check_count(points: [Point], needed: Int) {
 
 // A plane could turn freely about a line of points, until any bow in the line was hidden.
 pub fn check_breadth(length: F64, breadth: F64) {
-  if breadth < max(1.0, length / 100.0) { fail Problem.along_a_line }
+  if breadth < max(min_spread, length / 100.0) { fail Problem.along_a_line }
 }
 
 // The widest angle around the origin that has no position in it, to the nearest degree.
