@@ -4,14 +4,31 @@ import ./length { Tolerance }
 
 pub data Drawing { part: Text, features: Map<Text, Feature> }
 
-pub type Feature = plane(Face)
+pub type Feature = plane(Face) | circle(Circle) | cylinder(Cylinder)
 
 pub data Face { flatness: Tolerance? }
+
+pub data Circle {
+  // The plane or the cylinder that gives the direction of its axis. The circle's own points can't,
+  // since a slanted section of a true bore is an oval.
+  square_to: Text,
+
+  side: Side = :hole,
+  roundness: Tolerance?,
+}
+
+pub data Cylinder { side: Side = :hole, cylindricity: Tolerance? }
+
+pub type Side = hole | boss
+
+pub type Characteristic = flatness | roundness | cylindricity
 
 // A null or a misspelled name is refused, since ignoring it would leave a tolerance unchecked.
 Drawing is Json
 Feature is Json { tag = :member("shape") }
 Face is Json { null_is_none = false }
+Circle is Json { null_is_none = false }
+Cylinder is Json { null_is_none = false }
 
 pub data BadDrawing { message: Text }
 
@@ -26,11 +43,33 @@ pub fn read(source: [u8]) -> Drawing {
     fail BadDrawing { message: "no feature has a tolerance" }
   }
 
+  for name, feature in drawing.features {
+    if drawing.mistake_in(feature) is some(mistake) {
+      fail BadDrawing { message: "features.{name}.{mistake}" }
+    }
+  }
+
   drawing
+}
+
+fn Drawing.mistake_in(self, feature: Feature) -> Text? {
+  if feature is :circle(circle) and @features.get(circle.square_to) is none | some(:circle(_)) {
+    return "square_to: must name a plane or a cylinder"
+  }
+
+  none
 }
 
 pub fn Feature.form_tolerance(self) -> Tolerance? {
   match self {
     :plane(face) => face.flatness
+    :circle(circle) => circle.roundness
+    :cylinder(cylinder) => cylinder.cylindricity
   }
+}
+
+pub table form_of(feature: Feature) -> Characteristic {
+  :plane(_)    => :flatness
+  :circle(_)   => :roundness
+  :cylinder(_) => :cylindricity
 }

@@ -1,22 +1,13 @@
-// Fits each feature on a drawing, and makes one check for each tolerance.
-import ./band { Band, Contacts }
-import ./drawing { Drawing, Feature }
+// Makes one check for each tolerance on a drawing.
+import ./band { Contacts }
+import ./drawing { Characteristic, Drawing, Feature }
+import ./fitting { Attempt, Fit }
 import ./length { Tolerance }
-import ./plane { Plane }
-import ./probe { Point, Reading }
-import ./sampling { Problem }
+import ./probe { Reading }
 import ./verdict { Verdict }
 
-pub type Fit = flat(Band<Plane>)
-
-// Why there's nothing to judge.
-pub type Refusal = no_verdict(Problem)
-
-pub type Attempt<T> = done(T) | refused(Refusal)
-
-pub type Characteristic = flatness
-
-pub type Evidence = form(Contacts)
+// The points that are responsible for a deviation.
+pub type Evidence = flat(Contacts) | round(Contacts)
 
 pub data Deviation { nanometers: Int, evidence: Evidence }
 
@@ -24,31 +15,23 @@ pub data Check { characteristic: Characteristic, tolerance: Tolerance, outcome: 
 
 pub data Findings { name: Text, point_count: Int, fit: Attempt<Fit>, checks: List<Check> }
 
-pub fn inspect(drawing: Drawing, readings: [Reading]) -> List<Findings> {
+pub fn inspect(drawing: Drawing, readings: [Reading], probe_radius: F64) -> List<Findings> {
+  fits = fitting.fit_all(drawing, readings, probe_radius)
   var findings = List<Findings>()
   for name, feature in drawing.features {
-    points = probe.points_of(name, readings)
-    fit = fit_feature(feature, points)
-    findings.push(Findings { name, point_count: points.size, fit, checks: checks_of(feature, fit) })
+    fit = fits.get(name) else panic("every feature has been tried")
+    point_count = readings.count(reading => reading.feature == name)
+    findings.push(Findings { name, point_count, fit, checks: checks_of(feature, fit) })
   }
 
   findings
 }
 
-fn fit_feature(feature: Feature, points: [Point]) -> Attempt<Fit> {
-  fit: Fit = match feature {
-    :plane(_) => :flat(plane.fit(points))
-  } catch problem {
-    return :refused(:no_verdict(problem))
-  }
-
-  :done(fit)
-}
-
 fn checks_of(feature: Feature, fit: Attempt<Fit>) -> List<Check> {
   var checks = List<Check>()
   if feature.form_tolerance() is some(tolerance) {
-    checks.push(Check { characteristic: :flatness, tolerance, outcome: form_deviation(fit) })
+    characteristic = drawing.form_of(feature)
+    checks.push(Check { characteristic, tolerance, outcome: form_deviation(fit) })
   }
 
   checks
@@ -56,8 +39,12 @@ fn checks_of(feature: Feature, fit: Attempt<Fit>) -> List<Check> {
 
 fn form_deviation(fit: Attempt<Fit>) -> Attempt<Deviation> {
   match fit {
-    :done(:flat(face)) =>
-      :done(Deviation { nanometers: face.nanometers(), evidence: :form(face.contacts()) })
+    :done(:flat(band)) =>
+      :done(Deviation { nanometers: band.nanometers(), evidence: :flat(band.contacts()) })
+    :done(:round(round)) => :done(Deviation {
+      nanometers: round.band.nanometers(),
+      evidence: :round(round.band.contacts()),
+    })
     :refused(refusal) => :refused(refusal)
   }
 }
@@ -66,6 +53,7 @@ pub fn Check.verdict(self) -> Verdict {
   match @outcome {
     :done(deviation) => verdict.judge(deviation.nanometers, @tolerance)
     :refused(:no_verdict(_)) => :no_verdict
+    :refused(:blocked(_, _)) => :blocked
   }
 }
 

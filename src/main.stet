@@ -3,24 +3,30 @@ import io
 import system
 import ./drawing { BadDrawing }
 import ./inspection
+import ./length { Millimeters }
 import ./probe { BadPoints }
 import ./report
 import ./verdict
 
+type ProbeRadius = Millimeters where 0 <= it <= 100_000, "must be from 0 to 100000"
+
 // Judges probed points against a drawing's tolerances. Exits with 0 if every check passes, 1 if any
 // fails, 3 if none fails but some couldn't be judged, and 2 for an error.
 data Options {
-  drawing: cli.File,  // the features and their tolerances, as JSON
-  points: cli.File,   // the ball's centers, as CSV with the columns feature,x,y,z,i,j,k
+  drawing: cli.File,          // the features and their tolerances, as JSON
+  points: cli.File,           // the ball's centers, as CSV with the columns feature,x,y,z,i,j,k
+  probe_radius: ProbeRadius,  // the ball's radius in mm, or 0 for points that are already corrected
 }
 
-Options is cli.Cli { drawing as "DRAWING", points as "POINTS" }
+Options is cli.Cli {
+  drawing as "DRAWING", points as "POINTS", probe_radius as "--probe-radius MM"
+}
 
 fn run(options: Options) -> u8 {
   part = drawing.read(io.read(options.drawing.path()))
   readings = probe.read(io.read_text(options.points.path()), Set.of(part.features.keys()))
-  findings = inspection.inspect(part, readings)
-  io.write_stdout(report.write(part.part, findings))
+  findings = inspection.inspect(part, readings, F64(options.probe_radius))
+  io.write_stdout(report.write(part.part, options.probe_radius, findings))
   verdict.overall(inspection.verdicts(findings)).exit_code
 }
 

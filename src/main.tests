@@ -8,7 +8,7 @@ fn with_tool(scene: fn()) { scenarios.run(main, autostart: false, scene) }
 fn check(features: Str, rows: Str) -> CommandResult {
   write_file("drawing", `{"part": "Lid", "features": {` + features + "}}")
   write_file("points", header + rows)
-  run_command("drawing points")
+  run_command("drawing points --probe-radius 1.5")
 }
 
 fn face(name: Str, flatness: Str) -> Text {
@@ -33,6 +33,7 @@ test "the report gives each deviation, its verdict and the points responsible" w
       exit_code: 1,
       stdout: """
         Part: Lid
+        Probe radius: 1.5000
         Lengths are in mm. Lines are those of the points file.
 
         top: 9 points
@@ -66,9 +67,66 @@ test "the exit code is 0 only if everything was judged and passed" with scenario
 
 test "input that can't be used is an error, and gives no report" with scenarios {
   with_tool(() => {
-    expect run_command("x y") == error("x: no such file or folder")
+    expect run_command("x y --probe-radius 1") == error("x: no such file or folder")
     expect check("", "") == error("drawing: no feature has a tolerance")
     expect check(face("A", "1"), bumped("B", "0"))
       == error(`points: line 2: the drawing has no feature "B"`)
+  })
+}
+
+test "the probe's radius has to be given, and can't be negative" with scenarios {
+  with_tool(() => {
+    outcome = run_command("drawing points" + each("", " --probe-radius=-1", " --probe-radius NaN"))
+    expect outcome.exit_code == 2 and outcome.stderr.contains("--probe-radius")
+  })
+}
+
+// Eight points around the z axis, with the ball's center 5 mm out, or 0.01 farther along x.
+fn oval(name: Str, z: Int) -> Text {
+  places = [(5.01, 0), (3.0, 4), (0.0, 5), (-3.0, 4), (-5.01, 0), (-3.0, -4), (0.0, -5), (3.0, -4)]
+  places.map(((x, y)) => "{name},{x},{y},{z},{-x},{-y},0\n").join("")
+}
+
+const rounds: Text = [
+  `"mouth": {"shape": "circle", "square_to": "top", "roundness": 0.005}`,
+  `"waist": {"shape": "circle", "square_to": "bore", "roundness": 0.01}`,
+  `"bore": {"shape": "cylinder", "cylindricity": 0.02}`,
+  `"top": {"shape": "plane"}`,
+].join(",")
+
+test "circles and cylinders are corrected for the ball, and judged" with scenarios {
+  with_tool(() => {
+    rows = oval("mouth", -1) + oval("waist", -5) + oval("bore", -2) + oval("bore", -9)
+    expect check(rounds, rows + bumped("top", "0")).stdout.contains("""
+      mouth: 8 points, diameter 13.0050
+        FAIL        roundness 0.0100, tolerance 0.0050
+                    farthest from the axis: lines 2, 6
+                    nearest to the axis: lines 3-5, 7-9
+
+      waist: 8 points, diameter 13.0050
+        PASS        roundness 0.0100, tolerance 0.0100
+                    farthest from the axis: lines 10, 14
+                    nearest to the axis: lines 11-13, 15-17
+
+      bore: 16 points, diameter 13.0050
+        PASS        cylindricity 0.0100, tolerance 0.0200
+                    farthest from the axis: lines 18, 22, 26, 30
+      """)
+
+    without_top = check(rounds, rows)
+    expect without_top.exit_code == 3
+    expect without_top.stdout.contains("""
+        BLOCKED     roundness, tolerance 0.0050
+                    reference top is unusable: it needs 6 separate points, and has 0
+
+      waist: 8 points, diameter 13.0050
+      """)
+    expect without_top.stdout.ends_with("""
+      top: 0 points
+        not fitted: it needs 6 separate points, and has 0
+
+      Result: INCOMPLETE (2 passed, 0 failed, 0 without a verdict, 1 blocked)
+
+      """)
   })
 }

@@ -1,17 +1,22 @@
 // Writes the findings for an inspector to read.
 import printf
-import ./inspection { Check, Evidence, Findings, Refusal }
-import ./length
+import ./fitting { Refusal }
+import ./inspection { Check, Evidence, Findings }
+import ./length { Millimeters }
 import ./sampling { Problem }
 import ./verdict
 
 const verdict_column = 12
 
-pub fn write(part: Str, findings: [Findings]) -> Text {
-  var lines: List<Text> = ["Part: {part}", "Lengths are in mm. Lines are those of the points file."]
+pub fn write(part: Str, probe_radius: Millimeters, findings: [Findings]) -> Text {
+  var lines: List<Text> = [
+    "Part: {part}",
+    "Probe radius: {probe_radius}",
+    "Lengths are in mm. Lines are those of the points file.",
+  ]
   for feature in findings {
     lines.push("")
-    lines.push("{feature.name}: {feature.point_count.with_noun("point", "points")}")
+    lines.push(describe_feature(feature))
     for check in feature.checks { lines.append(describe_check(check)) }
     if feature.checks.is_empty() and feature.fit is :refused(refusal) {
       lines.push("  not fitted: {describe_refusal(refusal)}")
@@ -37,6 +42,12 @@ fn summary(findings: [Findings]) -> Text {
   "Result: {verdict.overall(verdicts).label} ({counts.join(", ")})"
 }
 
+fn describe_feature(feature: Findings) -> Text {
+  var text = "{feature.name}: {feature.point_count.with_noun("point", "points")}"
+  if feature.fit is :done(:round(round)) { text.add(", diameter {length.rounded(round.diameter)}") }
+  text
+}
+
 fn describe_check(check: Check) -> List<Text> {
   (figure, details): (Text, List<Text>) = match check.outcome {
     :done(deviation) =>
@@ -51,9 +62,13 @@ fn describe_check(check: Check) -> List<Text> {
 
 fn describe_evidence(evidence: Evidence) -> List<Text> {
   match evidence {
-    :form(contacts) => [
+    :flat(contacts) => [
       "highest: {list_lines(contacts.high)}",
       "lowest: {list_lines(contacts.low)}",
+    ]
+    :round(contacts) => [
+      "farthest from the axis: {list_lines(contacts.high)}",
+      "nearest to the axis: {list_lines(contacts.low)}",
     ]
   }
 }
@@ -61,6 +76,7 @@ fn describe_evidence(evidence: Evidence) -> List<Text> {
 fn describe_refusal(refusal: Refusal) -> Text {
   match refusal {
     :no_verdict(problem) => describe_problem(problem)
+    :blocked(reference, problem) => "reference {reference} is unusable: {describe_problem(problem)}"
   }
 }
 

@@ -1,11 +1,10 @@
 // Fits holes and bosses.
 import ./axis { Axis }
 import ./band { Band }
+import ./drawing { Side }
 import ./geometry { Vector }
 import ./probe { Point }
 import ./sampling { Problem }
-
-pub type Side = hole | boss
 
 // The size and the place come from least squares, since one stray point moves those very little.
 // The narrowest band has an axis of its own.

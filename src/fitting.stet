@@ -1,0 +1,64 @@
+// Fits every feature on a drawing, or says why it can't be judged.
+import ./band { Band }
+import ./drawing { Drawing, Feature }
+import ./geometry { Vector }
+import ./plane { Plane }
+import ./probe { Point, Reading }
+import ./round { Round }
+import ./sampling { Problem }
+
+pub type Fit = flat(Band<Plane>) | round(Round)
+
+// Why there's nothing to judge.
+pub type Refusal = no_verdict(Problem) | blocked(reference: Text, Problem)
+
+pub type Attempt<T> = done(T) | refused(Refusal)
+
+pub type Fits = Map<Text, Attempt<Fit>>
+
+pub fn fit_all(drawing: Drawing, readings: [Reading], probe_radius: F64) -> Fits {
+  var fits = Map<Text, Attempt<Fit>>()
+
+  // Circles go last, since each needs the feature that it's square to.
+  for is_circle in [false, true] {
+    for name, feature in drawing.features {
+      if (feature is :circle(_)) != is_circle { continue }
+      fit = fit_feature(feature, probe.points_of(name, readings), fits, probe_radius)
+      fits[name] = fit
+    }
+  }
+
+  fits
+}
+
+fn fit_feature(feature: Feature, points: [Point], fits: Fits, probe_radius: F64) -> Attempt<Fit> {
+  :done(match feature {
+    :plane(_) => :flat(plane.fit(points))
+    :cylinder(cylinder) => :round(round.fit_cylinder(points, cylinder.side, probe_radius))
+    :circle(circle) => {
+      direction = reference(fits, circle.square_to).direction()
+      :round(round.fit_circle(points, direction, circle.side, probe_radius))
+    }
+  }) catch e {
+    :refused(match e {
+      Problem(problem) => :no_verdict(problem)
+      Refusal(refusal) => refusal
+    })
+  }
+}
+
+// The fit of a feature that another depends on. Fails with `:blocked` if it's unusable.
+pub fn reference(fits: Fits, name: Str) -> read Fit {
+  match fits.get(name) else panic("the drawing's references were checked") {
+    :done(fit) => fit
+    :refused(:no_verdict(problem)) => fail Refusal.blocked(name, problem)
+    :refused(:blocked(other, problem)) => fail Refusal.blocked(other, problem)
+  }
+}
+
+fn Fit.direction(self) -> Vector {
+  match self {
+    :flat(face) => face.shape.basis.w
+    :round(fitted) => fitted.axis.basis.w
+  }
+}
