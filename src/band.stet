@@ -103,6 +103,8 @@ pub fn Band.nanometers(self) -> Int { length.nanometers(@width()) }
 
 pub fn Band.contacts(self) -> Contacts { Contacts { low: @lines_at(@low), high: @lines_at(@high) } }
 
+pub fn Contacts.both(self) -> List<Int> { Set.of(@low + @high).keys().sorted() }
+
 fn Band.lines_at(self, limit: F64) -> List<Int> {
   @points
     .filter(point => @shape.distance(point.center).is_near(limit, touching))

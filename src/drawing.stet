@@ -1,12 +1,27 @@
 // Reads a drawing: the part's features, and the tolerances on them.
 import json { Json }
-import ./length { Tolerance }
+import vectors { vec3 }
+import ./geometry { Vector }
+import ./length { Coordinate, Tolerance }
 
 pub data Drawing { part: Text, features: Map<Text, Feature> }
 
 pub type Feature = plane(Face) | circle(Circle) | cylinder(Cylinder)
 
-pub data Face { flatness: Tolerance? }
+pub data Face { flatness: Tolerance?, datum: Datum? }
+
+// Where a reference face is in the drawing's coordinates. The one that faces -z at 5 is the plane
+// z = 5, with the material above it.
+pub data Datum { facing: Facing, at: Coordinate = 0.0 }
+
+pub table Facing | axis: Size | sign: F64 {
+  plus_x         | 0          | 1.0
+  minus_x        | 0          | -1.0
+  plus_y         | 1          | 1.0
+  minus_y        | 1          | -1.0
+  plus_z         | 2          | 1.0
+  minus_z        | 2          | -1.0
+}
 
 pub data Circle {
   // The plane or the cylinder that gives the direction of its axis. The circle's own points can't,
@@ -29,6 +44,15 @@ Feature is Json { tag = :member("shape") }
 Face is Json { null_is_none = false }
 Circle is Json { null_is_none = false }
 Cylinder is Json { null_is_none = false }
+
+Facing is Json {
+  plus_x as "+x"
+  minus_x as "-x"
+  plus_y as "+y"
+  minus_y as "-y"
+  plus_z as "+z"
+  minus_z as "-z"
+}
 
 pub data BadDrawing { message: Text }
 
@@ -59,6 +83,12 @@ fn Drawing.mistake_in(self, feature: Feature) -> Text? {
 
   none
 }
+
+const axes = [vec3(1.0, 0.0, 0.0), vec3(0.0, 1.0, 0.0), vec3(0.0, 0.0, 1.0)]
+
+pub fn Datum.normal(self) -> Vector { axes[@facing.axis] * @facing.sign }
+
+pub fn Datum.origin(self) -> Vector { axes[@facing.axis] * @at }
 
 pub fn Feature.form_tolerance(self) -> Tolerance? {
   match self {

@@ -8,6 +8,10 @@ pub fn degrees_between(a: Vector, b: Vector) -> F64 {
   a.cross(b).length().atan2(a.dot(b)).to_degrees()
 }
 
+pub fn whole_degrees(degrees: F64) -> Int {
+  degrees.round().to_int() else panic("an angle is finite")
+}
+
 pub fn centroid(positions: [Vector]) -> Vector {
   require positions.size > 0
 

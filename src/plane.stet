@@ -9,6 +9,8 @@ pub data Plane {
   origin: Vector,
   basis: Basis,  // `w` is the normal, and points out of the material.
   reach: F64,    // A step lifts the plane by its own size at this distance from the origin.
+
+  is_hinged: Bool = false,  // It can only turn about `v`.
 }
 
 pub Plane is Shape {
@@ -16,11 +18,12 @@ pub Plane is Shape {
 
   fn slope(self, position: Vector) -> Step {
     lever = @basis.coordinates(position - @origin) / @reach
-    vec4(lever.x, lever.y, 0.0, 0.0)
+    vec4(lever.x, if @is_hinged { 0.0 } else { lever.y }, 0.0, 0.0)
   }
 
   fn moved(self, step: Step) -> Plane {
-    Plane { ..self, basis: @basis.tilted(step.x / @reach, step.y / @reach) }
+    toward_v = if @is_hinged { 0.0 } else { step.y / @reach }
+    Plane { ..self, basis: @basis.tilted(step.x / @reach, toward_v) }
   }
 }
 

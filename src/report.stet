@@ -88,6 +88,7 @@ fn describe_problem(problem: Problem) -> Text {
     :at_one_depth => "its points are all at one depth"
     :gap_in_one_half(degrees) => "its points in one half of the depth {describe_gap(degrees)}"
     :ball_too_large => "correcting for the ball leaves no material, so check the probe's radius"
+    :out_of_square(degrees) => "it's turned {degrees}° from the drawing, given the datums before it"
     :wrong_direction(lines) => "i, j and k don't point away from its surface at {list_lines(lines)}"
   }
 }

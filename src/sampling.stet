@@ -11,6 +11,7 @@ pub type Problem =
   | gap_in_one_half(degrees: Int)
   | wrong_direction(lines: List<Int>)
   | ball_too_large
+  | out_of_square(degrees: Int)
 
 // Twice what the shape would fit exactly, so that an error of form has room to show.
 pub const points_for_plane = 6
@@ -18,6 +19,9 @@ pub const points_for_circle = 6
 pub const points_for_cylinder = 10
 
 pub const max_gap_degrees = 90
+
+// No machined face is this far off, so its points or its datum are mislabeled.
+pub const max_out_of_square_degrees = 5
 
 // The least that points have to spread across a plane, or along a cylinder.
 pub const min_spread = 1.0
@@ -52,7 +56,7 @@ pub fn widest_gap(positions: [Vec2<F64>]) -> Int {
   (some(first), some(last)) = (angles.first(), angles.last()) else return 360
   var widest = first + 360.0 - last
   for i in 1..angles.size { widest = max(widest, angles[i] - angles[i - 1]) }
-  widest.round().to_int() else panic("an angle is finite")
+  geometry.whole_degrees(widest)
 }
 
 // A point that was touched from another side belongs to another surface, or the fit is wrong.
