@@ -35,6 +35,8 @@ pub Axis is Shape {
   }
 }
 
+pub fn Axis.is_circle(self) -> Bool { @reach is none }
+
 fn Axis.tilt(self, amount: F64) -> F64 {
   if @reach is some(reach) { amount / reach } else { 0.0 }
 }

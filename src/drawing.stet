@@ -34,6 +34,14 @@ pub data Circle {
 
 pub data Cylinder { side: Side = :hole, cylindricity: Tolerance? }
 
+// The axis should run between these two points, in the coordinates that the datums set up.
+pub data Position {
+  tolerance: Tolerance,
+  datums: [Text; 3],
+  from: [Coordinate; 3],
+  to: [Coordinate; 3],
+}
+
 pub type Side = hole | boss
 
 pub type Characteristic = flatness | roundness | cylindricity
@@ -89,6 +97,10 @@ const axes = [vec3(1.0, 0.0, 0.0), vec3(0.0, 1.0, 0.0), vec3(0.0, 0.0, 1.0)]
 pub fn Datum.normal(self) -> Vector { axes[@facing.axis] * @facing.sign }
 
 pub fn Datum.origin(self) -> Vector { axes[@facing.axis] * @at }
+
+pub fn Position.ends(self) -> (Vector, Vector) {
+  (vec3<F64>(@from[0], @from[1], @from[2]), vec3<F64>(@to[0], @to[1], @to[2]))
+}
 
 pub fn Feature.form_tolerance(self) -> Tolerance? {
   match self {

@@ -89,6 +89,8 @@ fn describe_problem(problem: Problem) -> Text {
     :gap_in_one_half(degrees) => "its points in one half of the depth {describe_gap(degrees)}"
     :ball_too_large => "correcting for the ball leaves no material, so check the probe's radius"
     :out_of_square(degrees) => "it's turned {degrees}° from the drawing, given the datums before it"
+    :leaning(degrees) => "its axis is {degrees}° from the drawing's"
+    :beyond_ends => "it wasn't probed between the ends that the drawing gives"
     :wrong_direction(lines) => "i, j and k don't point away from its surface at {list_lines(lines)}"
   }
 }

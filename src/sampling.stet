@@ -12,6 +12,8 @@ pub type Problem =
   | wrong_direction(lines: List<Int>)
   | ball_too_large
   | out_of_square(degrees: Int)
+  | leaning(degrees: Int)
+  | beyond_ends
 
 // Twice what the shape would fit exactly, so that an error of form has room to show.
 pub const points_for_plane = 6
@@ -22,6 +24,9 @@ pub const max_gap_degrees = 90
 
 // No machined face is this far off, so its points or its datum are mislabeled.
 pub const max_out_of_square_degrees = 5
+
+// Past this, an axis runs more across the drawing's axis than along it.
+pub const max_lean_degrees = 45
 
 // The least that points have to spread across a plane, or along a cylinder.
 pub const min_spread = 1.0
