@@ -30,9 +30,10 @@ pub data Circle {
 
   side: Side = :hole,
   roundness: Tolerance?,
+  position: Position?,
 }
 
-pub data Cylinder { side: Side = :hole, cylindricity: Tolerance? }
+pub data Cylinder { side: Side = :hole, cylindricity: Tolerance?, position: Position? }
 
 // The axis should run between these two points, in the coordinates that the datums set up.
 pub data Position {
@@ -44,7 +45,7 @@ pub data Position {
 
 pub type Side = hole | boss
 
-pub type Characteristic = flatness | roundness | cylindricity
+pub type Characteristic = flatness | roundness | cylindricity | position
 
 // A null or a misspelled name is refused, since ignoring it would leave a tolerance unchecked.
 Drawing is Json
@@ -71,7 +72,7 @@ pub fn read(source: [u8]) -> Drawing {
     fail BadDrawing { message: "{place}{e.reason}" }
   }
 
-  if not drawing.features.any((_, feature) => feature.form_tolerance() is not none) {
+  if not drawing.features.any((_, feature) => feature.has_tolerance()) {
     fail BadDrawing { message: "no feature has a tolerance" }
   }
 
@@ -89,7 +90,24 @@ fn Drawing.mistake_in(self, feature: Feature) -> Text? {
     return "square_to: must name a plane or a cylinder"
   }
 
+  position = try feature.position()
+  var used_axes = Set<Int>()
+  for name in position.datums {
+    datum = @datum(name) else return "position.datums: {name} isn't a plane with a datum"
+    used_axes.add(datum.facing.axis)
+  }
+
+  if used_axes.size < 3 {
+    return "position.datums: must face along three different axes"
+  }
+
+  (from, to) = position.ends()
+  if (to - from).normalize() is none { return "position: from and to must differ" }
   none
+}
+
+pub fn Drawing.datum(self, name: Str) -> Datum? {
+  if @features.get(name) is some(:plane(face)) { face.datum } else { none }
 }
 
 const axes = [vec3(1.0, 0.0, 0.0), vec3(0.0, 1.0, 0.0), vec3(0.0, 0.0, 1.0)]
@@ -108,6 +126,18 @@ pub fn Feature.form_tolerance(self) -> Tolerance? {
     :circle(circle) => circle.roundness
     :cylinder(cylinder) => cylinder.cylindricity
   }
+}
+
+pub fn Feature.position(self) -> Position? {
+  match self {
+    :plane(_) => none
+    :circle(circle) => circle.position
+    :cylinder(cylinder) => cylinder.position
+  }
+}
+
+pub fn Feature.has_tolerance(self) -> Bool {
+  @form_tolerance() is not none or @position() is not none
 }
 
 pub table form_of(feature: Feature) -> Characteristic {

@@ -26,3 +26,29 @@ test "a circle is square to a plane or a cylinder" {
   expect refusal(circle + each("", `, "A": {"shape": "circle", "square_to": "H"}`))
     == "features.H.square_to: must name a plane or a cylinder"
 }
+
+fn positioned(datums: Str, to: Str = "[0, 0, 9]") -> Text {
+  [
+    `"A": {"shape": "plane", "datum": {"facing": "-z"}}`,
+    `"B": {"shape": "plane", "datum": {"facing": "-y"}}`,
+    `"C": {"shape": "plane", "datum": {"facing": "+x", "at": 80}}`,
+    `"D": {"shape": "plane", "datum": {"facing": "+z", "at": 9}}`,
+    `"E": {"shape": "plane"}`,
+    `"H": {"shape": "cylinder", "position": {"tolerance": 0.1, "from": [0, 0, 0]`,
+    `"to": ` + to + `, "datums": ` + datums + "}}",
+  ].join(",")
+}
+
+test "a position needs an axis, and three datums that fix every direction" {
+  expect refusal(positioned(`["A", "B", "C"]`)) == "accepted"
+  expect refusal(positioned(`["A", "B"]`)).starts_with("features.H.position.datums")
+  expect refusal(positioned(each(`["A", "B", "D"]`, `["A", "B", "B"]`)))
+    == "features.H.position.datums: must face along three different axes"
+  for name in ["E", "H", "Z"] {
+    expect refusal(positioned("[\"A\", \"B\", \"{name}\"]"))
+      == "features.H.position.datums: {name} isn't a plane with a datum"
+  }
+
+  expect refusal(positioned(`["A", "B", "C"]`, to: "[0, 0, 0]"))
+    == "features.H.position: from and to must differ"
+}

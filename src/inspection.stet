@@ -1,13 +1,18 @@
 // Makes one check for each tolerance on a drawing.
 import ./band { Contacts }
-import ./drawing { Characteristic, Drawing, Feature }
-import ./fitting { Attempt, Fit }
+import ./drawing { Characteristic, Drawing, Feature, Position }
+import ./fitting { Attempt, Fit, Fits }
+import ./frame { Frame, Reference }
 import ./length { Tolerance }
+import ./position { Displacement }
 import ./probe { Reading }
 import ./verdict { Verdict }
 
 // The points that are responsible for a deviation.
-pub type Evidence = flat(Contacts) | round(Contacts)
+pub type Evidence = flat(Contacts) | round(Contacts) | position(Placement)
+
+// Every point has a say in where an axis is, so `lines` has all of the feature's.
+pub data Placement { displacement: Displacement, lines: List<Int>, frame: Frame }
 
 pub data Deviation { nanometers: Int, evidence: Evidence }
 
@@ -21,17 +26,29 @@ pub fn inspect(drawing: Drawing, readings: [Reading], probe_radius: F64) -> List
   for name, feature in drawing.features {
     fit = fits.get(name) else panic("every feature has been tried")
     point_count = readings.count(reading => reading.feature == name)
-    findings.push(Findings { name, point_count, fit, checks: checks_of(feature, fit) })
+    checks = checks_of(feature, fit, drawing, fits, probe_radius)
+    findings.push(Findings { name, point_count, fit, checks })
   }
 
   findings
 }
 
-fn checks_of(feature: Feature, fit: Attempt<Fit>) -> List<Check> {
+fn checks_of(
+  feature: Feature,
+  fit: Attempt<Fit>,
+  part: Drawing,
+  fits: Fits,
+  probe_radius: F64,
+) -> List<Check> {
   var checks = List<Check>()
   if feature.form_tolerance() is some(tolerance) {
     characteristic = drawing.form_of(feature)
     checks.push(Check { characteristic, tolerance, outcome: form_deviation(fit) })
+  }
+
+  if feature.position() is some(wanted) {
+    outcome = position_deviation(wanted, fit, part, fits, probe_radius)
+    checks.push(Check { characteristic: :position, tolerance: wanted.tolerance, outcome })
   }
 
   checks
@@ -47,6 +64,48 @@ fn form_deviation(fit: Attempt<Fit>) -> Attempt<Deviation> {
     })
     :refused(refusal) => :refused(refusal)
   }
+}
+
+// The datums come first, so an unusable one is named even if the hole can't be fitted either.
+fn position_deviation(
+  wanted: Position,
+  fit: Attempt<Fit>,
+  part: Drawing,
+  fits: Fits,
+  probe_radius: F64,
+) -> Attempt<Deviation> {
+  datums = frame_of(wanted.datums, part, fits, probe_radius) catch refusal {
+    return :refused(refusal)
+  }
+
+  hole = match fit {
+    :done(:round(round)) => round
+    :done(:flat(_)) => panic("a plane has no position")
+    :refused(refusal) => return :refused(refusal)
+  }
+
+  displacement = position.measure(hole.axis, wanted, datums) catch problem {
+    return :refused(:no_verdict(problem))
+  }
+
+  lines = hole.band.points.map(point => point.line)
+  :done(Deviation {
+    nanometers: displacement.nanometers(),
+    evidence: :position(Placement { displacement, lines, frame: datums }),
+  })
+}
+
+fn frame_of(names: [Text; 3], part: Drawing, fits: Fits, probe_radius: F64) -> Frame {
+  primary = reference(names[0], part, fits)
+  secondary = reference(names[1], part, fits)
+  tertiary = reference(names[2], part, fits)
+  frame.build([primary, secondary, tertiary], probe_radius)
+}
+
+fn reference(name: Str, part: Drawing, fits: Fits) -> Reference {
+  (some(datum), :flat(face)) = (part.datum(name), fitting.reference(fits, name))
+    else panic("the drawing's datums were checked")
+  Reference { name, datum, face }
 }
 
 pub fn Check.verdict(self) -> Verdict {

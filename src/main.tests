@@ -130,3 +130,69 @@ test "circles and cylinders are corrected for the ball, and judged" with scenari
       """)
   })
 }
+
+// Six points on a face. `row` is a row's cells, with a and b for the two coordinates that vary.
+fn side(name: Str, row: Str) -> Text {
+  List
+    .filled_by(6, i => {
+      "{name},{row.replace("a", "{i % 3 * 8 - 8}").replace("b", "{i / 3 * 8 - 9}")}\n"
+    })
+    .join("")
+}
+
+// The hole is on the machine's z axis, 30.03 from face C and 39.96 from B, and 50 from D.
+const block: List<(Text, Text)> = [
+  ("A", side("A", "a,b,-11.5,0,0,-1")),
+  ("B", side("B", "a,-41.46,b,0,-1,0")),
+  ("C", side("C", "-31.53,a,b,-1,0,0")),
+  ("D", side("D", "51.5,a,b,1,0,0")),
+  ("left", oval("left", -2) + oval("left", -8)),
+  ("right", oval("right", -5)),
+]
+
+const block_drawing: Text = [
+  `"A": {"shape": "plane", "datum": {"facing": "-z"}, "flatness": 0.01}`,
+  `"B": {"shape": "plane", "datum": {"facing": "-y"}}`,
+  `"C": {"shape": "plane", "datum": {"facing": "-x"}}`,
+  `"D": {"shape": "plane", "datum": {"facing": "+x", "at": 80}}`,
+  `"left": {"shape": "cylinder", "cylindricity": 0.01, "position": {"tolerance": 0.1`,
+  `"datums": ["A", "B", "C"], "from": [30, 40, 0], "to": [30, 40, 10]}}`,
+  `"right": {"shape": "circle", "square_to": "A", "roundness": 0.01, "position": {"tolerance": 0.05`,
+  `"datums": ["A", "B", "D"], "from": [30, 40, 0], "to": [30, 40, 10]}}`,
+].join(",")
+
+fn check_block(without: Str) -> Text {
+  check(block_drawing, block.filter(each => each.0 != without).map(each => each.1).join("")).stdout
+}
+
+test "a position is measured from its own datums" with scenarios {
+  with_tool(() => {
+    expect check_block(without: "").contains("PASS        position 0.1000, tolerance 0.1000")
+    expect check_block(without: "").contains("""
+        FAIL        position 0.0800, tolerance 0.0500
+                    the center is off by x 0.0000, y -0.0400, z 0.0000
+                    fitted to: lines 42-49
+                    datum A set by: lines 2-7
+                    datum B set by: lines 8-13
+                    datum D set by: lines 20-25
+
+      Result: FAIL (4 passed, 1 failed, 0 without a verdict, 0 blocked)
+      """)
+  })
+}
+
+// In order: A's flatness, left's cylindricity and position, and right's roundness and position.
+fn verdicts_without(name: Str) -> Text {
+  headings = check_block(name).lines().filter(line => line.contains(", tolerance "))
+  headings.map(line => Text(line[..14].trim())).join(", ")
+}
+
+test "an unusable face blocks the checks that depend on it, and no others" with scenarios {
+  with_tool(() => {
+    expect verdicts_without("A") == "NO VERDICT, PASS, BLOCKED, BLOCKED, BLOCKED"
+    expect verdicts_without("B") == "PASS, PASS, BLOCKED, PASS, BLOCKED"
+    expect verdicts_without("C") == "PASS, PASS, BLOCKED, PASS, FAIL"
+    expect verdicts_without("D") == "PASS, PASS, PASS, PASS, BLOCKED"
+    expect verdicts_without("left") == "PASS, NO VERDICT, NO VERDICT, PASS, FAIL"
+  })
+}

@@ -1,7 +1,7 @@
 // Writes the findings for an inspector to read.
 import printf
 import ./fitting { Refusal }
-import ./inspection { Check, Evidence, Findings }
+import ./inspection { Check, Evidence, Findings, Placement }
 import ./length { Millimeters }
 import ./sampling { Problem }
 import ./verdict
@@ -70,7 +70,27 @@ fn describe_evidence(evidence: Evidence) -> List<Text> {
       "farthest from the axis: {list_lines(contacts.high)}",
       "nearest to the axis: {list_lines(contacts.low)}",
     ]
+    :position(placement) => describe_placement(placement)
   }
+}
+
+fn describe_placement(placement: Placement) -> List<Text> {
+  place = match placement.displacement.place {
+    :center => "the center"
+    :from_end => "the \"from\" end"
+    :to_end => "the \"to\" end"
+  }
+
+  offset = placement.displacement.offset
+  [
+    "{place} is off by x {signed(offset.x)}, y {signed(offset.y)}, z {signed(offset.z)}",
+    "fitted to: {list_lines(placement.lines)}",
+  ] + placement.frame.stops.map(stop => "datum {stop.name} set by: {list_lines(stop.lines)}")
+}
+
+fn signed(millimeters: F64) -> Text {
+  shown = length.rounded(millimeters)
+  if shown > 0 { "+{shown}" } else { "{shown}" }
 }
 
 fn describe_refusal(refusal: Refusal) -> Text {
