@@ -16,7 +16,20 @@ pub type Attempt<T> = done(T) | refused(Refusal)
 
 pub type Fits = Map<Text, Attempt<Fit>>
 
+pub spec fn is_unusable(fits: Fits, name: Str) -> Bool { fits.get(name) is some(:refused(_)) }
+
+pub spec fn has_all(attempt: Attempt<Fit>, points: [Point]) -> Bool {
+  match attempt {
+    :done(:flat(face)) => identical(face.points, points)
+    :done(:round(fitted)) => identical(fitted.band.points, points)
+    :refused(_) => true
+  }
+}
+
 pub fn fit_all(drawing: Drawing, readings: [Reading], probe_radius: F64) -> Fits {
+  // No point is dropped: a feature's band is made from all of its readings.
+  claim every name, attempt in result { has_all(attempt, probe.points_of(name, readings)) }
+
   var fits = Map<Text, Attempt<Fit>>()
 
   // Circles go last, since each needs the feature that it's square to.
@@ -32,6 +45,15 @@ pub fn fit_all(drawing: Drawing, readings: [Reading], probe_radius: F64) -> Fits
 }
 
 fn fit_feature(feature: Feature, points: [Point], fits: Fits, probe_radius: F64) -> Attempt<Fit> {
+  claim has_all(result, points)
+  claim if points.size < 6 or (feature is :cylinder(_) and points.size < 10) {
+    result is :refused(_)
+  }
+
+  claim if feature is :circle(circle) and is_unusable(fits, circle.square_to) {
+    result is :refused(:blocked(_, _))
+  }
+
   :done(match feature {
     :plane(_) => :flat(plane.fit(points))
     :cylinder(cylinder) => :round(round.fit_cylinder(points, cylinder.side, probe_radius))

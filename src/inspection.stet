@@ -21,6 +21,14 @@ pub data Check { characteristic: Characteristic, tolerance: Tolerance, outcome: 
 pub data Findings { name: Text, point_count: Int, fit: Attempt<Fit>, checks: List<Check> }
 
 pub fn inspect(drawing: Drawing, readings: [Reading], probe_radius: F64) -> List<Findings> {
+  claim every name, _ in drawing.features {
+    any each in result { each.name == name }
+  }
+
+  claim every each in result {
+    fitting.has_all(each.fit, probe.points_of(each.name, readings))
+  }
+
   fits = fitting.fit_all(drawing, readings, probe_radius)
   var findings = List<Findings>()
   for name, feature in drawing.features {
@@ -40,6 +48,24 @@ fn checks_of(
   fits: Fits,
   probe_radius: F64,
 ) -> List<Check> {
+  // Each tolerance gets its check.
+  claim if feature.form_tolerance() is some(tolerance) {
+    any check in result {
+      check.tolerance == tolerance and identical(check.outcome, form_deviation(fit))
+    }
+  }
+
+  claim if feature.position() is some(wanted) {
+    any check in result {
+      check.characteristic == :position and check.tolerance == wanted.tolerance
+    }
+  }
+
+  // Nothing about a feature is judged unless it could be fitted.
+  claim if fit is :refused(_) {
+    every check in result { check.outcome is :refused(_) }
+  }
+
   var checks = List<Check>()
   if feature.form_tolerance() is some(tolerance) {
     characteristic = drawing.form_of(feature)
@@ -55,6 +81,8 @@ fn checks_of(
 }
 
 fn form_deviation(fit: Attempt<Fit>) -> Attempt<Deviation> {
+  claim (result is :done(_)) == (fit is :done(_))
+
   match fit {
     :done(:flat(band)) =>
       :done(Deviation { nanometers: band.nanometers(), evidence: :flat(band.contacts()) })
@@ -74,6 +102,10 @@ fn position_deviation(
   fits: Fits,
   probe_radius: F64,
 ) -> Attempt<Deviation> {
+  claim if any name in wanted.datums { fitting.is_unusable(fits, name) } {
+    result is :refused(:blocked(_, _))
+  }
+
   datums = frame_of(wanted.datums, part, fits, probe_radius) catch refusal {
     return :refused(refusal)
   }
@@ -109,6 +141,11 @@ fn reference(name: Str, part: Drawing, fits: Fits) -> Reference {
 }
 
 pub fn Check.verdict(self) -> Verdict {
+  claim (result == :passed)
+    == (@outcome is :done(found) and found.nanometers <= @tolerance.units * 100)
+  claim (result == :failed)
+    == (@outcome is :done(found) and found.nanometers > @tolerance.units * 100)
+
   match @outcome {
     :done(deviation) => verdict.judge(deviation.nanometers, @tolerance)
     :refused(:no_verdict(_)) => :no_verdict
@@ -117,5 +154,9 @@ pub fn Check.verdict(self) -> Verdict {
 }
 
 pub fn verdicts(findings: [Findings]) -> List<Verdict> {
+  claim every feature in findings {
+    every check in feature.checks { result.has(check.verdict()) }
+  }
+
   findings.flat_map(feature => feature.checks.map(check => check.verdict()))
 }

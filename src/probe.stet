@@ -61,6 +61,13 @@ fn read_rows(text: Str, features: Set<Text>) -> List<Reading> {
 }
 
 pub fn points_of(feature: Str, readings: [Reading]) -> List<Point> {
+  claim result.size == readings.count(reading => reading.feature == feature)
+  claim every reading in readings {
+    if reading.feature == feature {
+      any point in result { identical(point, reading.point) }
+    }
+  }
+
   readings.filter(reading => reading.feature == feature).map(reading => reading.point)
 }
 
