@@ -126,9 +126,13 @@ const negligible_step = 1e-10
 
 // The Gauss-Newton method. A step that overshoots is halved until it helps.
 fn settle(start: Axis, points: [Point]) -> Axis {
+  longest = geometry.reach(start.middle, probe.centers(points))
   var axis = start, misfit = start.misfit(points)
   for _ in 0..max_steps {
     var step = best_step(axis, points) else break
+
+    // Nearly singular equations can ask for a tilt so large that the basis would collapse.
+    if step.max_abs_component() > longest { step = step * (longest / step.max_abs_component()) }
     while step.length() > negligible_step and not (axis.moved(step).misfit(points) < misfit) {
       step = step / 2.0
     }
