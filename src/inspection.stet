@@ -21,8 +21,21 @@ pub data Check { characteristic: Characteristic, tolerance: Tolerance, outcome: 
 pub data Findings { name: Text, point_count: Int, fit: Attempt<Fit>, checks: List<Check> }
 
 pub fn inspect(drawing: Drawing, readings: [Reading], probe_radius: F64) -> List<Findings> {
-  claim every name, _ in drawing.features {
-    any each in result { each.name == name }
+  // Every feature is reported with its checks, and is fitted to all of its points.
+  claim every name, feature in drawing.features {
+    any each in result {
+      each.name == name
+        and identical(
+          each.checks,
+          checks_of(
+            feature,
+            each.fit,
+            drawing,
+            fitting.fit_all(drawing, readings, probe_radius),
+            probe_radius,
+          ),
+        )
+    }
   }
 
   claim every each in result {
@@ -57,7 +70,8 @@ fn checks_of(
 
   claim if feature.position() is some(wanted) {
     any check in result {
-      check.characteristic == :position and check.tolerance == wanted.tolerance
+      check.tolerance == wanted.tolerance
+        and identical(check.outcome, position_deviation(wanted, fit, part, fits, probe_radius))
     }
   }
 
@@ -81,7 +95,13 @@ fn checks_of(
 }
 
 fn form_deviation(fit: Attempt<Fit>) -> Attempt<Deviation> {
-  claim (result is :done(_)) == (fit is :done(_))
+  claim match fit {
+    :done(:flat(band)) =>
+      result is :done(found) and found.nanometers == length.nanometers(band.high - band.low)
+    :done(:round(round)) => result is :done(found)
+      and found.nanometers == length.nanometers(round.band.high - round.band.low)
+    :refused(_) => result is :refused(_)
+  }
 
   match fit {
     :done(:flat(band)) =>
