@@ -21,3 +21,26 @@
 5. A part passes only if every tolerance on its drawing was judged and passed.
 6. A good part isn't rejected for how it was measured: bands are as narrow as the points allow, and
    neither the ball's size nor where the part sits on the machine changes a result.
+
+## Other rules
+- Distances are taken to the nearest nanometer, and a deviation is shown rounded up to 0.0001 mm. A
+  deviation that equals its tolerance passes. Angles are taken to the nearest degree.
+- Tolerances and the probe's radius have at most four decimals. Coordinates are within 100 m of 0.
+- Ball centers less than 0.1 mm apart count as one point, but all of them stay in the band.
+- A plane gets no verdict if its points' breadth is under 1 mm, or under 1% of their length.
+- A cylinder gets no verdict if its points span less than 1 mm of depth.
+- A feature gets no verdict if any point's direction is over 60° from the fitted surface's, or if
+  correcting a boss for the ball leaves no diameter.
+- A reference face needs the same points as any plane, even as the second or third datum.
+- A second or third datum that's over 5° from where the earlier ones put it blocks that position.
+  So does a part that mirrors the drawing.
+- A position gets no verdict if its axis is over 45° from the drawing's, or if the middle of its
+  points isn't between `from` and `to`.
+- A check is reported as blocked, if it is, even when its own feature couldn't be judged either.
+- A circle's points are seen along its axis, whatever their depths, so a taper adds to its roundness
+  unless they're probed at one depth.
+- The points responsible for a band are those within a nanometer of its limits.
+- A row that can't be read, or that names a feature that isn't on the drawing, is an error, and
+  there's no report. So is an unknown name in the drawing, or a drawing with no tolerance.
+- A feature with no rows has too few points. Extra columns are ignored, and so is the case of the
+  header.

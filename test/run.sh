@@ -23,3 +23,10 @@ expect_text err 'no such file or folder'
 
 expect_exit 0 "$PROGRAM" --help
 expect_text out usage
+
+# The example in README.md.
+example=$(dirname "$0")/../example
+expect_exit 1 "$PROGRAM" "$example/drawing.json" "$example/points.csv" --probe-radius 1.5
+expect_text out 'its points leave a gap of 210°'
+expect_text out 'FAIL        position 0.1376, tolerance 0.1000'
+expect_text out 'Result: FAIL (3 passed, 1 failed, 1 without a verdict, 0 blocked)'
