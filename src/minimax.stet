@@ -2,7 +2,6 @@
 // step. That's a linear program in six unknowns: the step's four parts, the lowest distance and the
 // highest. It's solved by the dual simplex method, which keeps six constraints tight and swaps in
 // the one that's broken worst until none is.
-import arrays
 import vectors { Vec4, vec4 }
 import ./linear
 
@@ -36,7 +35,7 @@ pub fn narrowest(rows: [Row], limit: F64) -> Solution? {
 
   var tight = first_constraints(rows[0], limit)
   for _ in 0..max_swaps {
-    unknowns = try linear.solve(arrays.map(tight, c => c.normal), arrays.map(tight, c => c.bound))
+    unknowns = try corner(tight)
     entering = most_broken(rows, limit, unknowns)
       else return Solution { step: step_of(unknowns), width: unknowns[5] - unknowns[4] }
 
@@ -45,6 +44,17 @@ pub fn narrowest(rows: [Row], limit: F64) -> Solution? {
   }
 
   none
+}
+
+// Where all six constraints are just met.
+fn corner(tight: [Constraint; 6]) -> Unknowns? {
+  var normals = [[0.0; 6]; 6], bounds = [0.0; 6]
+  for i, constraint in tight {
+    normals[i] = constraint.normal
+    bounds[i] = constraint.bound
+  }
+
+  linear.solve(normals, bounds)
 }
 
 fn step_of(unknowns: Unknowns) -> Step { vec4(unknowns[0], unknowns[1], unknowns[2], unknowns[3]) }
@@ -107,7 +117,8 @@ fn find_leaving(tight: [Constraint; 6], entering: Constraint) -> Int? {
     for k in 0..6 { columns[k][i] = constraint.normal[k] }
   }
 
-  weights = try linear.solve(columns, arrays.map(cost, each => -each))
+  var weights = try linear.solve(columns, cost)
+  for edit weight in weights { weight = -weight }
   rates = try linear.solve(columns, entering.normal)
   var leaving: Int? = none, soonest = F64.infinity()
   for i, rate in rates {
