@@ -196,3 +196,119 @@ test "an unusable face blocks the checks that depend on it, and no others" with 
     expect verdicts_without("left") == "PASS, NO VERDICT, NO VERDICT, PASS, FAIL"
   })
 }
+
+// A housing whose faces are probed on a regular grid. These are the ball's heights under face A.
+fn housing_bottom(heights: [F64; 8] = [-1.5; 8]) -> Text {
+  xs = [5, 40, 80, 115]
+  List.filled_by(8, i => "A,{xs[i / 2]},{5 + i % 2 * 70},{heights[i]},0,0,-1\n").join("")
+}
+
+fn housing_sides() -> Text {
+  front = List.filled_by(6, i => "B,{10 + i / 2 * 50},-1.5,{5 + i % 2 * 20},0,-1,0\n")
+  left = List.filled_by(6, i => "C,-1.5,{10 + i / 2 * 30},{5 + i % 2 * 20},-1,0,0\n")
+  (front + left).join("")
+}
+
+// The first `count` of eight touches around a center, with the ball 10 mm out.
+fn bore_ring(x: F64, y: F64, z: F64, count: Size = 8) -> Text {
+  places = [(10, 0), (6, 8), (0, 10), (-8, 6), (-10, 0), (-6, -8), (0, -10), (8, -6)]
+  places[..count].map(((a, b)) => "bore,{x + F64(a)},{y + F64(b)},{z},{-a},{-b},0\n").join("")
+}
+
+// Face B is low and high in its middle column, so its narrowest band can swing either way.
+fn twisted_housing() -> Text {
+  sides =
+    housing_sides().replace("B,60,-1.5,5", "B,60,-1.49,5").replace("B,60,-1.5,25", "B,60,-1.51,25")
+  housing_bottom() + sides + bore_ring(99.99, 60.01, 8.0)
+}
+
+// The same touches, turned 10° on the table and rounded as a machine would write them.
+const turned_housing = """
+  A,4.0558,5.7923,-1.5,0,0,-1
+  A,-8.0996,74.7288,-1.5,0,0,-1
+  A,38.5241,11.87,-1.5,0,0,-1
+  A,26.3687,80.8065,-1.5,0,0,-1
+  A,77.9164,18.8159,-1.5,0,0,-1
+  A,65.761,87.7524,-1.5,0,0,-1
+  A,112.3847,24.8936,-1.5,0,0,-1
+  A,100.2293,93.8301,-1.5,0,0,-1
+  B,10.1085,0.2593,5,0.174,-0.985,0
+  B,10.1085,0.2593,25,0.174,-0.985,0
+  B,59.3472,8.9515,5,0.174,-0.985,0
+  B,59.3507,8.9318,25,0.174,-0.985,0
+  B,108.5893,17.6241,5,0.174,-0.985,0
+  B,108.5893,17.6241,25,0.174,-0.985,0
+  C,-3.2137,9.5876,5,-0.985,-0.174,0
+  C,-3.2137,9.5876,25,-0.985,-0.174,0
+  C,-8.4231,39.1318,5,-0.985,-0.174,0
+  C,-8.4231,39.1318,25,-0.985,-0.174,0
+  C,-13.6326,68.6761,5,-0.985,-0.174,0
+  C,-13.6326,68.6761,25,-0.985,-0.174,0
+  bore,97.8984,78.1979,8,-0.985,-0.174,0
+  bore,92.57,85.3817,8,-0.452,-0.892,0
+  bore,86.3138,86.3095,8,0.174,-0.985,0
+  bore,79.1299,80.9811,8,0.892,-0.452,0
+  bore,78.2022,74.7249,8,0.985,0.174,0
+  bore,83.5306,67.541,8,0.452,0.892,0
+  bore,89.7868,66.6133,8,-0.174,0.985,0
+  bore,96.9707,71.9417,8,-0.892,0.452,0
+
+  """
+
+fn check_housing(bore_shape: Str, rows: Str) -> CommandResult {
+  features = [
+    `"A": {"shape": "plane", "datum": {"facing": "-z"}}`,
+    `"B": {"shape": "plane", "datum": {"facing": "-y"}}`,
+    `"C": {"shape": "plane", "datum": {"facing": "-x"}}`,
+    `"bore": {"position": {"tolerance": 0.05, "datums": ["A", "B", "C"]`,
+    `"from": [100, 60, 0], "to": [100, 60, 30]}`,
+    bore_shape,
+  ]
+
+  check(features.join(",") + "}", rows)
+}
+
+test "a position doesn't jump if the part is turned, or a face is touched to one side"
+    with scenarios {
+  with_tool(() => {
+    (rows, diameter, left_lines): (Text, Str, Str) = each(
+      (twisted_housing(), "23.0000", "16-21"),
+      (turned_housing, "23.0001", "20, 21"),
+      (twisted_housing().replace("B,60,-1.49", "B,59.999,-1.49"), "23.0000", "16-21"),
+      (twisted_housing().replace("B,60,-1.49", "B,60.001,-1.49"), "23.0000", "16-21"),
+    )
+
+    outcome = check_housing(`"shape": "circle", "square_to": "A"`, rows)
+    expect outcome.exit_code == 0
+    expect outcome.stdout.contains("""
+      bore: 8 points, diameter {diameter}
+        PASS        position 0.0448, tolerance 0.0500
+                    the center is off by x -0.0100, y +0.0200, z 0.0000
+                    fitted to: lines 22-29
+                    datum A set by: lines 2-9
+                    datum B set by: line 13
+                    datum C set by: lines {left_lines}
+
+      """)
+  })
+}
+
+test "a rough first datum rests on its highest point, and doesn't rock" with scenarios {
+  with_tool(() => {
+    bottom = housing_bottom([-1.5, -1.51, -1.52, -1.51, -1.5, -1.51, -1.5, -1.51])
+    bore = bore_ring(100.01, 60.018, 4.0) + bore_ring(100.01, 60.018, 26.0)
+    rows = bottom.replace("A,40,5,", "A,40,5.001,") + housing_sides() + bore
+    outcome = check_housing(`"shape": "cylinder"`, rows)
+    expect outcome.exit_code == 0
+    expect outcome.stdout.contains("""
+      bore: 16 points, diameter 23.0000
+        PASS        position 0.0443, tolerance 0.0500
+                    the "from" end is off by x +0.0099, y +0.0198, z 0.0000
+                    fitted to: lines 22-37
+                    datum A set by: line 4
+                    datum B set by: lines 11, 13, 15
+                    datum C set by: lines 16, 18, 20
+
+      """)
+  })
+}

@@ -27,6 +27,42 @@ expect_text out usage
 # The example in README.md.
 example=$(dirname "$0")/../example
 expect_exit 1 "$PROGRAM" "$example/drawing.json" "$example/points.csv" --probe-radius 1.5
-expect_text out 'its points leave a gap of 210°'
-expect_text out 'FAIL        position 0.1376, tolerance 0.1000'
-expect_text out 'Result: FAIL (3 passed, 1 failed, 1 without a verdict, 0 blocked)'
+diff - out <<'REPORT'
+Part: Pump housing
+Probe radius: 1.5000
+Lengths are in mm. Lines are those of the points file.
+
+A: 8 points
+  PASS        flatness 0.0061, tolerance 0.0200
+              highest: lines 4, 8
+              lowest: lines 2, 6
+
+B: 6 points
+
+C: 6 points
+
+bore: 16 points, diameter 40.0093
+  PASS        cylindricity 0.0052, tolerance 0.0150
+              farthest from the axis: lines 27, 33, 37
+              nearest to the axis: lines 26, 29, 34
+  PASS        position 0.0331, tolerance 0.0500
+              the "to" end is off by x +0.0165, y -0.0005, z 0.0000
+              fitted to: lines 22-37
+              datum A set by: line 4
+              datum B set by: line 10
+              datum C set by: line 17
+
+seal: 6 points
+  NO VERDICT  roundness, tolerance 0.0100
+              its points leave a gap of 210°, and 90° is the most allowed
+
+dowel: 6 points, diameter 8.0069
+  FAIL        position 0.1377, tolerance 0.1000
+              the center is off by x +0.0630, y -0.0277, z 0.0000
+              fitted to: lines 44-49
+              datum A set by: line 4
+              datum B set by: line 10
+              datum C set by: line 17
+
+Result: FAIL (3 passed, 1 failed, 1 without a verdict, 0 blocked)
+REPORT
