@@ -1,0 +1,107 @@
+// Inspects the same part twice, and compares what an inspector would read.
+import random
+import vectors { vec3 }
+import ./geometry { Vector }
+import ./probe { Point }
+import ./samples { Pose, between }
+
+const ball = 1.5
+
+// The holes have their datums in different orders, so that each face takes more than one role.
+const housing_drawing: Text = [
+  `{"part": "Housing"`,
+  `"features": {"A": {"shape": "plane", "flatness": 0.01, "datum": {"facing": "-z"}}`,
+  `"B": {"shape": "plane", "flatness": 0.01, "datum": {"facing": "-y"}}`,
+  `"C": {"shape": "plane", "flatness": 0.01, "datum": {"facing": "-x"}}`,
+  `"bore": {"shape": "cylinder", "cylindricity": 0.01, "position": {"tolerance": 0.05`,
+  `"datums": ["A", "B", "C"], "from": [100, 60, 0], "to": [100, 60, 30]}}`,
+  `"seat": {"shape": "circle", "square_to": "A", "roundness": 0.01, "position": {"tolerance": 0.05`,
+  `"datums": ["C", "A", "B"], "from": [100, 60, 0], "to": [100, 60, 30]}}}}`,
+].join(",")
+
+type Part = Map<Text, List<Point>>
+
+fn inspect_in(pose: Pose, part: Part) -> List<Findings> {
+  var readings = List<Reading>()
+  for feature, points in part {
+    for point in pose.place(points) { readings.push(Reading { feature, point }) }
+  }
+
+  inspect(drawing.read(housing_drawing), readings, ball)
+}
+
+// A regular grid on the face that has these two edges.
+fn gridded_face(edit rng: random.Rng, along: Vector, across: Vector) -> List<Point> {
+  (columns, rows) = (rng.between(3, 5), rng.between(2, 3))
+  outward = along.cross(across).normalize_or_zero()
+  samples.numbered(List.filled_by(columns * rows, i => {
+    (a, b) = (F64(i % columns) / F64(columns - 1), F64(i / columns) / F64(rows - 1))
+    (along * a + across * b + outward * ball, outward)
+  }))
+}
+
+// Evenly spaced rings of eight touches.
+fn ringed_hole(rings: Size, radius: F64) -> List<Point> {
+  touches = List
+    .filled_by(rings, i => 4.0 + 22.0 * F64(i) / F64(rings - 1))
+    .flat_map(height => samples.ring(8, radius, height))
+  samples.in_hole(touches)
+    .map(point => Point { ..point, center: point.center + vec3(100.0, 60.0, 0.0) })
+}
+
+// Every surface is rough by up to 0.005 mm. Heights that come in steps make the most ties.
+fn rough_housing(edit rng: random.Rng) -> Part {
+  (x, y, z) = (vec3(120.0, 0.0, 0.0), vec3(0.0, 80.0, 0.0), vec3(0.0, 0.0, 30.0))
+  var part = Map<Text, List<Point>>()
+  part["A"] = gridded_face(edit rng, y, x)
+  part["B"] = gridded_face(edit rng, x, z)
+  part["C"] = gridded_face(edit rng, z, y)
+  part["bore"] = ringed_hole(rng.between(2, 5), 10.0)
+  part["seat"] = ringed_hole(2, 14.0)
+
+  is_stepped = rng.chance(0.5)
+  for _, edit points in part {
+    for edit point in points {
+      height = if is_stepped { F64(rng.between(-1, 1)) } else { between(edit rng, -1.0, 1.0) }
+      point.center += point.outward * height * 0.005
+    }
+  }
+
+  part
+}
+
+fn expect_alike(first: [Findings], second: [Findings], nanometers: Int) {
+  others = second.flat_map(feature => feature.checks)
+  for i, check in first.flat_map(feature => feature.checks) {
+    match check.outcome {
+      :done(found) => expect others[i].outcome is :done(other)
+        and (found.nanometers - other.nanometers).abs() <= nanometers
+      :refused(refusal) => expect others[i].outcome is :refused(other) and other == refusal
+    }
+  }
+}
+
+test "a rough housing gets the same results, however it sits" (seed: u32) {
+  var rng = random.new(seed)
+  part = rough_housing(edit rng)
+  first = inspect_in(samples.any_pose(edit rng), part)
+  expect verdicts(first).all(each => each is :passed | :failed)
+  for _ in 0..4 {
+    expect_alike(first, inspect_in(samples.any_pose(edit rng), part), nanometers: 1)
+  }
+}
+
+test "touching a face a few microns to one side doesn't make a result jump" (seed: u32) {
+  var rng = random.new(seed), part = rough_housing(edit rng)
+  pose = samples.any_pose(edit rng)
+  first = inspect_in(pose, part)
+  for name in ["A", "B", "C"] {
+    edit points = part.get(name) else panic("the housing has three faces")
+    for edit point in points {
+      point.center += samples.any_vector(edit rng).cross(point.outward).normalize_or_zero() * 0.003
+    }
+  }
+
+  // That's a fifth of the report's last place.
+  expect_alike(first, inspect_in(pose, part), nanometers: 20)
+}
