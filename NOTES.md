@@ -1,17 +1,7 @@
 # Notes
 
 ## Open questions
-- **How few points are too few, and how little of a circle is too little?** SPEC.md gives no
-  numbers. A plane or a circle needs 6 points and a cylinder 10, which is twice what the shape would
-  fit exactly, and no gap around a circle may be over 90°. So a half bore never gets a verdict.
-- **Is a reference face that fails its own flatness unusable?** Here it isn't. It still locates the
-  part, as it would on a surface plate, and the part fails anyway. Unusable means that its points
-  can't be fitted, or that it isn't square to the other faces.
-- **What is the roundness of a cylinder?** A band has to enclose all of a feature's points, and for
-  a cylinder that band is its cylindricity, so the drawing calls it that. To judge the roundness of
-  one section of a bore, list that section as a circle.
-- **Where is a hole?** At its least-squares axis, whatever its size. There's no bonus tolerance for
-  material condition, and diameters are reported but not judged.
+None.
 
 ## Rules that must always hold
 1. Every band that's reported encloses all of its feature's points. No point is ever dropped.
@@ -20,17 +10,30 @@
 4. An unusable reference face blocks every check that depends on it, and no other.
 5. A part passes only if every tolerance on its drawing was judged and passed.
 6. A good part isn't rejected for how it was measured: bands are as narrow as the points allow, and
-   neither the ball's size nor where the part sits on the machine changes a result.
+   the ball's size changes no result.
+7. Turning or shifting a part on the machine changes no figure beyond rounding, and no verdict that
+   isn't within rounding of its limit. That includes rough faces probed on a regular grid, and
+   evenly spaced rings.
+8. Touching a reference face a few microns to one side, at the same height, doesn't make a position
+   jump.
 
 ## Other rules
+- A plane or a circle needs 6 points and a cylinder 10, and no gap around a circle may be over 90°.
+  So a half bore never gets a verdict.
+- A reference face that fails its own flatness still locates the part. It's only unusable if its
+  points can't be fitted, or it isn't square to the other faces.
+- A cylinder's band is its cylindricity. To judge the roundness of one section of a bore, list that
+  section as a circle.
+- A hole is at its least-squares axis, whatever its size. There's no bonus tolerance for material
+  condition, and diameters are reported but not judged.
 - Distances are taken to the nearest nanometer, and a deviation is shown rounded up to 0.0001 mm. A
   deviation that equals its tolerance passes. Angles are taken to the nearest degree.
 - Tolerances and the probe's radius have at most four decimals. Coordinates are within 100 m of 0.
 - Ball centers less than 0.1 mm apart count as one point, but all of them stay in the band.
 - A plane gets no verdict if its points' breadth is under 1 mm, or under 1% of their length.
 - A cylinder gets no verdict if its points span less than 1 mm of depth.
-- A feature gets no verdict if any point's direction is over 60° from the fitted surface's, or if
-  correcting a boss for the ball leaves no diameter.
+- A feature gets no verdict if any point's direction is over 60° from the least-squares surface's,
+  or if correcting a boss for the ball leaves no diameter.
 - A reference face needs the same points as any plane, even as the second or third datum.
 - A second or third datum that's over 5° from where the earlier ones put it blocks that position.
   So does a part that mirrors the drawing.

@@ -15,11 +15,11 @@ points file. It ends like this:
                   its points leave a gap of 210°, and 90° is the most allowed
 
     dowel: 6 points, diameter 8.0069
-      FAIL        position 0.1376, tolerance 0.1000
+      FAIL        position 0.1377, tolerance 0.1000
                   the center is off by x +0.0630, y -0.0277, z 0.0000
                   fitted to: lines 44-49
-                  datum A set by: lines 2, 4, 6, 8
-                  datum B set by: lines 10-12
+                  datum A set by: line 4
+                  datum B set by: line 10
                   datum C set by: line 17
 
     Result: FAIL (3 passed, 1 failed, 1 without a verdict, 0 blocked)
@@ -50,8 +50,14 @@ A JSON file like [example/drawing.json](example/drawing.json), which names each 
 
 ## How it measures
 - **Form** is the width of the narrowest band that holds all of the points (the minimum zone).
-- **The frame** comes from the outer limit of each datum's band. The second datum is held square to
-  the first, and the third to both.
+- **The frame** is three planes that are square to each other.
+  - The first has the direction of its face's least-squares plane, with distances taken square to
+    the plane. The second has that of the least-squares plane among those that are square to the
+    first. The third is square to both.
+  - Each is moved out of the material until it touches its face's highest point, and is corrected
+    for the ball. `datum A set by:` lists the points that it touches, to a nanometer.
+  - A face's own least-squares direction also serves for `square_to`, and to tell whether it's over
+    5° out of square.
 - **Position** is twice the distance from the intended axis to the least-squares one. A circle is
   judged at its center. A cylinder's axis is extended to `from` and `to`, and the worse end counts.
 - **There's no verdict** without 6 separate points, or 10 for a cylinder, or with a gap of over 90°

@@ -17,7 +17,10 @@ pub trait Shape: Plain {
 // around one axis. It's measured at the ball's centers. Correcting for the ball moves both limits
 // by its radius, which leaves the width as it is.
 pub type Band<S: Shape> {
-  pub readonly shape: S,
+  // This is private because many shapes may give an equally narrow band. Which one is found depends
+  // on how the part sits, so nothing may take a direction or a place from it.
+  shape: S,
+
   pub readonly points: List<Point>,
   pub readonly low: F64,
   pub readonly high: F64,
@@ -102,8 +105,6 @@ pub fn Band.width(self) -> F64 { @high - @low }
 pub fn Band.nanometers(self) -> Int { length.nanometers(@width()) }
 
 pub fn Band.contacts(self) -> Contacts { Contacts { low: @lines_at(@low), high: @lines_at(@high) } }
-
-pub fn Contacts.both(self) -> List<Int> { Set.of(@low + @high).keys().sorted() }
 
 fn Band.lines_at(self, limit: F64) -> List<Int> {
   @points

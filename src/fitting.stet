@@ -1,13 +1,12 @@
 // Fits every feature on a drawing, or says why it can't be judged.
-import ./band { Band }
 import ./drawing { Drawing, Feature }
 import ./geometry { Vector }
-import ./plane { Plane }
+import ./plane { Flat }
 import ./probe { Point, Reading }
 import ./round { Round }
 import ./sampling { Problem }
 
-pub type Fit = flat(Band<Plane>) | round(Round)
+pub type Fit = flat(Flat) | round(Round)
 
 // Why there's nothing to judge.
 pub type Refusal = no_verdict(Problem) | blocked(reference: Text, Problem)
@@ -20,7 +19,7 @@ pub spec fn is_unusable(fits: Fits, name: Str) -> Bool { fits.get(name) is some(
 
 pub spec fn has_all(attempt: Attempt<Fit>, points: [Point]) -> Bool {
   match attempt {
-    :done(:flat(face)) => identical(face.points, points)
+    :done(:flat(face)) => identical(face.band.points, points)
     :done(:round(fitted)) => identical(fitted.band.points, points)
     :refused(_) => true
   }
@@ -80,7 +79,7 @@ pub fn reference(fits: Fits, name: Str) -> read Fit {
 
 fn Fit.direction(self) -> Vector {
   match self {
-    :flat(face) => face.shape.basis.w
+    :flat(face) => face.normal()
     :round(fitted) => fitted.axis.basis.w
   }
 }

@@ -18,7 +18,7 @@ const shapes: List<Feature> = [
 
 fn width(attempt: Attempt<Fit>) -> F64? {
   match attempt {
-    :done(:flat(face)) => face.width()
+    :done(:flat(face)) => face.band.width()
     :done(:round(fitted)) => fitted.band.width()
     :refused(_) => none
   }

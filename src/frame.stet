@@ -1,13 +1,14 @@
-// Builds the drawing's coordinates from three reference faces, as if the part were laid on a
-// surface plate, pushed against a rail, and slid up to a stop.
-import ./band { Band }
+// Builds the drawing's coordinates from three reference faces. Least squares gives each datum's
+// plane its direction, and the face's highest point gives its place.
+import ./band
 import ./drawing { Datum }
 import ./fitting { Refusal }
 import ./geometry { Basis, Vector }
-import ./plane { Plane }
+import ./plane { Flat, Plane }
+import ./probe
 import ./sampling
 
-pub data Reference { name: Text, datum: Datum, face: Band<Plane> }
+pub data Reference { name: Text, datum: Datum, face: Flat }
 
 // A plane that touches a reference face from outside.
 pub data Stop {
@@ -15,7 +16,7 @@ pub data Stop {
   datum: Datum,
   normal: Vector,
   height: F64,       // along the normal, from the machine's origin
-  lines: List<Int>,  // the points that set it
+  lines: List<Int>,  // the points that it touches
 }
 
 pub data Frame { stops: [Stop; 3] }
@@ -23,28 +24,23 @@ pub data Frame { stops: [Stop; 3] }
 // The three datums have to face along different axes. Fails with a `Refusal`.
 pub fn build(references: [Reference; 3], probe_radius: F64) -> Frame {
   [primary, secondary, tertiary] = references
-  first = primary.face.shape.basis.w
+  first = primary.face.normal()
 
   // The second plane is square to the first, and can only swing about the first's normal.
-  measured = secondary.face.shape
-  check_square(secondary, (geometry.degrees_between(first, measured.basis.w) - 90.0).abs())
-  hinged = Plane { ..measured, basis: Basis.of(first, measured.basis.w), is_hinged: true }
-  rail = band.narrowest(hinged, secondary.face.points)
+  measured = secondary.face.normal()
+  check_square(secondary, (geometry.degrees_between(first, measured) - 90.0).abs())
+  second = geometry.hinged_normal(probe.centers(secondary.face.band.points), first, measured)
 
   // The third is square to both. If its face points the other way, the part mirrors the drawing.
   handedness = primary.datum.normal().cross(secondary.datum.normal()).dot(tertiary.datum.normal())
-  third = first.cross(rail.shape.basis.w) * handedness
-  check_square(tertiary, geometry.degrees_between(third, tertiary.face.shape.basis.w))
-  end = band.around(
-    Plane { ..tertiary.face.shape, basis: Basis.around(third) },
-    tertiary.face.points,
-  )
+  third = first.cross(second) * handedness
+  check_square(tertiary, geometry.degrees_between(third, tertiary.face.normal()))
 
   Frame {
     stops: [
-      primary.stop(primary.face, primary.face.contacts().both(), probe_radius),
-      secondary.stop(rail, rail.contacts().both(), probe_radius),
-      tertiary.stop(end, end.contacts().high, probe_radius),
+      primary.stop(first, probe_radius),
+      secondary.stop(second, probe_radius),
+      tertiary.stop(third, probe_radius),
     ],
   }
 }
@@ -57,10 +53,10 @@ fn check_square(reference: Reference, degrees_off: F64) {
 }
 
 // The band's outer limit runs through the ball's center, so the surface is one radius below it.
-fn Reference.stop(self, touched: Band<Plane>, take lines: List<Int>, probe_radius: F64) -> Stop {
-  normal = touched.shape.basis.w
-  height = touched.shape.origin.dot(normal) + touched.high - probe_radius
-  Stop { name: @name, datum: @datum, normal, height, lines }
+fn Reference.stop(self, normal: Vector, probe_radius: F64) -> Stop {
+  touched = band.around(Plane { ..@face.plane, basis: Basis.around(normal) }, @face.band.points)
+  height = @face.plane.origin.dot(normal) + touched.high - probe_radius
+  Stop { name: @name, datum: @datum, normal, height, lines: touched.contacts().high }
 }
 
 // Converts a position from the machine's coordinates to the drawing's.

@@ -49,7 +49,57 @@ test "the part rests on its high points" {
   dent = [0.0, 0.0, 0.0, 0.0, -0.03, 0.0, 0.0, 0.0, 0.0]
   frame = corner(touches(bottom, bump), touches(front, dent), touches(left, bump))
   expect (frame.locate(vec3(5.0, 6.0, 7.0)) - vec3(5.02, 6.0, 7.02)).length() < 1e-8
+  expect frame.stops[0].lines == [5]
+  expect frame.stops[1].lines == [1, 2, 3, 4, 6, 7, 8, 9]
   expect frame.stops[2].lines == [5]
+}
+
+// The sum of the squared distances from the best plane that has this normal.
+fn squares(points: [Point], normal: Vector) -> F64 {
+  middle = geometry.centroid(probe.centers(points))
+  var total = 0.0
+  for point in points {
+    total += (point.center - middle).dot(geometry.unit(normal)).powi(2)
+  }
+
+  total
+}
+
+// Touches off the grid, on a rough face that leans by up to about 1°.
+fn rough_touches(edit rng: random.Rng, datum: Datum) -> List<Point> {
+  lean = samples.any_vector(edit rng).normalize_or_zero() * 0.02
+  var points = touches(datum)
+  for edit point in points {
+    point.center += samples.any_vector(edit rng).cross(point.outward) * 3.0
+    point.center += point.outward * (point.center.dot(lean) + rng.float() * 0.1)
+  }
+
+  points
+}
+
+test "each datum's plane has its least-squares direction, and touches its highest point" (
+  seed: u32,
+) {
+  var rng = random.new(seed)
+  pose = samples.any_pose(edit rng)
+  faces = [bottom, front, left].map(datum => pose.place(rough_touches(edit rng, datum)))
+  frame = corner(faces[0], faces[1], faces[2])
+  [first, second, third] = frame.stops.map(stop => stop.normal) else panic("three")
+  expect vec3(first.dot(second), first.dot(third), second.dot(third)).length() < 1e-12
+  for turn in [-1e-7, 1e-7] {
+    expect squares(faces[0], first) < squares(faces[0], first + second * turn)
+    expect squares(faces[0], first) < squares(faces[0], first + third * turn)
+    expect squares(faces[1], second) < squares(faces[1], second + third * turn)
+  }
+
+  for i, stop in frame.stops {
+    expect not stop.lines.is_empty()
+    for point in faces[i] {
+      clearance = stop.height - (point.center.dot(stop.normal) - ball)
+      expect point.outward.dot(stop.normal) > 0.99 and clearance > -1e-9
+      expect stop.lines.has(point.line) == (clearance <= 1e-6)
+    }
+  }
 }
 
 // Two rows of touches on the front, at z = 0 and z = 10.

@@ -49,7 +49,7 @@ pub fn Basis.coordinates(self, vector: Vector) -> Vector {
   vec3(vector.dot(@u), vector.dot(@v), vector.dot(@w))
 }
 
-// Leans `w` toward `u` and `v` by these slopes. If `toward_v` is 0, `v` stays as it is.
+// Leans `w` toward `u` and `v` by these slopes.
 pub fn Basis.tilted(self, toward_u: F64, toward_v: F64) -> Basis {
   w = unit(@w + @u * toward_u + @v * toward_v)
   Basis.of(@v - w * @v.dot(w), w)
@@ -58,25 +58,42 @@ pub fn Basis.tilted(self, toward_u: F64, toward_v: F64) -> Basis {
 // The positions spread most along `u` and least along `w`, so `w` is the normal of their
 // least-squares plane.
 pub fn principal_axes(positions: [Vector]) -> Basis {
-  center = centroid(positions)
-  offsets = positions.map(position => position - center)
+  offsets = centered(positions)
   var axes = [vec3(1.0, 0.0, 0.0), vec3(0.0, 1.0, 0.0), vec3(0.0, 0.0, 1.0)]
 
   // Jacobi's method turns each pair of axes until the offsets along them are uncorrelated. It
   // doubles its correct digits in each sweep.
   for _ in 0..8 {
     for (i, j) in [(0, 1), (0, 2), (1, 2)] {
-      a = axes[i]
-      b = axes[j]
-      difference = moment(offsets, a, a) - moment(offsets, b, b)
-      angle = ((2.0 * moment(offsets, a, b)).atan2(difference)) / 2.0
-      axes[i] = a * angle.cos() + b * angle.sin()
-      axes[j] = b * angle.cos() - a * angle.sin()
+      (wide, narrow) = uncorrelate(offsets, axes[i], axes[j])
+      axes[i] = wide
+      axes[j] = narrow
     }
   }
 
   axes.sort_by(axis => moment(offsets, axis, axis))
   Basis.of(axes[1], axes[0])
+}
+
+// The normal of the positions' least-squares plane, among the planes that contain `hinge`. It's on
+// the same side as `roughly`, which can't run along the hinge.
+pub fn hinged_normal(positions: [Vector], hinge: Vector, roughly: Vector) -> Vector {
+  start = Basis.of(hinge, roughly)
+  (_, normal) = uncorrelate(centered(positions), start.u, start.w)
+  normal
+}
+
+fn centered(positions: [Vector]) -> List<Vector> {
+  center = centroid(positions)
+  positions.map(position => position - center)
+}
+
+// Turns two square directions in their own plane, by at most 90°, until the offsets spread most
+// along the first and least along the second.
+fn uncorrelate(offsets: [Vector], a: Vector, b: Vector) -> (Vector, Vector) {
+  difference = moment(offsets, a, a) - moment(offsets, b, b)
+  angle = ((2.0 * moment(offsets, a, b)).atan2(difference)) / 2.0
+  (a * angle.cos() + b * angle.sin(), b * angle.cos() - a * angle.sin())
 }
 
 fn moment(offsets: [Vector], a: Vector, b: Vector) -> F64 {

@@ -96,16 +96,16 @@ fn checks_of(
 
 fn form_deviation(fit: Attempt<Fit>) -> Attempt<Deviation> {
   claim match fit {
-    :done(:flat(band)) =>
-      result is :done(found) and found.nanometers == length.nanometers(band.high - band.low)
+    :done(:flat(face)) => result is :done(found)
+      and found.nanometers == length.nanometers(face.band.high - face.band.low)
     :done(:round(round)) => result is :done(found)
       and found.nanometers == length.nanometers(round.band.high - round.band.low)
     :refused(_) => result is :refused(_)
   }
 
   match fit {
-    :done(:flat(band)) =>
-      :done(Deviation { nanometers: band.nanometers(), evidence: :flat(band.contacts()) })
+    :done(:flat(face)) =>
+      :done(Deviation { nanometers: face.band.nanometers(), evidence: :flat(face.band.contacts()) })
     :done(:round(round)) => :done(Deviation {
       nanometers: round.band.nanometers(),
       evidence: :round(round.band.contacts()),

@@ -9,8 +9,6 @@ pub data Plane {
   origin: Vector,
   basis: Basis,  // `w` is the normal, and points out of the material.
   reach: F64,    // A step lifts the plane by its own size at this distance from the origin.
-
-  is_hinged: Bool = false,  // It can only turn about `v`.
 }
 
 pub Plane is Shape {
@@ -18,18 +16,23 @@ pub Plane is Shape {
 
   fn slope(self, position: Vector) -> Step {
     lever = @basis.coordinates(position - @origin) / @reach
-    vec4(lever.x, if @is_hinged { 0.0 } else { lever.y }, 0.0, 0.0)
+    vec4(lever.x, lever.y, 0.0, 0.0)
   }
 
   fn moved(self, step: Step) -> Plane {
-    toward_v = if @is_hinged { 0.0 } else { step.y / @reach }
-    Plane { ..self, basis: @basis.tilted(step.x / @reach, toward_v) }
+    Plane { ..self, basis: @basis.tilted(step.x / @reach, step.y / @reach) }
   }
 }
 
-// Finds the closest two parallel planes that hold the points. Fails with a `sampling.Problem`.
-pub fn fit(points: [Point]) -> Band<Plane> {
-  claim if succeeds { identical(result.points, points) and points.size >= 6 }
+// The plane comes from least squares, and the band is the closest two parallel planes that hold the
+// points.
+pub data Flat { plane: Plane, band: Band<Plane> }
+
+pub fn Flat.normal(self) -> Vector { @plane.basis.w }
+
+// Fails with a `sampling.Problem`.
+pub fn fit(points: [Point]) -> Flat {
+  claim if succeeds { identical(result.band.points, points) and points.size >= 6 }
 
   sampling.check_count(points, sampling.points_for_plane)
   centers = probe.centers(points)
@@ -44,7 +47,6 @@ pub fn fit(points: [Point]) -> Band<Plane> {
     reach: geometry.reach(origin, centers),
   }
 
-  flatness = band.narrowest(least_squares, points)
-  sampling.check_directions(points, _ => flatness.shape.basis.w)
-  flatness
+  sampling.check_directions(points, _ => least_squares.basis.w)
+  Flat { plane: least_squares, band: band.narrowest(least_squares, points) }
 }

@@ -34,18 +34,18 @@ test "flatness is the thinnest slab, however the part sits" (seed: u32, is_gridd
   }
 
   points = samples.any_pose(edit rng).place(from_above(centers))
-  expect fit(points).width().is_near(thinnest_slab(centers), 1e-7)
+  expect fit(points).band.width().is_near(thinnest_slab(centers), 1e-7)
 }
 
 test "one bump is the whole deviation, and is named" {
-  flatness = fit(grid([0.0, 0.0, 0.0, 0.0, 0.03, 0.0, 0.0, 0.0, 0.0]))
+  flatness = fit(grid([0.0, 0.0, 0.0, 0.0, 0.03, 0.0, 0.0, 0.0, 0.0])).band
   expect flatness.nanometers() == 30_000
   expect flatness.contacts() == band.Contacts { low: [1, 2, 3, 4, 6, 7, 8, 9], high: [5] }
 }
 
 test "a raised corner takes less than least squares would say" {
   // Least squares leaves 0.04 * 5 / 6.
-  expect fit(grid([0.04, 0.0, 0.0, 0.0, 0.0, 0.0, 0.0, 0.0, 0.0])).nanometers() == 30_000
+  expect fit(grid([0.04, 0.0, 0.0, 0.0, 0.0, 0.0, 0.0, 0.0, 0.0])).band.nanometers() == 30_000
 }
 
 test "too few points aren't fitted, however often they're repeated" {
