@@ -312,3 +312,31 @@ test "a rough first datum rests on its highest point, and doesn't rock" with sce
       """)
   })
 }
+
+const lone_bore = `"bore": {"shape": "cylinder", "cylindricity": 0.01}`
+
+test "a port in the last of three rings leaves a verdict, at any height" with scenarios {
+  with_tool(() => {
+    z = each(4.0, 4.1)
+    rows = bore_ring(100.0, 60.0, z)
+      + bore_ring(100.0, 60.0, z + 11.0)
+      + bore_ring(100.0, 60.0, z + 22.0, count: 6)
+    outcome = check(lone_bore, rows)
+    expect outcome.exit_code == 0
+    expect outcome.stdout.contains("""
+      bore: 22 points, diameter 23.0000
+        PASS        cylindricity 0.0000, tolerance 0.0100
+                    farthest from the axis: lines 2-23
+                    nearest to the axis: lines 2-23
+
+      """)
+  })
+}
+
+test "a port in one of only two rings leaves no verdict" with scenarios {
+  with_tool(() => {
+    outcome = check(lone_bore, bore_ring(100.0, 60.0, 4.0) + bore_ring(100.0, 60.0, 26.0, count: 6))
+    expect outcome.exit_code == 3
+    expect outcome.stdout.contains("its points in one half of the depth leave a gap of 127°")
+  })
+}
