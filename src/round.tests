@@ -156,6 +156,26 @@ test "a cylinder needs points all around it, toward both ends" {
   expect bore(ring(12, 10.0, 0.0)[..7] + ring(12, 10.0, 9.0)[5..]) fails :gap_in_one_half(180)
 }
 
+// With 21 rings, two of them are exactly a twentieth of the depth from the middle.
+test "evenly spaced rings are judged just when each half has a full one, however they sit" (
+  seed: u32,
+) {
+  var rng = random.new(seed), touches = List<(F64, F64, F64)>()
+  last = if rng.chance(0.5) { 20 } else { rng.between(1, 12) }
+  spacing = between(edit rng, 1.5, 12.0)
+  full = [last * rng.below(2), (last / 2 + rng.between(-2, 2)).clamp(0, last)]
+  for i in 0..=last {
+    touches.extend(ring(8, 10.0, F64(i) * spacing)[..if full.has(i) { 8 } else { 6 }])
+  }
+
+  points = samples.any_pose(edit rng).place(in_hole(touches))
+  if full.any(i => 20 * i <= 11 * last) and full.any(i => 20 * i >= 9 * last) {
+    expect fit_cylinder(points, :hole, 1.0).band.nanometers() == 0
+  } else {
+    expect fit_cylinder(points, :hole, 1.0) fails :gap_in_one_half(135)
+  }
+}
+
 test "a slim hole isn't taken for a fat one that runs across it" {
   lobed = List.filled_by(16, i => (F64(i * 45), 0.95 + F64(i % 2) * 0.04, F64(i / 8) * 30.0))
   expect bore(lobed).band.nanometers() == 40_000
