@@ -61,7 +61,8 @@ A JSON file like [example/drawing.json](example/drawing.json), which names each 
 - **Position** is twice the distance from the intended axis to the least-squares one. A circle is
   judged at its center. A cylinder's axis is extended to `from` and `to`, and the worse end counts.
 - **There's no verdict** without 6 separate points, or 10 for a cylinder, or with a gap of over 90°
-  around a circle, or around either half of a cylinder's depth. NOTES.md has the other reasons.
+  around a circle, or around either half of a cylinder's depth. A point within a twentieth of the
+  probed depth of its middle counts in both halves. NOTES.md has the other reasons.
 
 ## What's proved, and what's only tested
 Proved, for every run that gives a report:

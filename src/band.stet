@@ -30,7 +30,6 @@ pub type Band<S: Shape> {
 // The lines of the points that touch each limit of a band, and so set its width.
 pub data Contacts { low: List<Int>, high: List<Int> }
 
-const touching = 1e-6  // a nanometer
 const negligible_gain = 1e-9
 const max_steps = 200
 
@@ -108,6 +107,6 @@ pub fn Band.contacts(self) -> Contacts { Contacts { low: @lines_at(@low), high: 
 
 fn Band.lines_at(self, limit: F64) -> List<Int> {
   @points
-    .filter(point => @shape.distance(point.center).is_near(limit, touching))
+    .filter(point => @shape.distance(point.center).is_near(limit, length.nanometer))
     .map(point => point.line)
 }

@@ -9,6 +9,8 @@ pub type Tolerance = Millimeters where it > 0, "must be above 0"
 // Within 100 meters of the origin, a float resolves far less than a nanometer.
 pub type Coordinate = F64 where -100_000.0 <= it <= 100_000.0, "must be from -100000 to 100000"
 
+pub const nanometer = 1e-6
+
 // The nanometers in the last decimal place of a Millimeters.
 pub const last_place = 100
 

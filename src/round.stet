@@ -3,6 +3,7 @@ import ./axis { Axis }
 import ./band { Band }
 import ./drawing { Side }
 import ./geometry { Vector }
+import ./length
 import ./probe { Point }
 import ./sampling { Problem }
 
@@ -44,9 +45,11 @@ fn check_halves(around: Axis, points: [Point]) {
   (some(low), some(high)) = (depths.min(), depths.max()) else panic("there are points")
   if high - low < sampling.min_spread { fail Problem.at_one_depth }
 
+  // Evenly spaced rings can lie right on the overlap's edges, and rounding mustn't shut them out.
+  overlap = (high - low) * sampling.shared_depth + length.nanometer
   middle = (low + high) / 2.0
-  lower = points.filter(point => around.locate(point.center).z < middle)
-  upper = points.filter(point => around.locate(point.center).z >= middle)
+  lower = points.filter(point => around.locate(point.center).z <= middle + overlap)
+  upper = points.filter(point => around.locate(point.center).z >= middle - overlap)
   gap = max(widest_gap(around, lower), widest_gap(around, upper))
   if gap > sampling.max_gap_degrees { fail Problem.gap_in_one_half(gap) }
 }

@@ -156,6 +156,13 @@ test "a cylinder needs points all around it, toward both ends" {
   expect bore(ring(12, 10.0, 0.0)[..7] + ring(12, 10.0, 9.0)[5..]) fails :gap_in_one_half(180)
 }
 
+test "a ring counts in both halves up to a twentieth of the depth from the middle" {
+  upward = each(1.0, -1.0)
+  ends = ring(8, 10.0, 0.0) + ring(8, 10.0, 20.0 * upward)[..6]
+  expect bore(ends + ring(8, 10.0, 9.0 * upward)) succeeds
+  expect bore(ends + ring(8, 10.0, 8.9999 * upward)) fails :gap_in_one_half(135)
+}
+
 // With 21 rings, two of them are exactly a twentieth of the depth from the middle.
 test "evenly spaced rings are judged just when each half has a full one, however they sit" (
   seed: u32,

@@ -22,6 +22,9 @@ pub const points_for_cylinder = 10
 
 pub const max_gap_degrees = 90
 
+// A point within this fraction of a cylinder's probed depth of its middle counts in both halves.
+pub const shared_depth = 1.0 / 20.0
+
 // No machined face is this far off, so its points or its datum are mislabeled.
 pub const max_out_of_square_degrees = 5
 
