@@ -187,3 +187,8 @@ test "a slim hole isn't taken for a fat one that runs across it" {
   lobed = List.filled_by(16, i => (F64(i * 45), 0.95 + F64(i % 2) * 0.04, F64(i / 8) * 30.0))
   expect bore(lobed).band.nanometers() == 40_000
 }
+
+test "one ring and one line along the wall don't hold an axis" {
+  line = [(0.0, 10.005, 0.0), (each(0.0, 180.0), 10.005, 40.0)].list()
+  expect bore(ring(8, 10.0, 20.0) + line) fails _
+}
