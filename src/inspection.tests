@@ -50,13 +50,13 @@ fn ringed_hole(rings: Size, radius: F64) -> List<Point> {
 }
 
 // Every surface is rough by up to 0.005 mm. Heights that come in steps make the most ties.
-fn rough_housing(edit rng: random.Rng) -> Part {
+fn rough_housing(edit rng: random.Rng, take bore: List<Point>) -> Part {
   (x, y, z) = (vec3(120.0, 0.0, 0.0), vec3(0.0, 80.0, 0.0), vec3(0.0, 0.0, 30.0))
   var part = Map<Text, List<Point>>()
   part["A"] = gridded_face(edit rng, y, x)
   part["B"] = gridded_face(edit rng, x, z)
   part["C"] = gridded_face(edit rng, z, y)
-  part["bore"] = ringed_hole(rng.between(2, 5), 10.0)
+  part["bore"] = bore
   part["seat"] = ringed_hole(2, 14.0)
 
   is_stepped = rng.chance(0.5)
@@ -81,18 +81,33 @@ fn expect_alike(first: [Findings], second: [Findings], nanometers: Int) {
   }
 }
 
-test "a rough housing gets the same results, however it sits" (seed: u32) {
-  var rng = random.new(seed)
-  part = rough_housing(edit rng)
+// Returns the verdicts, which are the same in each setup.
+fn inspect_in_five_setups(edit rng: random.Rng, part: Part) -> List<Verdict> {
   first = inspect_in(samples.any_pose(edit rng), part)
-  expect verdicts(first).all(each => each is :passed | :failed)
   for _ in 0..4 {
     expect_alike(first, inspect_in(samples.any_pose(edit rng), part), nanometers: 1)
   }
+
+  verdicts(first)
+}
+
+test "a rough housing gets the same results, however it sits" (seed: u32) {
+  var rng = random.new(seed)
+  part = rough_housing(edit rng, ringed_hole(rng.between(2, 5), 10.0))
+  expect inspect_in_five_setups(edit rng, part).all(each => each is :passed | :failed)
+}
+
+test "a bore with only its middle ring full gets the same results, however it sits" (seed: u32) {
+  var rng = random.new(seed)
+  rings = ringed_hole(3, 10.0)
+  most = rng.between(1, 7)
+  (bottom, top) = (rng.between(1, most), rng.between(1, most))
+  part = rough_housing(edit rng, rings[..bottom] + rings[8..16 + top])
+  _ = inspect_in_five_setups(edit rng, part)
 }
 
 test "touching a face a few microns to one side doesn't make a result jump" (seed: u32) {
-  var rng = random.new(seed), part = rough_housing(edit rng)
+  var rng = random.new(seed), part = rough_housing(edit rng, ringed_hole(rng.between(2, 5), 10.0))
   pose = samples.any_pose(edit rng)
   first = inspect_in(pose, part)
   for name in ["A", "B", "C"] {
