@@ -1,7 +1,12 @@
 # Notes
 
 ## Open questions
-None.
+- **Is one full ring in the middle of a bore enough?** It counts in both halves, so it is, even if
+  both ends are barely probed, and such a bore's axis is less sure. The exception is one ring whose
+  other points all lie within 10° of one plane through the axis, such as a line down the wall. That
+  axis can lean to either side, and which it does depends on how the part sits, so rule 7 leaves it
+  without a verdict. The 10° is our choice, and so is that the shared points are one ring if they
+  span under 1 mm, or under a twentieth of the depth.
 
 ## Rules that must always hold
 1. Every band that's reported encloses all of its feature's points. No point is ever dropped.

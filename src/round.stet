@@ -52,6 +52,20 @@ fn check_halves(around: Axis, points: [Point]) {
   upper = points.filter(point => around.locate(point.center).z >= middle - overlap)
   gap = max(widest_gap(around, lower), widest_gap(around, upper))
   if gap > sampling.max_gap_degrees { fail Problem.gap_in_one_half(gap) }
+
+  // One ring can fill both halves, but then it's up to the other points to keep the axis upright.
+  shared = depths.filter(depth => (depth - middle).abs() <= overlap)
+  (some(bottom), some(top)) = (shared.min(), shared.max()) else return
+  is_one_ring = top - bottom < max(sampling.min_spread, overlap)
+  others = points.filter(point => (around.locate(point.center).z - middle).abs() > overlap)
+  if is_one_ring and is_in_one_plane(around, others) { fail Problem.free_to_lean }
+}
+
+// Whether the points lie near one plane through the axis, on either side of the axis.
+fn is_in_one_plane(around: Axis, points: [Point]) -> Bool {
+  across = points.map(point => around.locate(point.center).xy())
+  gap = sampling.widest_gap(across + across.map(each => -each))
+  gap >= 180 - 2 * sampling.one_plane_degrees
 }
 
 fn widest_gap(around: Axis, points: [Point]) -> Int {

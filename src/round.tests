@@ -190,5 +190,11 @@ test "a slim hole isn't taken for a fat one that runs across it" {
 
 test "one ring and one line along the wall don't hold an axis" {
   line = [(0.0, 10.005, 0.0), (each(0.0, 180.0), 10.005, 40.0)].list()
-  expect bore(ring(8, 10.0, 20.0) + line) fails _
+  expect bore(ring(8, 10.0, 20.0) + line) fails :free_to_lean
+}
+
+test "a second line, or a second ring near the middle, holds it" {
+  line = ring(1, 10.0, 0.0) + ring(1, 10.0, 40.0)
+  expect bore(line + ring(8, 10.0, 20.0) + [(30.0, 10.0, 40.0)].list()) succeeds
+  expect bore(line + ring(8, 10.0, 18.0) + ring(8, 10.0, 22.0)) succeeds
 }

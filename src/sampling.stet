@@ -9,6 +9,7 @@ pub type Problem =
   | gap(degrees: Int)
   | at_one_depth
   | gap_in_one_half(degrees: Int)
+  | free_to_lean
   | wrong_direction(lines: List<Int>)
   | ball_too_large
   | out_of_square(degrees: Int)
@@ -24,6 +25,9 @@ pub const max_gap_degrees = 90
 
 // A point within this fraction of a cylinder's probed depth of its middle counts in both halves.
 pub const shared_depth = 1.0 / 20.0
+
+// Points this near one plane through an axis barely resist its leaning out of that plane.
+pub const one_plane_degrees = 10
 
 // No machined face is this far off, so its points or its datum are mislabeled.
 pub const max_out_of_square_degrees = 5
