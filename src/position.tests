@@ -44,6 +44,13 @@ test "a tilted cylinder is judged at its worse end, and a circle at its center" 
   expect displacement(vec3(30.0, 40.0, 5.0), tilted, none).nanometers() == 0
 }
 
+test "of two ends that are equally far off, the first is named" {
+  noise = each(-1e-12, 0.0, 1e-12)
+  found = displacement(vec3(30.0 + noise, 40.0, 10.0), vec3(0.001, 0.0, 1.0), 5.0)
+  expect found.place == :from_end
+  expect found.offset.x.is_near(-0.01, 1e-9)
+}
+
 test "a hole may be drawn at a slant" {
   found = displacement(vec3(33.08, 40.0, 3.94), vec3(3.0, 0.0, 4.0), 5.0, to: [42.0, 40.0, 16.0])
   expect found.nanometers() == 200_000
