@@ -3,6 +3,7 @@ import random
 import vectors { vec3 }
 import ./geometry { Vector }
 import ./probe { Point }
+import ./report
 import ./samples { Pose, between }
 
 const ball = 1.5
@@ -49,8 +50,7 @@ fn ringed_hole(rings: Size, radius: F64) -> List<Point> {
     .map(point => Point { ..point, center: point.center + vec3(100.0, 60.0, 0.0) })
 }
 
-// Every surface is rough by up to 0.005 mm. Heights that come in steps make the most ties.
-fn rough_housing(edit rng: random.Rng, take bore: List<Point>) -> Part {
+fn smooth_housing(edit rng: random.Rng, take bore: List<Point>) -> Part {
   (x, y, z) = (vec3(120.0, 0.0, 0.0), vec3(0.0, 80.0, 0.0), vec3(0.0, 0.0, 30.0))
   var part = Map<Text, List<Point>>()
   part["A"] = gridded_face(edit rng, y, x)
@@ -58,7 +58,12 @@ fn rough_housing(edit rng: random.Rng, take bore: List<Point>) -> Part {
   part["C"] = gridded_face(edit rng, z, y)
   part["bore"] = bore
   part["seat"] = ringed_hole(2, 14.0)
+  part
+}
 
+// Every surface is rough by up to 0.005 mm. Heights that come in steps make the most ties.
+fn rough_housing(edit rng: random.Rng, take bore: List<Point>) -> Part {
+  var part = smooth_housing(edit rng, bore)
   is_stepped = rng.chance(0.5)
   for _, edit points in part {
     for edit point in points {
@@ -104,6 +109,18 @@ test "a bore with only its middle ring full gets the same results, however it si
   (bottom, top) = (rng.between(1, most), rng.between(1, most))
   part = rough_housing(edit rng, rings[..bottom] + rings[8..16 + top])
   _ = inspect_in_five_setups(edit rng, part)
+}
+
+test "a smooth housing gets the same report, word for word, however it sits" (seed: u32) {
+  var rng = random.new(seed), bore = ringed_hole(rng.between(2, 5), 10.0)
+  (shift, lean) = (F64(rng.between(-2, 2)) * 0.01, F64(rng.between(-1, 1)) * 0.0002)
+  for edit point in bore {
+    point.center += vec3(lean * (point.center.z - 15.0), shift, 0.0)
+  }
+
+  part = smooth_housing(edit rng, bore)
+  first = report.write("", 1.5, inspect_in(samples.any_pose(edit rng), part))
+  expect report.write("", 1.5, inspect_in(samples.any_pose(edit rng), part)) == first
 }
 
 test "touching a face a few microns to one side doesn't make a result jump" (seed: u32) {
