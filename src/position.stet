@@ -34,11 +34,7 @@ pub fn measure(fitted: Axis, position: Position, frame: Frame) -> Displacement {
 
   // The axis is followed out to the drawing's ends, since a fastener has to pass all the way.
   drift = direction / direction.dot(intended) - intended
-  at_from = offset - drift * depth
-  at_to = at_from + drift * (to - from).length()
-  if at_to.length() > at_from.length() {
-    Displacement { place: :to_end, offset: at_to }
-  } else {
-    Displacement { place: :from_end, offset: at_from }
-  }
+  at_from = Displacement { place: :from_end, offset: offset - drift * depth }
+  at_to = Displacement { place: :to_end, offset: at_from.offset + drift * (to - from).length() }
+  if at_to.nanometers() > at_from.nanometers() { at_to } else { at_from }
 }
