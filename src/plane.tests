@@ -64,6 +64,16 @@ test "points near one line aren't fitted" {
   expect fit(from_above(centers)) fails :along_a_line
 }
 
+fn square_pad(side: F64) -> List<Point> {
+  from_above(probe.centers(grid([0.0; 9])).map(center => center * side / 40.0))
+}
+
+test "a pad that's under 1 mm broad isn't fitted, even when it's turned" {
+  turn = Basis.of(vec3(each(0.0, 0.5, 1.0), 1.0, 0.0), vec3(0.0, 0.0, 1.0))
+  pose = samples.Pose { turn, shift: Vector.zero() }
+  expect fit(pose.place(square_pad(0.8))) fails :along_a_line
+}
+
 test "a point from another side is named and not dropped" {
   var points = grid([0.0; 9])
   points[3].outward = each(vec3(0.0, 0.0, -1.0), vec3(1.0, 0.0, 0.0))
