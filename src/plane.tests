@@ -74,6 +74,17 @@ test "a pad that's under 1 mm broad isn't fitted, even when it's turned" {
   expect fit(pose.place(square_pad(0.8))) fails :along_a_line
 }
 
+test "a face is fitted just when it's 1 mm broad at its narrowest, however it sits" (seed: u32) {
+  var rng = random.new(seed)
+  breadth = 1.0 + between(edit rng, 0.001, 0.2) * if rng.chance(0.5) { 1.0 } else { -1.0 }
+  hexagon = samples.in_hole(samples.ring(6, breadth / (3.0).sqrt(), 0.0))
+  strip = probe.centers(square_pad(breadth)).map(center => center.times(vec3(50.0, 1.0, 1.0)))
+  for face in [square_pad(breadth), from_above(probe.centers(hexagon)), from_above(strip)] {
+    points = samples.any_pose(edit rng).place(face)
+    if breadth > 1.0 { expect fit(points) succeeds } else { expect fit(points) fails :along_a_line }
+  }
+}
+
 test "a point from another side is named and not dropped" {
   var points = grid([0.0; 9])
   points[3].outward = each(vec3(0.0, 0.0, -1.0), vec3(1.0, 0.0, 0.0))
