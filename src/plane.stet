@@ -37,7 +37,7 @@ pub fn fit(points: [Point]) -> Flat {
   sampling.check_count(points, sampling.points_for_plane)
   centers = probe.centers(points)
   axes = geometry.principal_axes(centers)
-  sampling.check_breadth(geometry.span(centers, axes.u), geometry.span(centers, axes.v))
+  sampling.check_breadth(centers, axes)
 
   is_outward = 2 * points.count(point => point.outward.dot(axes.w) > 0.0) >= points.size
   origin = geometry.centroid(centers)

@@ -1,6 +1,7 @@
 // The rules on whether a feature's points are good enough to judge it by.
+import math { pi }
 import vectors { Vec2 }
-import ./geometry { Vector }
+import ./geometry { Basis, Vector }
 import ./probe { Point }
 
 pub type Problem =
@@ -41,6 +42,9 @@ pub const min_spread = 1.0
 // Touches closer than this are repeats. They stay in the band, but count as one point.
 const min_spacing = 0.1
 
+// A face's least breadth is found to within this, which is a report's last place.
+const breadth_precision = 0.0001
+
 // No surface is over 55° from the nearest axis of the machine, so a direction may be that rough.
 const max_direction_degrees = 60.0
 
@@ -57,8 +61,19 @@ pub fn check_count(points: [Point], needed: Int) {
 }
 
 // A plane could turn freely about a line of points, until any bow in the line was hidden.
-pub fn check_breadth(length: F64, breadth: F64) {
-  if breadth < max(min_spread, length / 100.0) { fail Problem.along_a_line }
+pub fn check_breadth(centers: [Vector], principal: Basis) {
+  length = geometry.span(centers, principal.u)
+  needed = max(min_spread, length / 100.0)
+
+  // A square grid's principal axes can point any way in its plane, so this looks all around. A span
+  // shrinks by at most `extent` for each radian, which tells how far it's safe to skip.
+  extent = length + geometry.span(centers, principal.v)
+  var angle = 0.0
+  while angle < pi {
+    spare = geometry.span(centers, principal.v * angle.cos() + principal.u * angle.sin()) - needed
+    if spare < 0.0 { fail Problem.along_a_line }
+    angle += (spare + breadth_precision) / extent
+  }
 }
 
 // The widest angle around the origin that has no position in it, to the nearest degree.
