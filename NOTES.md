@@ -7,6 +7,8 @@
   axis can lean to either side, and which it does depends on how the part sits, so rule 7 leaves it
   without a verdict. The 10° is our choice, and so is that the shared points are one ring if they
   span under 1 mm, or under a twentieth of the depth.
+- **Which points are responsible when several bands are equally narrow?** The report names those
+  that touch the band that was found. Its width is the same in every setup, but the lines may differ.
 
 ## Rules that must always hold
 1. Every band that's reported encloses all of its feature's points. No point is ever dropped.

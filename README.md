@@ -80,5 +80,9 @@ Only tested:
 - That bands are the narrowest. Planes and circles are compared with an exhaustive search, and
   cylinders with shapes whose answer is known. The search is local, so a badly misshapen feature may
   get a wider band than it needs.
+- That results don't depend on how the part sits, or on a touch landing a few microns to one side.
+  Simulated housings with rough, gridded faces and evenly spaced rings are compared between setups.
+  A bore that has one full ring and only a few other points may still get slightly different
+  figures, since its fit is local too.
 - The other reasons for no verdict, the squareness of datums, and that no other check is blocked.
 - Reading the two files, choosing the points responsible, and the report's text.
