@@ -133,3 +133,23 @@ test "faces that aren't square, or that mirror the drawing, give no frame" {
     :out_of_square(180),
   )
 }
+
+// Turns a face about `hinge`.
+fn turned(datum: Datum, hinge: Vector, degrees: F64) -> List<Point> {
+  angle = degrees.to_radians()
+  normal = datum.normal() * angle.cos() + hinge.cross(datum.normal()) * angle.sin()
+  axes = Basis.of(hinge, normal)
+  samples.numbered(samples.grid([0.0; 9])
+    .map(point => { (axes.u * point.center.x + axes.v * point.center.y, normal) }))
+}
+
+test "the second and third faces may be 5° out of square, to the nearest degree" {
+  (a, b, c) = (touches(bottom), touches(front), touches(left))
+  (sign, x) = (each(1.0, -1.0), left.normal())
+  expect corner(a, turned(front, x, 5.49 * sign), c) succeeds
+  expect corner(a, turned(front, x, 5.51 * sign), c) fails :blocked("B", :out_of_square(6))
+
+  hinge = each(bottom, front).normal()
+  expect corner(a, b, turned(left, hinge, 5.49 * sign)) succeeds
+  expect corner(a, b, turned(left, hinge, 5.51 * sign)) fails :blocked("C", :out_of_square(6))
+}

@@ -78,8 +78,11 @@ test "a face is fitted just when it's 1 mm broad at its narrowest, however it si
   var rng = random.new(seed)
   breadth = 1.0 + between(edit rng, 0.001, 0.2) * if rng.chance(0.5) { 1.0 } else { -1.0 }
   hexagon = samples.in_hole(samples.ring(6, breadth / (3.0).sqrt(), 0.0))
-  strip = probe.centers(square_pad(breadth)).map(center => center.times(vec3(50.0, 1.0, 1.0)))
-  for face in [square_pad(breadth), from_above(probe.centers(hexagon)), from_above(strip)] {
+  for face in [
+    square_pad(breadth),
+    from_above(probe.centers(hexagon)),
+    strip(50.0 * breadth, breadth),
+  ] {
     points = samples.any_pose(edit rng).place(face)
     if breadth > 1.0 { expect fit(points) succeeds } else { expect fit(points) fails :along_a_line }
   }
@@ -89,4 +92,38 @@ test "a point from another side is named and not dropped" {
   var points = grid([0.0; 9])
   points[3].outward = each(vec3(0.0, 0.0, -1.0), vec3(1.0, 0.0, 0.0))
   expect fit(points) fails :wrong_direction([4])
+}
+
+test "a touch is a repeat if it's under 0.1 mm from any earlier one" {
+  five = probe.centers(grid([0.0; 9])[..5])
+  (repeated, aside) = (five[each(0..5)], vec3(0.6, 0.8, 0.0))
+  expect fit(from_above(five + [repeated + aside * 0.100001])) succeeds
+  expect fit(from_above(five + [repeated + aside * 0.099999])) fails :too_few_points(5, 6)
+}
+
+test "a repeated touch stays in the band" {
+  points = from_above(probe.centers(grid([0.0; 9])) + [vec3(20.0, 20.0, 0.03)])
+  expect fit(points).band.nanometers() == 30_000
+  expect fit(points).band.contacts().high == [10]
+}
+
+fn strip(length: F64, breadth: F64) -> List<Point> {
+  from_above(probe.centers(square_pad(1.0)).map(center => center.times(vec3(length, breadth, 1.0))))
+}
+
+test "a face has to be 1 mm broad, and a hundredth of its length" {
+  (long, least) = each((50.0, 1.0), (100.0, 1.0), (500.0, 5.0))
+  expect fit(strip(long, least + 0.000001)) succeeds
+  expect fit(strip(long, least - 0.000001)) fails :along_a_line
+}
+
+fn touched_from(degrees: F64) -> List<Point> {
+  var points = grid([0.0; 9])
+  points[3].outward = vec3(degrees.to_radians().sin(), 0.0, degrees.to_radians().cos())
+  points
+}
+
+test "a direction on a face may be 60° off, and no more" {
+  expect fit(touched_from(59.99)) succeeds
+  expect fit(touched_from(60.01)) fails :wrong_direction([4])
 }

@@ -60,3 +60,18 @@ test "an axis that runs another way, or was probed elsewhere, isn't judged" {
   expect displacement(vec3(30.0, 40.0, 5.0), vec3(1.0, 0.0, 0.0), 5.0) fails :leaning(90)
   expect displacement(vec3(30.0, 40.0, each(-1.0, 21.0)), up, 5.0) fails :beyond_ends
 }
+
+fn leaning(degrees: F64) -> Vector {
+  vec3(degrees.to_radians().sin(), 0.0, degrees.to_radians().cos())
+}
+
+test "an axis may lean by 45°, to the nearest degree, whichever way it points" {
+  (sign, reach) = (each(1.0, -1.0), each(none, some(5.0)))
+  expect displacement(vec3(30.0, 40.0, 5.0), leaning(45.49) * sign, reach) succeeds
+  expect displacement(vec3(30.0, 40.0, 5.0), leaning(45.51) * sign, reach) fails :leaning(46)
+}
+
+test "the middle of the points may be at either end, and no farther" {
+  expect displacement(vec3(30.0, 40.0, each(0.0, 20.0)), up, 5.0) succeeds
+  expect displacement(vec3(30.0, 40.0, each(-0.000001, 20.000001)), up, 5.0) fails :beyond_ends
+}

@@ -198,3 +198,76 @@ test "a second line, or a second ring near the middle, holds it" {
   expect bore(line + ring(8, 10.0, 20.0) + [(30.0, 10.0, 40.0)].list()) succeeds
   expect bore(line + ring(8, 10.0, 18.0) + ring(8, 10.0, 22.0)) succeeds
 }
+
+// `count` touches, spread evenly over the first `degrees` of a ring.
+fn arc(count: Size, degrees: F64, height: F64) -> List<(F64, F64, F64)> {
+  List.filled_by(count, i => (F64(i) * degrees / F64(count - 1), 10.0, height))
+}
+
+test "a gap is taken to the nearest degree, and may be 90°" {
+  expect fit_circle(in_hole(arc(6, 269.51, 0.0)), up, :hole, 1.0) succeeds
+  expect fit_circle(in_hole(arc(6, 269.49, 0.0)), up, :hole, 1.0) fails :gap(91)
+  expect bore(arc(6, 269.51, 0.0) + arc(6, 269.51, 9.0)) succeeds
+  expect bore(arc(6, 269.49, 0.0) + arc(6, 269.49, 9.0)) fails :gap(91)
+}
+
+test "either half of a bore may have a gap of 90°, and no more" {
+  (full, height) = (ring(8, 10.0, 0.0), each(20.0, -20.0))
+  expect bore(full + arc(6, 269.51, height)) succeeds
+  expect bore(full + arc(6, 269.49, height)) fails :gap_in_one_half(91)
+}
+
+test "a cylinder needs 1 mm of depth" {
+  expect bore(ring(8, 10.0, 0.0) + ring(8, 10.0, 1.000001)) succeeds
+  expect bore(ring(8, 10.0, 0.0) + ring(8, 10.0, 0.999999)) fails :at_one_depth
+}
+
+// One ring, and two touches at each end that are this far to either side of one plane.
+fn ring_and_strip(degrees: F64, top_side: F64) -> List<(F64, F64, F64)> {
+  ring(8, 10.0, 20.0) + [-degrees, degrees].flat_map(aside => {
+    [(aside, 10.0, 0.0), (top_side + aside, 10.0, 40.0)].list()
+  })
+}
+
+test "beside one ring, points have to be over 10° from one plane through the axis" {
+  top_side = each(0.0, 180.0)
+  expect bore(ring_and_strip(10.2, top_side)) fails :free_to_lean
+  expect bore(ring_and_strip(10.3, top_side)) succeeds
+}
+
+test "the shared points are one ring if they span under 1 mm, or a twentieth of the depth" {
+  (depth, limit) = each((15.0, 1.0), (60.0, 3.0))
+  one_ring = ring(1, 10.0, -depth / 2.0) + ring(1, 10.0, depth / 2.0) + ring(8, 10.0, -limit / 2.0)
+  expect bore(one_ring + ring(8, 10.0, limit / 2.0 - 0.0001)) fails :free_to_lean
+  expect bore(one_ring + ring(8, 10.0, limit / 2.0 + 0.0001)) succeeds
+}
+
+// Leans each direction along the axis, up and down in turn.
+fn slanted(points: [Point], degrees: F64) -> List<Point> {
+  points.map(point => {
+    angle = degrees.to_radians() * if point.line % 2 == 0 { 1.0 } else { -1.0 }
+    Point { ..point, outward: point.outward * angle.cos() + up * angle.sin() }
+  })
+}
+
+test "a direction in a hole may be 60° off, and no more" {
+  points = in_hole(ring(8, 10.0, 0.0) + ring(8, 10.0, 20.0))
+  expect fit_circle(slanted(points, 59.99), up, :hole, 1.0) succeeds
+  expect fit_cylinder(slanted(points, 59.99), :hole, 1.0).band.nanometers() == 0
+
+  one_off = slanted(points[..1], 60.01) + points[1..]
+  expect fit_circle(one_off, up, :hole, 1.0) fails :wrong_direction([1])
+  expect fit_cylinder(one_off, :hole, 1.0) fails :wrong_direction([1])
+}
+
+test "a boss needs some diameter after the ball's correction" {
+  outside = in_hole(ring(8, 10.0, 0.0)).map(point => Point { ..point, outward: -point.outward })
+  expect fit_circle(outside, up, :boss, 9.9999) succeeds
+  expect fit_circle(outside, up, :boss, 10.0001) fails :ball_too_large
+}
+
+test "a repeated touch doesn't count toward a circle's or a cylinder's points" {
+  five = ring(5, 10.0, 0.0)
+  expect fit_circle(in_hole(five + five), up, :hole, 1.0) fails :too_few_points(5, 6)
+  expect bore(five + five + ring(4, 10.0, 9.0)) fails :too_few_points(9, 10)
+}
