@@ -18,6 +18,9 @@ pub fn nanometers(millimeters: F64) -> Int {
   (millimeters * 1e6).round().to_int() else panic("lengths are bounded by the coordinates' range")
 }
 
+// Compares to the nearest nanometer, so that a length that's right on its limit isn't under it.
+pub fn is_under(millimeters: F64, limit: F64) -> Bool { limit - millimeters > nanometer / 2.0 }
+
 // For a deviation, which a report must never understate.
 pub fn rounded_up(nanometers: Int) -> Millimeters {
   claim nanometers <= result.units * 100 < nanometers + 100
@@ -40,5 +43,7 @@ test rounded_up {
 
 expect nanometers(0.1 + 0.2) == 300_000
 expect nanometers(-0.0000014) == -1
+expect not is_under(1.4 - 0.4, 1.0)
+expect is_under(0.999999, 1.0)
 expect rounded(-0.00004).text() == "0.0000"
 expect rounded(11.99996).text() == "12.0000"

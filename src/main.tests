@@ -340,3 +340,11 @@ test "a port in one of only two rings leaves no verdict" with scenarios {
     expect outcome.stdout.contains("its points in one half of the depth leave a gap of 127°")
   })
 }
+
+test "rings that are 1 mm apart get a verdict, at any height" with scenarios {
+  with_tool(() => {
+    (low, high) = each((0.3, 1.3), (0.4, 1.4), (7.2, 8.2))
+    expect check(lone_bore, bore_ring(100.0, 60.0, low) + bore_ring(100.0, 60.0, high)).exit_code
+      == 0
+  })
+}

@@ -127,3 +127,16 @@ test "a direction on a face may be 60° off, and no more" {
   expect fit(touched_from(59.99)) succeeds
   expect fit(touched_from(60.01)) fails :wrong_direction([4])
 }
+
+test "touches that are exactly 0.1 mm apart are separate, however they sit" (seed: u32) {
+  var rng = random.new(seed)
+  points = from_above(probe.centers(grid([0.0; 9])[..5]) + [vec3(0.1, 0.0, 0.0)])
+  expect fit(samples.any_pose(edit rng).place(points)) succeeds
+}
+
+test "a face that's exactly broad enough is fitted, however it sits" (seed: u32) {
+  var rng = random.new(seed)
+  for face in [strip(50.0, 1.0), strip(500.0, 5.0)] {
+    expect fit(samples.any_pose(edit rng).place(face)) succeeds
+  }
+}

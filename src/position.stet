@@ -27,7 +27,9 @@ pub fn measure(fitted: Axis, position: Position, frame: Frame) -> Displacement {
   if lean > sampling.max_lean_degrees { fail Problem.leaning(lean) }
 
   depth = (center - from).dot(intended)
-  if not (0.0 <= depth <= (to - from).length()) { fail Problem.beyond_ends }
+  if length.is_under(depth, 0.0) or length.is_under((to - from).length(), depth) {
+    fail Problem.beyond_ends
+  }
 
   offset = center - from - intended * depth
   if fitted.is_circle() { return Displacement { place: :center, offset } }

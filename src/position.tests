@@ -75,3 +75,7 @@ test "the middle of the points may be at either end, and no farther" {
   expect displacement(vec3(30.0, 40.0, each(0.0, 20.0)), up, 5.0) succeeds
   expect displacement(vec3(30.0, 40.0, each(-0.000001, 20.000001)), up, 5.0) fails :beyond_ends
 }
+
+test "rounding doesn't put a circle that was probed at an end beyond it" {
+  expect displacement(vec3(30.0, 40.0, each(-1e-12, 20.0 + 1e-12)), up, none) succeeds
+}

@@ -43,7 +43,7 @@ fn check_gap(around: Axis, points: [Point]) {
 fn check_halves(around: Axis, points: [Point]) {
   depths = points.map(point => around.locate(point.center).z)
   (some(low), some(high)) = (depths.min(), depths.max()) else panic("there are points")
-  if high - low < sampling.min_spread { fail Problem.at_one_depth }
+  if length.is_under(high - low, sampling.min_spread) { fail Problem.at_one_depth }
 
   // Evenly spaced rings can lie right on the overlap's edges, and rounding mustn't shut them out.
   overlap = (high - low) * sampling.shared_depth + length.nanometer
@@ -56,7 +56,7 @@ fn check_halves(around: Axis, points: [Point]) {
   // One ring can fill both halves, but then it's up to the other points to keep the axis upright.
   shared = depths.filter(depth => (depth - middle).abs() <= overlap)
   (some(bottom), some(top)) = (shared.min(), shared.max()) else return
-  is_one_ring = top - bottom < max(sampling.min_spread, overlap)
+  is_one_ring = length.is_under(top - bottom, max(sampling.min_spread, overlap))
   others = points.filter(point => (around.locate(point.center).z - middle).abs() > overlap)
   if is_one_ring and is_in_one_plane(around, others) { fail Problem.free_to_lean }
 }

@@ -271,3 +271,11 @@ test "a repeated touch doesn't count toward a circle's or a cylinder's points" {
   expect fit_circle(in_hole(five + five), up, :hole, 1.0) fails :too_few_points(5, 6)
   expect bore(five + five + ring(4, 10.0, 9.0)) fails :too_few_points(9, 10)
 }
+
+test "rounding doesn't bring rings that are 1 mm apart under a limit" {
+  apart = 1.0 - 1e-12
+  expect bore(ring(8, 10.0, 0.0) + ring(8, 10.0, apart)) succeeds
+
+  line = ring(1, 10.0, -7.0) + ring(1, 10.0, 8.0)
+  expect bore(line + ring(8, 10.0, 0.0) + ring(8, 10.0, apart)) succeeds
+}

@@ -2,6 +2,7 @@
 import math { pi }
 import vectors { Vec2 }
 import ./geometry { Basis, Vector }
+import ./length
 import ./probe { Point }
 
 pub type Problem =
@@ -54,7 +55,8 @@ pub fn check_count(points: [Point], needed: Int) {
   var spots = List<Vector>()
   for point in points {
     if spots.size >= needed { break }
-    if spots.all(spot => (spot - point.center).length() >= min_spacing) { spots.push(point.center) }
+    is_repeat = spots.any(spot => length.is_under((spot - point.center).length(), min_spacing))
+    if not is_repeat { spots.push(point.center) }
   }
 
   if spots.size < needed { fail Problem.too_few_points(spots.size, needed) }
@@ -62,17 +64,17 @@ pub fn check_count(points: [Point], needed: Int) {
 
 // A plane could turn freely about a line of points, until any bow in the line was hidden.
 pub fn check_breadth(centers: [Vector], principal: Basis) {
-  length = geometry.span(centers, principal.u)
-  needed = max(min_spread, length / 100.0)
+  longest = geometry.span(centers, principal.u)
+  needed = max(min_spread, longest / 100.0)
 
   // A square grid's principal axes can point any way in its plane, so this looks all around. A span
   // shrinks by at most `extent` for each radian, which tells how far it's safe to skip.
-  extent = length + geometry.span(centers, principal.v)
+  extent = longest + geometry.span(centers, principal.v)
   var angle = 0.0
   while angle < pi {
-    spare = geometry.span(centers, principal.v * angle.cos() + principal.u * angle.sin()) - needed
-    if spare < 0.0 { fail Problem.along_a_line }
-    angle += (spare + breadth_precision) / extent
+    breadth = geometry.span(centers, principal.v * angle.cos() + principal.u * angle.sin())
+    if length.is_under(breadth, needed) { fail Problem.along_a_line }
+    angle += (breadth - needed + breadth_precision) / extent
   }
 }
 
