@@ -26,10 +26,30 @@ data Row {
 
 Row is csv.Csv
 
+const cell_options = csv.RecordOptions { trim_cells: true }
+
 // A row that can't be used fails the whole file, since skipping it would drop a point.
 pub fn read(text: Str, features: Set<Text>) -> List<Reading> {
   claim if succeeds {
     every reading in result { features.has(reading.feature) }
+  }
+
+  // No row is dropped. One reader is given the whole text, nothing but `next_reading` moves it on,
+  // and the result is all that it gave, up to the end of the text.
+  claim before csv.named_reader(source, _, _) { source == text }
+  claim csv.named_reader.calls.size <= 1
+  claim never uses csv.Reader.next except [csv.named_reader, next_reading]
+  claim if succeeds {
+    next_reading never failed and last next_reading returned none
+  }
+
+  claim if succeeds { result.size == next_reading.calls.size - 1 }
+  claim if succeeds {
+    every next_reading returned next {
+      if next is some(given) {
+        any reading in result { identical(reading, given) }
+      }
+    }
   }
 
   read_rows(text, features) catch e {
@@ -44,20 +64,34 @@ pub fn read(text: Str, features: Set<Text>) -> List<Reading> {
 fn read_rows(text: Str, features: Set<Text>) -> List<Reading> {
   var reader = csv.named_reader(text, ','), readings = List<Reading>()
   reader.rename_columns(name => name.trim().lower_ascii())
-  while reader.next() {
-    line = reader.line
-    row = reader.decode<Row>(csv.RecordOptions { trim_cells: true })
-    if not features.has(row.feature) {
-      fail BadPoints { message: "line {line}: the drawing has no feature \"{row.feature}\"" }
-    }
+  while next_reading(edit reader, features) is some(reading) { readings.push(reading) }
+  readings
+}
 
-    outward = vec3<F64>(row.i, row.j, row.k).normalize()
-      else fail BadPoints { message: "line {line}: i, j and k give no direction" }
-    point = Point { line, center: vec3<F64>(row.x, row.y, row.z), outward }
-    readings.push(Reading { feature: row.feature, point })
+fn next_reading(edit reader: csv.Reader, features: Set<Text>) -> Reading? {
+  // It takes one row, and gives none only at the end of the text.
+  claim csv.Reader.next.calls.size == 1
+  claim if succeeds { (result is none) == (csv.Reader.next returned false) }
+
+  // The reading has that row's feature, line and coordinates.
+  claim if succeeds and result is some(reading) {
+    reader.decode<Row>(cell_options) returns row
+      and reading.feature == row.feature
+      and reading.point.line == reader.line
+      and identical(reading.point.center, vec3<F64>(row.x, row.y, row.z))
   }
 
-  readings
+  if not reader.next() { return none }
+  line = reader.line
+  row = reader.decode<Row>(cell_options)
+  if not features.has(row.feature) {
+    fail BadPoints { message: "line {line}: the drawing has no feature \"{row.feature}\"" }
+  }
+
+  outward = vec3<F64>(row.i, row.j, row.k).normalize()
+    else fail BadPoints { message: "line {line}: i, j and k give no direction" }
+  point = Point { line, center: vec3<F64>(row.x, row.y, row.z), outward }
+  Reading { feature: row.feature, point }
 }
 
 pub fn points_of(feature: Str, readings: [Reading]) -> List<Point> {

@@ -21,3 +21,39 @@ test "a row that can't be used is never skipped" {
   expect refusal(header + "A,1,2,3").contains("line 2")
   expect refusal("feature,x,y,z\nA,1,2,3").contains("column")
 }
+
+type Name = a | b
+type Gap = nothing | blank_line | two_line_note
+
+data Touch { name: Name, x: i16, y: i16, z: i16, gap: Gap, is_repeated: Bool }
+
+test "every row becomes one reading, in order" (
+  touches: List<Touch>,
+  is_crlf: Bool,
+  is_ended: Bool,
+) {
+  var lines: List<Text> = ["feature,x,y,z,i,j,k,note"], expected = List<Reading>()
+  for touch in touches {
+    center = vec3(F64(touch.x), F64(touch.y), F64(touch.z)) / 4.0
+    for _ in 0..if touch.is_repeated { 2 } else { 1 } {
+      point = Point { line: lines.size + 1, center, outward: vec3(0.0, -1.0, 0.0) }
+      expected.push(Reading { feature: touch.name.name, point })
+      row = "{touch.name.name},{center.x},{center.y},{center.z},0,-3,0,"
+      lines.extend(match touch.gap {
+        :nothing => [row].list()
+        :blank_line => [row, ""].list()
+        :two_line_note => [row + `"burr,`, `removed"`].list()
+      })
+    }
+  }
+
+  ending = if is_crlf { "\r\n" } else { "\n" }
+  text = lines.join(ending) + if is_ended { ending } else { "" }
+  expect read(text, Set.of(["a", "b"])) == expected
+}
+
+test "a coordinate may be 100 m from 0, and no more" {
+  sign = each("", "-")
+  expect refusal(header + "A,{sign}100000,0,0,0,0,1") == "accepted"
+  expect refusal(header + "A,{sign}100000.0001,0,0,0,0,1").contains("line 2")
+}

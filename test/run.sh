@@ -66,3 +66,15 @@ dowel: 6 points, diameter 8.0069
 
 Result: FAIL (3 passed, 1 failed, 1 without a verdict, 0 blocked)
 REPORT
+
+# A million points on a true face, and then one that's too high.
+echo '{"part": "Plate", "features": {"top": {"shape": "plane", "flatness": 0.02}}}' > plate.json
+awk 'BEGIN {
+  print "feature,x,y,z,i,j,k"
+  for (n = 0; n < 1000000; n++) print "top," n % 1000 "," int(n / 1000) ",0,0,0,1"
+  print "top,500,500,0.03,0,0,1"
+}' > plate.csv
+expect_exit 1 "$PROGRAM" plate.json plate.csv --probe-radius 1.5
+expect_text out 'top: 1,000,001 points'
+expect_text out 'FAIL        flatness 0.0300'
+expect_text out 'highest: line 1000002'
