@@ -53,5 +53,7 @@
 - The points responsible for a band are those within a nanometer of its limits.
 - A row that can't be read, or that names a feature that isn't on the drawing, is an error, and
   there's no report. So is an unknown name in the drawing, or a drawing with no tolerance.
+- A quoted cell that has a line break and as many commas as a row is an error too. Two stray quotes,
+  such as ditto marks in a column of notes, would otherwise hide the rows between them.
 - A feature with no rows has too few points. Extra columns are ignored, and so is the case of the
   header.

@@ -63,6 +63,7 @@ pub fn read(text: Str, features: Set<Text>) -> List<Reading> {
 
 fn read_rows(text: Str, features: Set<Text>) -> List<Reading> {
   var reader = csv.named_reader(text, ','), readings = List<Reading>()
+  check_quotes(reader.names, reader.line)
   reader.rename_columns(name => name.trim().lower_ascii())
   while next_reading(edit reader, features) is some(reading) { readings.push(reading) }
   readings
@@ -83,6 +84,7 @@ fn next_reading(edit reader: csv.Reader, features: Set<Text>) -> Reading? {
 
   if not reader.next() { return none }
   line = reader.line
+  check_quotes(reader.row, line)
   row = reader.decode<Row>(cell_options)
   if not features.has(row.feature) {
     fail BadPoints { message: "line {line}: the drawing has no feature \"{row.feature}\"" }
@@ -92,6 +94,14 @@ fn next_reading(edit reader: csv.Reader, features: Set<Text>) -> Reading? {
     else fail BadPoints { message: "line {line}: i, j and k give no direction" }
   point = Point { line, center: vec3<F64>(row.x, row.y, row.z), outward }
   Reading { feature: row.feature, point }
+}
+
+// Two stray quotes on different lines, such as ditto marks in a column of notes, make one cell of
+// the rows between them. Such a cell has a line break, and all the commas of at least one row.
+fn check_quotes(cells: [Text], line: Int) {
+  if cells.any(cell => cell.has('\n') and cell.count(",") >= cells.size - 1) {
+    fail BadPoints { message: "line {line}: a quote runs on to a later line, and may hide a row" }
+  }
 }
 
 pub fn points_of(feature: Str, readings: [Reading]) -> List<Point> {

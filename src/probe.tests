@@ -57,3 +57,25 @@ test "a coordinate may be 100 m from 0, and no more" {
   expect refusal(header + "A,{sign}100000,0,0,0,0,1") == "accepted"
   expect refusal(header + "A,{sign}100000.0001,0,0,0,0,1").contains("line 2")
 }
+
+// To CSV, two ditto marks are the quotes around one cell, which holds all that's between them.
+test "ditto marks in a note don't hide a row" {
+  (columns, first, second) = each(
+    ("feature,x,y,z,i,j,k,note", `A,1,2,3,0,0,1,"`, `A,4,5,6,0,0,1,"`),
+    ("note,feature,x,y,z,i,j,k", `",A,1,2,3,0,0,1`, `",A,4,5,6,0,0,1`),
+    ("feature,note,x,y,z,i,j,k", `A,",1,2,3,0,0,1`, `A,",4,5,6,0,0,1`),
+  )
+
+  expect refusal("{columns}\n{first}\n{second}\n")
+    == "line 2: a quote runs on to a later line, and may hide a row"
+}
+
+test "a quote in the header doesn't hide a row" {
+  expect refusal(`feature,x,y,z,i,j,k,"note` + "\n" + `A,1,2,3,0,0,1,"`)
+    == "line 1: a quote runs on to a later line, and may hide a row"
+}
+
+test "a note may have many commas, or several lines" {
+  note = each("a,b,c,d,e,f,g,h,i", "a,b,c,d\ne,f,g")
+  expect refusal("feature,x,y,z,i,j,k,note\nA,1,2,3,0,0,1,\"{note}\"") == "accepted"
+}
