@@ -25,46 +25,102 @@ pub spec fn has_all(attempt: Attempt<Fit>, points: [Point]) -> Bool {
   }
 }
 
+pub spec fn is_blocked<T>(attempt: Attempt<T>) -> Bool { attempt is :refused(:blocked(_, _)) }
+
+// Whether a feature was fitted as its own shape, and from enough points.
+pub spec fn has_enough(attempt: Attempt<Fit>, feature: Feature, points: [Point]) -> Bool {
+  match attempt {
+    :done(:flat(_)) => feature is :plane(_) and points.size >= 6
+    :done(:round(_)) => match feature {
+      :plane(_) => false
+      :circle(_) => points.size >= 6
+      :cylinder(_) => points.size >= 10
+    }
+    :refused(_) => true
+  }
+}
+
+pub spec fn is_square_to_unusable(feature: Feature, fits: Fits) -> Bool {
+  feature is :circle(circle) and is_unusable(fits, circle.square_to)
+}
+
 pub fn fit_all(drawing: Drawing, readings: [Reading], probe_radius: F64) -> Fits {
   // No point is dropped: a feature's band is made from all of its readings.
   claim every name, attempt in result { has_all(attempt, probe.points_of(name, readings)) }
 
+  // Every feature has an entry. It depends on nothing but its own points and its `square_to`.
+  claim every name, feature in drawing.features {
+    points = probe.points_of(name, readings)
+    result.get(name) is some(entry)
+      and identical(entry, fit_feature(feature, points, given_axis(feature, result), probe_radius))
+      and has_enough(entry, feature, points)
+      and is_blocked(entry) == is_square_to_unusable(feature, result)
+  }
+
   var fits = Map<Text, Attempt<Fit>>()
+  for name, feature in drawing.features {
+    invariant every other, entry in fits {
+      drawing.features.get(other) is some(each)
+        and each is not :circle(_)
+        and has_enough(entry, each, probe.points_of(other, readings))
+        and not is_blocked(entry)
+    }
+
+    if feature is :circle(_) { continue }
+    fits[name] = fit_feature(feature, probe.points_of(name, readings), none, probe_radius)
+  }
 
   // Circles go last, since each needs the feature that it's square to.
-  for is_circle in [false, true] {
-    for name, feature in drawing.features {
-      if (feature is :circle(_)) != is_circle { continue }
-      fit = fit_feature(feature, probe.points_of(name, readings), fits, probe_radius)
-      fits[name] = fit
+  for name, feature in drawing.features {
+    invariant every other, each in drawing.features {
+      if each is :circle(circle) {
+        if _rest.has(other) { not fits.has(other) } else { fits.has(circle.square_to) }
+      }
     }
+
+    invariant every other, each in drawing.features {
+      points = probe.points_of(other, readings)
+      if each is not :circle(_) or not _rest.has(other) {
+        fits.get(other) is some(entry)
+          and identical(entry, fit_feature(each, points, given_axis(each, fits), probe_radius))
+          and has_enough(entry, each, points)
+          and is_blocked(entry) == is_square_to_unusable(each, fits)
+      }
+    }
+
+    if feature is not :circle(_) { continue }
+    axis = given_axis(feature, fits)
+    fits[name] = fit_feature(feature, probe.points_of(name, readings), axis, probe_radius)
   }
 
   fits
 }
 
-fn fit_feature(feature: Feature, points: [Point], fits: Fits, probe_radius: F64) -> Attempt<Fit> {
-  claim has_all(result, points)
-  claim if points.size < 6 or (feature is :cylinder(_) and points.size < 10) {
-    result is :refused(_)
-  }
+// The direction that a circle takes from its `square_to`. Other shapes find their own.
+fn given_axis(feature: Feature, fits: Fits) -> Attempt<Vector>? {
+  :circle(circle) = feature else return none
+  some(:done(reference(fits, circle.square_to).direction()) catch refusal { :refused(refusal) })
+}
 
-  claim if feature is :circle(circle) and is_unusable(fits, circle.square_to) {
-    result is :refused(:blocked(_, _))
-  }
+fn fit_feature(
+  feature: Feature,
+  points: [Point],
+  axis: Attempt<Vector>?,
+  probe_radius: F64,
+) -> Attempt<Fit> {
+  claim has_all(result, points)
+  claim has_enough(result, feature, points)
+  claim is_blocked(result) == (feature is :circle(_) and axis is some(given) and is_blocked(given))
 
   :done(match feature {
     :plane(_) => :flat(plane.fit(points))
     :cylinder(cylinder) => :round(round.fit_cylinder(points, cylinder.side, probe_radius))
-    :circle(circle) => {
-      direction = reference(fits, circle.square_to).direction()
-      :round(round.fit_circle(points, direction, circle.side, probe_radius))
+    :circle(circle) => match axis else panic("a circle is given its axis") {
+      :done(direction) => :round(round.fit_circle(points, direction, circle.side, probe_radius))
+      :refused(refusal) => return :refused(refusal)
     }
-  }) catch e {
-    :refused(match e {
-      Problem(problem) => :no_verdict(problem)
-      Refusal(refusal) => refusal
-    })
+  }) catch problem {
+    :refused(:no_verdict(problem))
   }
 }
 

@@ -7,7 +7,7 @@ const up = vec3(0.0, 0.0, 1.0)
 
 fn fit_as(feature: Feature, points: [Point]) -> Attempt<Fit> {
   top: Attempt<Fit> = :done(:flat(plane.fit(samples.grid([0.0; 9]))))
-  fit_feature(feature, points, Map.of_pairs([("top", top)]), 1.0)
+  fit_feature(feature, points, given_axis(feature, Map.of_pairs([("top", top)])), 1.0)
 }
 
 const shapes: List<Feature> = [

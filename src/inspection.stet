@@ -21,25 +21,38 @@ pub data Check { characteristic: Characteristic, tolerance: Tolerance, outcome: 
 pub data Findings { name: Text, point_count: Int, fit: Attempt<Fit>, checks: List<Check> }
 
 pub fn inspect(drawing: Drawing, readings: [Reading], probe_radius: F64) -> List<Findings> {
-  // Every feature is reported with its checks, and is fitted to all of its points.
-  claim every name, feature in drawing.features {
-    any each in result {
-      each.name == name
-        and identical(
-          each.checks,
-          checks_of(
-            feature,
-            each.fit,
-            drawing,
-            fitting.fit_all(drawing, readings, probe_radius),
-            probe_radius,
-          ),
-        )
-    }
+  spec fitted = fitting.fit_all(drawing, readings, probe_radius)
+
+  // Every feature is reported once, in the drawing's order, with its own fit and that fit's checks.
+  claim result.map(each => each.name) == drawing.features.keys()
+  claim every each in result {
+    drawing.features.get(each.name) is some(feature)
+      and fitted.get(each.name) is some(fit)
+      and identical(each.fit, fit)
+      and identical(each.checks, checks_of(feature, fit, drawing, fitted, probe_radius))
+      and each.point_count == probe.points_of(each.name, readings).size
   }
 
   claim every each in result {
     fitting.has_all(each.fit, probe.points_of(each.name, readings))
+  }
+
+  // Nothing is passed or failed unless its feature was fitted from enough points.
+  claim every each in result {
+    drawing.features.get(each.name) is some(feature) and every check in each.checks {
+      if check.outcome is :done(_) {
+        each.fit is :done(_)
+          and fitting.has_enough(each.fit, feature, probe.points_of(each.name, readings))
+      }
+    }
+  }
+
+  // A circle whose `square_to` is unusable has all of its checks blocked.
+  claim every each in result {
+    if drawing.features.get(each.name) is some(feature)
+        and fitting.is_square_to_unusable(feature, fitted) {
+      every check in each.checks { check.outcome is :refused(:blocked(_, _)) }
+    }
   }
 
   fits = fitting.fit_all(drawing, readings, probe_radius)
@@ -78,6 +91,10 @@ fn checks_of(
   // Nothing about a feature is judged unless it could be fitted.
   claim if fit is :refused(_) {
     every check in result { check.outcome is :refused(_) }
+  }
+
+  claim if fit is :refused(:blocked(_, _)) {
+    every check in result { check.outcome is :refused(:blocked(_, _)) }
   }
 
   var checks = List<Check>()
