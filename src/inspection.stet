@@ -1,7 +1,7 @@
 // Makes one check for each tolerance on a drawing.
 import ./band { Contacts }
 import ./drawing { Characteristic, Drawing, Feature, Position }
-import ./fitting { Attempt, Fit, Fits }
+import ./fitting { Attempt, Fit, Fits, is_blocked }
 import ./frame { Frame, Reference }
 import ./length { Tolerance }
 import ./position { Displacement }
@@ -19,6 +19,20 @@ pub data Deviation { nanometers: Int, evidence: Evidence }
 pub data Check { characteristic: Characteristic, tolerance: Tolerance, outcome: Attempt<Deviation> }
 
 pub data Findings { name: Text, point_count: Int, fit: Attempt<Fit>, checks: List<Check> }
+
+// Whether one of a position's own datums can't be fitted, or was found over 5° out of square.
+spec fn has_bad_datum(wanted: Position, outcome: Attempt<Deviation>, fits: Fits) -> Bool {
+  (any name in wanted.datums { fitting.is_unusable(fits, name) })
+    or (outcome is :refused(:blocked(culprit, :out_of_square(degrees)))
+      and degrees > 5
+      and (culprit == wanted.datums[1] or culprit == wanted.datums[2]))
+}
+
+spec fn lacks_frame(check: Check, feature: Feature, fits: Fits) -> Bool {
+  check.characteristic == :position
+    and feature.position() is some(wanted)
+    and has_bad_datum(wanted, check.outcome, fits)
+}
 
 pub fn inspect(drawing: Drawing, readings: [Reading], probe_radius: F64) -> List<Findings> {
   spec fitted = fitting.fit_all(drawing, readings, probe_radius)
@@ -47,11 +61,11 @@ pub fn inspect(drawing: Drawing, readings: [Reading], probe_radius: F64) -> List
     }
   }
 
-  // A circle whose `square_to` is unusable has all of its checks blocked.
+  // An unusable reference blocks every check that depends on it, and no other.
   claim every each in result {
-    if drawing.features.get(each.name) is some(feature)
-        and fitting.is_square_to_unusable(feature, fitted) {
-      every check in each.checks { check.outcome is :refused(:blocked(_, _)) }
+    drawing.features.get(each.name) is some(feature) and every check in each.checks {
+      is_blocked(check.outcome)
+        == (fitting.is_square_to_unusable(feature, fitted) or lacks_frame(check, feature, fitted))
     }
   }
 
@@ -93,8 +107,8 @@ fn checks_of(
     every check in result { check.outcome is :refused(_) }
   }
 
-  claim if fit is :refused(:blocked(_, _)) {
-    every check in result { check.outcome is :refused(:blocked(_, _)) }
+  claim every check in result {
+    is_blocked(check.outcome) == (is_blocked(fit) or lacks_frame(check, feature, fits))
   }
 
   var checks = List<Check>()
@@ -139,9 +153,7 @@ fn position_deviation(
   fits: Fits,
   probe_radius: F64,
 ) -> Attempt<Deviation> {
-  claim if any name in wanted.datums { fitting.is_unusable(fits, name) } {
-    result is :refused(:blocked(_, _))
-  }
+  claim is_blocked(result) == (is_blocked(fit) or has_bad_datum(wanted, result, fits))
 
   datums = frame_of(wanted.datums, part, fits, probe_radius) catch refusal {
     return :refused(refusal)

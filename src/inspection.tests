@@ -137,3 +137,52 @@ test "touching a face a few microns to one side doesn't make a result jump" (see
   // That's a fifth of the report's last place.
   expect_alike(first, inspect_in(pose, part), nanometers: 20)
 }
+
+type Surface = a | b | c | bore | seat
+type Damage = missing | too_few | inside_out
+
+fn Surface.key(self) -> Text {
+  if self is :bore | :seat { @name } else { @name.upper_ascii() }
+}
+
+// The references of each check on the housing's drawing, in the report's order.
+const dependencies: List<(Surface, List<Surface>)> = [
+  (:a, []),
+  (:b, []),
+  (:c, []),
+  (:bore, []),
+  (:bore, [:a, :b, :c]),
+  (:seat, [:a]),
+  (:seat, [:a, :b, :c]),
+]
+
+test "damage to some features leaves the checks that don't depend on them as they were" (
+  seed: u32,
+  damages: List<(Surface, Damage)>,
+) {
+  var rng = random.new(seed), part = rough_housing(edit rng, ringed_hole(2, 10.0))
+  pose = samples.any_pose(edit rng)
+  before = inspect_in(pose, part).flat_map(feature => feature.checks)
+  damaged = Map.of_pairs(damages.first_items(3))
+  for surface, damage in damaged {
+    edit points = part.get(surface.key()) else panic("the housing has it")
+    match damage {
+      :missing => points.clear()
+      :too_few => points.truncate(5)
+      :inside_out => points[0].outward = -points[0].outward
+    }
+  }
+
+  after = inspect_in(pose, part).flat_map(feature => feature.checks)
+  expect after.size == dependencies.size
+  for i, (own, references) in dependencies {
+    if references.any(surface => damaged.has(surface)) {
+      expect after[i].outcome is :refused(:blocked(culprit, _))
+        and references.any(surface => damaged.has(surface) and surface.key() == culprit)
+    } else if damaged.has(own) {
+      expect after[i].verdict() == :no_verdict
+    } else {
+      expect after[i] == before[i] and after[i].outcome is :done(_)
+    }
+  }
+}

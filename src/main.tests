@@ -348,3 +348,29 @@ test "rings that are 1 mm apart get a verdict, at any height" with scenarios {
       == 0
   })
 }
+
+test "a face that's out of square blocks only the positions that it locates" with scenarios {
+  with_tool(() => {
+    leaning = List.filled_by(6, i => "D,{51 + i / 3},{i % 3 * 8},{i / 3 * 8},1,0,0\n").join("")
+    rows = block.map(each => if each.0 == "D" { leaning } else { each.1 }).join("")
+    report = check(block_drawing, rows).stdout
+    expect report.contains("""
+        BLOCKED     position, tolerance 0.0500
+                    reference D is unusable: it's turned 7° from the drawing, given the datums before it
+
+      Result: INCOMPLETE (4 passed, 0 failed, 0 without a verdict, 1 blocked)
+      """)
+  })
+}
+
+test "a bore that can't be fitted blocks the circle that's square to it" with scenarios {
+  with_tool(() => {
+    report = check(rounds, oval("mouth", -1) + oval("waist", -5) + bumped("top", "0")).stdout
+    expect report.contains("""
+      waist: 8 points
+        BLOCKED     roundness, tolerance 0.0100
+                    reference bore is unusable: it needs 10 separate points, and has 0
+      """)
+    expect report.ends_with("Result: FAIL (0 passed, 1 failed, 1 without a verdict, 1 blocked)\n")
+  })
+}
