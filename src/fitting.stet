@@ -1,4 +1,5 @@
 // Fits every feature on a drawing, or says why it can't be judged.
+import ./bearings { has_no_gap_over }
 import ./drawing { Drawing, Feature }
 import ./geometry { Vector }
 import ./plane { Flat }
@@ -47,6 +48,12 @@ pub spec fn is_square_to_unusable(feature: Feature, fits: Fits) -> Bool {
 pub fn fit_all(drawing: Drawing, readings: [Reading], probe_radius: F64) -> Fits {
   // No point is dropped: a feature's band is made from all of its readings.
   claim every name, attempt in result { has_all(attempt, probe.points_of(name, readings)) }
+
+  claim every _, attempt in result {
+    if attempt is :done(:round(fitted)) {
+      has_no_gap_over(round.bearings_from(fitted.axis, fitted.band.points), 90)
+    }
+  }
 
   // Every feature has an entry. It depends on nothing but its own points and its `square_to`.
   claim every name, feature in drawing.features {
@@ -110,6 +117,10 @@ fn fit_feature(
 ) -> Attempt<Fit> {
   claim has_all(result, points)
   claim has_enough(result, feature, points)
+  claim if result is :done(:round(fitted)) {
+    has_no_gap_over(round.bearings_from(fitted.axis, fitted.band.points), 90)
+  }
+
   claim is_blocked(result) == (feature is :circle(_) and axis is some(given) and is_blocked(given))
 
   :done(match feature {

@@ -1,11 +1,13 @@
 // Makes one check for each tolerance on a drawing.
 import ./band { Contacts }
+import ./bearings { has_no_gap_over }
 import ./drawing { Characteristic, Drawing, Feature, Position }
 import ./fitting { Attempt, Fit, Fits, is_blocked }
 import ./frame { Frame, Reference }
 import ./length { Tolerance }
 import ./position { Displacement }
 import ./probe { Reading }
+import ./round
 import ./verdict { Verdict }
 
 // The points that are responsible for a deviation.
@@ -58,6 +60,13 @@ pub fn inspect(drawing: Drawing, readings: [Reading], probe_radius: F64) -> List
         each.fit is :done(_)
           and fitting.has_enough(each.fit, feature, probe.points_of(each.name, readings))
       }
+    }
+  }
+
+  // A circle or a cylinder is only fitted if its points surround the axis that's reported.
+  claim every each in result {
+    if each.fit is :done(:round(hole)) {
+      has_no_gap_over(round.bearings_from(hole.axis, probe.points_of(each.name, readings)), 90)
     }
   }
 
@@ -129,17 +138,17 @@ fn form_deviation(fit: Attempt<Fit>) -> Attempt<Deviation> {
   claim match fit {
     :done(:flat(face)) => result is :done(found)
       and found.nanometers == length.nanometers(face.band.high - face.band.low)
-    :done(:round(round)) => result is :done(found)
-      and found.nanometers == length.nanometers(round.band.high - round.band.low)
+    :done(:round(hole)) => result is :done(found)
+      and found.nanometers == length.nanometers(hole.band.high - hole.band.low)
     :refused(_) => result is :refused(_)
   }
 
   match fit {
     :done(:flat(face)) =>
       :done(Deviation { nanometers: face.band.nanometers(), evidence: :flat(face.band.contacts()) })
-    :done(:round(round)) => :done(Deviation {
-      nanometers: round.band.nanometers(),
-      evidence: :round(round.band.contacts()),
+    :done(:round(hole)) => :done(Deviation {
+      nanometers: hole.band.nanometers(),
+      evidence: :round(hole.band.contacts()),
     })
     :refused(refusal) => :refused(refusal)
   }
@@ -160,7 +169,7 @@ fn position_deviation(
   }
 
   hole = match fit {
-    :done(:round(round)) => round
+    :done(:round(fitted)) => fitted
     :done(:flat(_)) => panic("a plane has no position")
     :refused(refusal) => return :refused(refusal)
   }

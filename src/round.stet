@@ -1,6 +1,7 @@
 // Fits holes and bosses.
 import ./axis { Axis }
 import ./band { Band }
+import ./bearings { Bearing, has_no_gap_over }
 import ./drawing { Side }
 import ./geometry { Vector }
 import ./length
@@ -14,7 +15,7 @@ pub data Round { axis: Axis, diameter: F64, band: Band<Axis> }
 // Fits the points as they're seen along `direction`. Fails with a `Problem`.
 pub fn fit_circle(points: [Point], direction: Vector, side: Side, probe_radius: F64) -> Round {
   claim if succeeds { identical(result.band.points, points) and points.size >= 6 }
-  claim if succeeds { widest_gap(result.axis, points) <= 90 }
+  claim if succeeds { has_no_gap_over(bearings_from(result.axis, points), 90) }
 
   sampling.check_count(points, sampling.points_for_circle)
   fitted = axis.fit_along(direction, points) else fail Problem.along_a_line
@@ -25,7 +26,7 @@ pub fn fit_circle(points: [Point], direction: Vector, side: Side, probe_radius: 
 // Fails with a `Problem`.
 pub fn fit_cylinder(points: [Point], side: Side, probe_radius: F64) -> Round {
   claim if succeeds { identical(result.band.points, points) and points.size >= 10 }
-  claim if succeeds { widest_gap(result.axis, points) <= 90 }
+  claim if succeeds { has_no_gap_over(bearings_from(result.axis, points), 90) }
 
   sampling.check_count(points, sampling.points_for_cylinder)
   fitted = axis.fit_freely(points) else fail Problem.along_a_line
@@ -35,6 +36,8 @@ pub fn fit_cylinder(points: [Point], side: Side, probe_radius: F64) -> Round {
 }
 
 fn check_gap(around: Axis, points: [Point]) {
+  claim succeeds == has_no_gap_over(bearings_from(around, points), 90)
+
   gap = widest_gap(around, points)
   if gap > sampling.max_gap_degrees { fail Problem.gap(gap) }
 }
@@ -64,12 +67,16 @@ fn check_halves(around: Axis, points: [Point]) {
 // Whether the points lie near one plane through the axis, on either side of the axis.
 fn is_in_one_plane(around: Axis, points: [Point]) -> Bool {
   across = points.map(point => around.locate(point.center).xy())
-  gap = sampling.widest_gap(across + across.map(each => -each))
+  gap = bearings.widest_gap((across + across.map(each => -each)).map(bearings.of))
   gap >= 180 - 2 * sampling.one_plane_degrees
 }
 
 fn widest_gap(around: Axis, points: [Point]) -> Int {
-  sampling.widest_gap(points.map(point => around.locate(point.center).xy()))
+  bearings.widest_gap(bearings_from(around, points))
+}
+
+pub fn bearings_from(around: Axis, points: [Point]) -> List<Bearing> {
+  points.map(point => bearings.of(around.locate(point.center).xy()))
 }
 
 // The ball's center stays one radius off the surface: inside a hole, and outside a boss.

@@ -1,6 +1,5 @@
 // The rules on whether a feature's points are good enough to judge it by.
 import math { pi }
-import vectors { Vec2 }
 import ./geometry { Basis, Vector }
 import ./length
 import ./probe { Point }
@@ -76,16 +75,6 @@ pub fn check_breadth(centers: [Vector], principal: Basis) {
     if length.is_under(breadth, needed) { fail Problem.along_a_line }
     angle += (breadth - needed + breadth_precision) / extent
   }
-}
-
-// The widest angle around the origin that has no position in it, to the nearest degree.
-pub fn widest_gap(positions: [Vec2<F64>]) -> Int {
-  var angles = positions.map(position => position.y.atan2(position.x).to_degrees())
-  angles.sort_by(angle => angle)
-  (some(first), some(last)) = (angles.first(), angles.last()) else return 360
-  var widest = first + 360.0 - last
-  for i in 1..angles.size { widest = max(widest, angles[i] - angles[i - 1]) }
-  geometry.whole_degrees(widest)
 }
 
 // A point that was touched from another side belongs to another surface, or the fit is wrong.

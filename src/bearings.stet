@@ -1,0 +1,64 @@
+// Finds the gaps between points around a center. Angles are whole billionths of a degree, so that
+// the search is exact.
+import vectors { Vec2, vec2 }
+
+const degree = 1_000_000_000
+const full_turn = 360 * degree
+
+// A direction from the center, counterclockwise from the x axis.
+pub type Bearing = Int where 0 <= it < full_turn
+
+// How far it is from one bearing on to another. It's a full turn back to the same one.
+spec fn turn(from: Int, to: Int) -> Int {
+  if to > from { to - from } else { to - from + full_turn }
+}
+
+// From each bearing, another comes within this many degrees, to the nearest degree.
+pub spec fn has_no_gap_over(bearings: [Bearing], degrees: Int) -> Bool {
+  bearings.size > 0 and every from in bearings {
+    any to in bearings { turn(from, to) < degrees * degree + degree / 2 }
+  }
+}
+
+pub fn of(position: Vec2<F64>) -> Bearing {
+  angle = position.y.atan2(position.x).to_degrees() * F64(degree)
+  (angle.round().to_int() else panic("an angle is finite")).floor_mod(full_turn)
+}
+
+// The widest angle that has no bearing in it, to the nearest degree.
+pub fn widest_gap(bearings: [Bearing]) -> Int {
+  // No gap is missed, and none is overstated.
+  claim if bearings.is_empty() { result == 360 } else { has_no_gap_over(bearings, result) }
+  claim not has_no_gap_over(bearings, result - 1)
+
+  sorted = bearings.sorted()
+  (some(first), some(last)) = (sorted.first(), sorted.last()) else return 360
+  var widest = first + full_turn - last
+  for i in 1..sorted.size {
+    invariant first + full_turn - last <= widest <= full_turn
+    invariant every from in sorted[..i] {
+      from == sorted[i - 1] or any to in sorted { from < to <= from + widest }
+    }
+
+    invariant any from in sorted {
+      every to in sorted { turn(from, to) >= widest }
+    }
+
+    widest = max(widest, sorted[i] - sorted[i - 1])
+  }
+
+  (widest + degree / 2) / degree
+}
+
+test of {
+  vec2(2.0, 0.0)   => 0
+  vec2(3.0, 3.0)   => 45_000_000_000
+  vec2(-1.0, 0.0)  => 180_000_000_000
+  vec2(-1.0, -0.0) => 180_000_000_000
+  vec2(0.0, -5.0)  => 270_000_000_000
+}
+
+expect of(vec2(1.0, -1e-15)) == 0
+expect widest_gap([]) == 360
+expect widest_gap([7, 7]) == 360
+expect widest_gap([200 * degree, 10 * degree, 100 * degree]) == 170
