@@ -27,6 +27,10 @@ pub type Band<S: Shape> {
 }
   claim every point in @points { @low <= @shape.distance(point.center) <= @high }
 
+  // There's no slack: a point lies on each limit.
+  claim @low.is_finite() and any point in @points { @shape.distance(point.center) == @low }
+  claim @high.is_finite() and any point in @points { @shape.distance(point.center) == @high }
+
 // The lines of the points that touch each limit of a band, and so set its width.
 pub data Contacts { low: List<Int>, high: List<Int> }
 
@@ -36,10 +40,6 @@ const max_steps = 200
 pub fn around<S: Shape>(shape: S, points: [Point]) -> Band<S> {
   require points.size > 0
   claim identical(result.points, points)
-
-  // There's no slack: a point lies on each limit.
-  claim any point in points { result.shape.distance(point.center) == result.low }
-  claim any point in points { result.shape.distance(point.center) == result.high }
 
   var low = F64.infinity(), high = -F64.infinity()
   for at, point in points {
@@ -103,7 +103,30 @@ pub fn Band.width(self) -> F64 { @high - @low }
 
 pub fn Band.nanometers(self) -> Int { length.nanometers(@width()) }
 
-pub fn Band.contacts(self) -> Contacts { Contacts { low: @lines_at(@low), high: @lines_at(@high) } }
+spec fn Band.touches(self, point: Point, limit: F64) -> Bool {
+  (@shape.distance(point.center) - limit).abs() <= 1e-6
+}
+
+// The lines are those of just the points within a nanometer of the limit, and there's at least one.
+spec fn Band.are_lines_at(self, lines: [Int], limit: F64) -> Bool {
+  lines.size > 0
+    and (every point in @points {
+      if @touches(point, limit) { lines.has(point.line) }
+    })
+    and every line in lines {
+      any point in @points { point.line == line and @touches(point, limit) }
+    }
+}
+
+pub spec fn Band.is_set_by(self, contacts: Contacts) -> Bool {
+  @are_lines_at(contacts.low, @low) and @are_lines_at(contacts.high, @high)
+}
+
+pub fn Band.contacts(self) -> Contacts {
+  claim @is_set_by(result)
+
+  Contacts { low: @lines_at(@low), high: @lines_at(@high) }
+}
 
 fn Band.lines_at(self, limit: F64) -> List<Int> {
   @points

@@ -138,8 +138,12 @@ fn form_deviation(fit: Attempt<Fit>) -> Attempt<Deviation> {
   claim match fit {
     :done(:flat(face)) => result is :done(found)
       and found.nanometers == length.nanometers(face.band.high - face.band.low)
+      and found.evidence is :flat(contacts)
+      and face.band.is_set_by(contacts)
     :done(:round(hole)) => result is :done(found)
       and found.nanometers == length.nanometers(hole.band.high - hole.band.low)
+      and found.evidence is :round(contacts)
+      and hole.band.is_set_by(contacts)
     :refused(_) => result is :refused(_)
   }
 
@@ -163,6 +167,14 @@ fn position_deviation(
   probe_radius: F64,
 ) -> Attempt<Deviation> {
   claim is_blocked(result) == (is_blocked(fit) or has_bad_datum(wanted, result, fits))
+
+  // Every point is named as responsible, and the deviation is that of the offset that's reported.
+  claim if result is :done(found) {
+    fit is :done(:round(fitted))
+      and found.evidence is :position(placement)
+      and placement.lines == fitted.band.points.map(point => point.line)
+      and found.nanometers == placement.displacement.nanometers()
+  }
 
   datums = frame_of(wanted.datums, part, fits, probe_radius) catch refusal {
     return :refused(refusal)

@@ -15,6 +15,9 @@ pub const nanometer = 1e-6
 pub const last_place = 100
 
 pub fn nanometers(millimeters: F64) -> Int {
+  // It's the nearest one, for any length up to a kilometer.
+  claim if millimeters.abs() <= 1e6 { (F64(result) - millimeters * 1e6).abs() <= 0.501 }
+
   (millimeters * 1e6).round().to_int() else panic("lengths are bounded by the coordinates' range")
 }
 

@@ -140,3 +140,9 @@ test "a face that's exactly broad enough is fitted, however it sits" (seed: u32)
     expect fit(samples.any_pose(edit rng).place(face)) succeeds
   }
 }
+
+test "a point is responsible if it's within a nanometer of a limit" {
+  (near, far) = (0.0000009, 0.0000011)
+  heights = [0.0, near, 0.0, 0.03 - near, 0.03, 0.03 - far, 0.0, far, 0.0]
+  expect fit(grid(heights)).band.contacts() == band.Contacts { low: [1, 2, 3, 7, 9], high: [4, 5] }
+}
