@@ -8,7 +8,7 @@ import ./length { Tolerance }
 import ./position { Displacement }
 import ./probe { Reading }
 import ./round
-import ./verdict { Verdict }
+import ./verdict { Overall, Verdict }
 
 // The points that are responsible for a deviation.
 pub type Evidence = flat(Contacts) | round(Contacts) | position(Placement)
@@ -90,6 +90,21 @@ pub fn inspect(drawing: Drawing, readings: [Reading], probe_radius: F64) -> List
   findings
 }
 
+// What the drawing says, read without the helpers that the code uses.
+spec fn tolerances_on(feature: Feature) -> [(Characteristic, Tolerance)] {
+  match feature {
+    :plane(face) => listed(:flatness, face.flatness)
+    :circle(circle) =>
+      listed(:roundness, circle.roundness) + listed(:position, circle.position?.tolerance)
+    :cylinder(cylinder) =>
+      listed(:cylindricity, cylinder.cylindricity) + listed(:position, cylinder.position?.tolerance)
+  }
+}
+
+spec fn listed(characteristic: Characteristic, given: Tolerance?) -> [(Characteristic, Tolerance)] {
+  if given is some(tolerance) { [(characteristic, tolerance)] } else { [] }
+}
+
 fn checks_of(
   feature: Feature,
   fit: Attempt<Fit>,
@@ -97,17 +112,14 @@ fn checks_of(
   fits: Fits,
   probe_radius: F64,
 ) -> List<Check> {
-  // Each tolerance gets its check.
-  claim if feature.form_tolerance() is some(tolerance) {
-    any check in result {
-      check.tolerance == tolerance and identical(check.outcome, form_deviation(fit))
-    }
-  }
-
-  claim if feature.position() is some(wanted) {
-    any check in result {
-      check.tolerance == wanted.tolerance
+  // Each tolerance gets one check, which holds the deviation that it limits.
+  claim result.map(check => (check.characteristic, check.tolerance)) == tolerances_on(feature)
+  claim every check in result {
+    if check.characteristic == :position {
+      feature.position() is some(wanted)
         and identical(check.outcome, position_deviation(wanted, fit, part, fits, probe_radius))
+    } else {
+      identical(check.outcome, form_deviation(fit))
     }
   }
 
@@ -223,9 +235,30 @@ pub fn Check.verdict(self) -> Verdict {
   }
 }
 
+// The verdict on the whole part.
+pub fn overall(findings: [Findings]) -> Overall {
+  // It passes only if every check was judged and is within its tolerance.
+  claim (result == :passed)
+    == ((any feature in findings { feature.checks.size > 0 }) and every feature in findings {
+      every check in feature.checks { check.verdict() == :passed }
+    })
+
+  claim (result == :failed) == any feature in findings {
+    any check in feature.checks { check.verdict() == :failed }
+  }
+
+  verdict.overall(verdicts(findings))
+}
+
 pub fn verdicts(findings: [Findings]) -> List<Verdict> {
   claim every feature in findings {
     every check in feature.checks { result.has(check.verdict()) }
+  }
+
+  claim every each in result {
+    any feature in findings {
+      any check in feature.checks { check.verdict() == each }
+    }
   }
 
   findings.flat_map(feature => feature.checks.map(check => check.verdict()))

@@ -6,7 +6,6 @@ import ./inspection
 import ./length { Millimeters }
 import ./probe { BadPoints }
 import ./report
-import ./verdict
 
 type ProbeRadius = Millimeters where 0 <= it <= 100_000, "must be from 0 to 100000"
 
@@ -23,14 +22,37 @@ Options is cli.Cli {
 }
 
 fn run(options: Options) -> u8 {
+  // The points that are read are the whole file's.
+  claim probe.read.calls.size <= 1
+  claim before probe.read(points, _) {
+    any io.read_text(path, _) returned text { path == options.points.path() and text == points }
+  }
+
+  // What's printed, and the exit code, come from inspecting all of them against the drawing.
+  claim if succeeds {
+    any io.read(path, _) returned source {
+      any probe.read returned readings {
+        part = drawing.read(source)
+        findings = inspection.inspect(part, readings, F64(options.probe_radius))
+        path == options.drawing.path()
+          and io.printed() == report.write(part.part, options.probe_radius, findings)
+          and result == inspection.overall(findings).exit_code
+      }
+    }
+  }
+
   part = drawing.read(io.read(options.drawing.path()))
   readings = probe.read(io.read_text(options.points.path()), Set.of(part.features.keys()))
   findings = inspection.inspect(part, readings, F64(options.probe_radius))
   io.write_stdout(report.write(part.part, options.probe_radius, findings))
-  verdict.overall(inspection.verdicts(findings)).exit_code
+  inspection.overall(findings).exit_code
 }
 
 fn main() -> u8 {
+  claim run.calls.size <= 1
+  claim every run returned code { result == code }
+  claim if run failed _ { result == 2 }
+
   options = cli.read<Options>("formcheck") catch e { return cli.report(e) }
   run(options) catch e {
     message = match e {

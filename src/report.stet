@@ -4,7 +4,6 @@ import ./fitting { Refusal }
 import ./inspection { Check, Evidence, Findings, Placement }
 import ./length { Millimeters }
 import ./sampling { Problem }
-import ./verdict
 
 const verdict_column = 12
 
@@ -39,7 +38,7 @@ fn summary(findings: [Findings]) -> Text {
     "{verdicts.count(each => each == :blocked)} blocked",
   ]
 
-  "Result: {verdict.overall(verdicts).label} ({counts.join(", ")})"
+  "Result: {inspection.overall(findings).label} ({counts.join(", ")})"
 }
 
 fn describe_feature(feature: Findings) -> Text {

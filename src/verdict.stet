@@ -13,6 +13,10 @@ pub table Overall | label: Str   | exit_code: u8 {
   incomplete      | "INCOMPLETE" | 3
 }
 
+claim every part: Overall {
+  (part.exit_code == 0) == (part == :passed) and (part.exit_code == 1) == (part == :failed)
+}
+
 pub fn judge(nanometers: Int, tolerance: Tolerance) -> Verdict {
   claim result == if nanometers <= tolerance.units * 100 { :passed } else { :failed }
 
