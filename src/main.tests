@@ -374,3 +374,18 @@ test "a bore that can't be fitted blocks the circle that's square to it" with sc
     expect report.ends_with("Result: FAIL (0 passed, 1 failed, 1 without a verdict, 1 blocked)\n")
   })
 }
+
+test "a hole that was probed beyond its ends gets no verdict on its position" with scenarios {
+  with_tool(() => {
+    rows = housing_bottom() + housing_sides() + bore_ring(100.0, 60.0, 31.0)
+    outcome = check_housing(`"shape": "circle", "square_to": "A", "roundness": 0.01`, rows)
+    expect outcome.exit_code == 3
+    expect outcome.stdout.ends_with("""
+        NO VERDICT  position, tolerance 0.0500
+                    it wasn't probed between the ends that the drawing gives
+
+      Result: INCOMPLETE (1 passed, 0 failed, 1 without a verdict, 0 blocked)
+
+      """)
+  })
+}

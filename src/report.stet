@@ -8,6 +8,20 @@ import ./sampling { Problem }
 const verdict_column = 12
 
 pub fn write(part: Str, probe_radius: Millimeters, findings: [Findings]) -> Text {
+  // A name from the drawing mustn't be able to start a line of its own.
+  lines_of(part, probe_radius, findings)
+    .map(line => printf.replace_control_chars(line) + "\n")
+    .join("")
+}
+
+fn lines_of(part: Str, probe_radius: Millimeters, findings: [Findings]) -> List<Text> {
+  // No check is left out.
+  claim every feature in findings {
+    every check in feature.checks {
+      every line in describe_check(check) { result.has(line) }
+    }
+  }
+
   var lines: List<Text> = [
     "Part: {part}",
     "Probe radius: {probe_radius}",
@@ -24,9 +38,7 @@ pub fn write(part: Str, probe_radius: Millimeters, findings: [Findings]) -> Text
 
   lines.push("")
   lines.push(summary(findings))
-
-  // A name from the drawing mustn't be able to start a line of its own.
-  lines.map(line => printf.replace_control_chars(line) + "\n").join("")
+  lines
 }
 
 fn summary(findings: [Findings]) -> Text {
