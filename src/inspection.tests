@@ -22,13 +22,13 @@ const housing_drawing: Text = [
 
 type Part = Map<Text, List<Point>>
 
-fn inspect_in(pose: Pose, part: Part) -> List<Findings> {
+fn inspect_in(pose: Pose, part: Part, probe_radius: F64 = ball) -> List<Findings> {
   var readings = List<Reading>()
   for feature, points in part {
     for point in pose.place(points) { readings.push(Reading { feature, point }) }
   }
 
-  inspect(drawing.read(housing_drawing), readings, ball)
+  inspect(drawing.read(housing_drawing), readings, probe_radius)
 }
 
 // A regular grid on the face that has these two edges.
@@ -136,6 +136,29 @@ test "touching a face a few microns to one side doesn't make a result jump" (see
 
   // That's a fifth of the report's last place.
   expect_alike(first, inspect_in(pose, part), nanometers: 20)
+}
+
+fn diameters(findings: [Findings]) -> List<F64> {
+  findings.filter_map(each => if each.fit is :done(:round(hole)) {
+    some(hole.diameter)
+  } else {
+    none
+  })
+}
+
+test "the ball's size changes no result" (seed: u32) {
+  var rng = random.new(seed), part = rough_housing(edit rng, ringed_hole(rng.between(2, 5), 10.0))
+  pose = samples.any_pose(edit rng)
+  first = inspect_in(pose, part)
+  other_ball = F64(rng.between(0, 8)) / 2.0
+  for _, edit points in part {
+    for edit point in points { point.center += point.outward * (other_ball - ball) }
+  }
+
+  second = inspect_in(pose, part, other_ball)
+  expect_alike(first, second, nanometers: 20)
+  expect diameters(second).size == 2
+  for i, diameter in diameters(first) { expect diameter.is_near(diameters(second)[i], 0.00002) }
 }
 
 type Surface = a | b | c | bore | seat
