@@ -52,3 +52,18 @@ test "a position needs an axis, and three datums that fix every direction" {
   expect refusal(positioned(`["A", "B", "C"]`, to: "[0, 0, 0]"))
     == "features.H.position: from and to must differ"
 }
+
+test "a datum faces the way that the drawing says" {
+  (facing, normal, origin) = each(
+    ("+x", vec3(1.0, 0.0, 0.0), vec3(5.0, 0.0, 0.0)),
+    ("-x", vec3(-1.0, 0.0, 0.0), vec3(5.0, 0.0, 0.0)),
+    ("+y", vec3(0.0, 1.0, 0.0), vec3(0.0, 5.0, 0.0)),
+    ("-y", vec3(0.0, -1.0, 0.0), vec3(0.0, 5.0, 0.0)),
+    ("+z", vec3(0.0, 0.0, 1.0), vec3(0.0, 0.0, 5.0)),
+    ("-z", vec3(0.0, 0.0, -1.0), vec3(0.0, 0.0, 5.0)),
+  )
+
+  face = `{"shape": "plane", "flatness": 1, "datum": {"at": 5, "facing": "` + facing + `"}}`
+  datum = read(`{"part": "Lid", "features": {"A": ` + face + "}}").datum("A") else panic("no datum")
+  expect datum.normal() == normal and datum.origin() == origin
+}

@@ -389,3 +389,37 @@ test "a hole that was probed beyond its ends gets no verdict on its position" wi
       """)
   })
 }
+
+// A ring around the z axis, touched from outside, with the ball's center 5 mm out.
+fn boss_ring(name: Str, z: Int) -> Text {
+  places = [(5, 0), (3, 4), (0, 5), (-3, 4), (-5, 0), (-3, -4), (0, -5), (3, -4)]
+  places.map(((x, y)) => "{name},{x},{y},{z},{x},{y},0\n").join("")
+}
+
+test "a boss on the drawing is corrected for the ball from outside" with scenarios {
+  with_tool(() => {
+    features = [
+      `"pin": {"shape": "cylinder", "side": "boss", "cylindricity": 0.01}`,
+      `"tip": {"shape": "circle", "side": "boss", "square_to": "pin", "roundness": 0.01}`,
+    ]
+
+    rows = boss_ring("pin", 2) + boss_ring("pin", 9) + boss_ring("tip", 10)
+    outcome = check(features.join(","), rows)
+    expect outcome.exit_code == 0
+    expect outcome.stdout.contains("pin: 16 points, diameter 7.0000\n")
+    expect outcome.stdout.contains("tip: 8 points, diameter 7.0000\n")
+  })
+}
+
+test "the probe's radius may be from 0 to 100 m, with four decimals" with scenarios {
+  with_tool(() => {
+    _ = check(face("A", "1"), bumped("A", "0"))
+    for radius in ["0", "0.0001", "100000"] {
+      expect run_command("drawing points --probe-radius {radius}").exit_code == 0
+    }
+
+    for radius in ["0.00001", "100000.0001"] {
+      expect run_command("drawing points --probe-radius {radius}").exit_code == 2
+    }
+  })
+}
