@@ -101,9 +101,12 @@ pub fn fit_freely(points: [Point]) -> Axis? {
 }
 
 // Two rings in a slim hole also lie on a fat cylinder that runs across it, and may fit that one
-// better. Only the directions that they were touched from tell the two apart.
+// better. Only the directions that they were touched from tell the two apart. Rough ones can agree
+// with the wrong axis by chance, but seldom will most of them, and all from one side of its wall.
 fn Axis.is_crosswise(self, points: [Point]) -> Bool {
-  2 * points.count(point => point.outward.dot(@away_toward(point.center)).abs() < 0.5) > points.size
+  agreements = points.map(point => point.outward.dot(@away_toward(point.center)))
+  agreeing = max(agreements.count(each => each >= 0.5), agreements.count(each => each <= -0.5))
+  4 * agreeing < 3 * points.size
 }
 
 // Fits x² + y² = 2ax + 2by + c, which is linear in the center (a, b).

@@ -183,9 +183,13 @@ test "evenly spaced rings are judged just when each half has a full one, however
   }
 }
 
+// Two lobed rings, 30 mm apart.
+fn slim_hole() -> List<Point> {
+  in_hole(List.filled_by(16, i => (F64(i * 45), 0.95 + F64(i % 2) * 0.04, F64(i / 8) * 30.0)))
+}
+
 test "a slim hole isn't taken for a fat one that runs across it" {
-  lobed = List.filled_by(16, i => (F64(i * 45), 0.95 + F64(i % 2) * 0.04, F64(i / 8) * 30.0))
-  expect bore(lobed).band.nanometers() == 40_000
+  expect fit_cylinder(slim_hole(), :hole, 1.0).band.nanometers() == 40_000
 }
 
 test "one ring and one line along the wall don't hold an axis" {
@@ -278,4 +282,26 @@ test "rounding doesn't bring rings that are 1 mm apart under a limit" {
 
   line = ring(1, 10.0, -7.0) + ring(1, 10.0, 8.0)
   expect bore(line + ring(8, 10.0, 0.0) + ring(8, 10.0, apart)) succeeds
+}
+
+test "rough directions still tell a slim hole from a fat one that runs across it" {
+  points = slanted(slim_hole(), each(20.0, 30.0, 45.0, 59.0))
+  expect fit_cylinder(points, :hole, 1.0).band.nanometers() == 40_000
+}
+
+// Gives each direction as the nearest of the machine's axes, which may be 55° off.
+fn along_machine_axes(points: [Point]) -> List<Point> {
+  points.map(point => {
+    most = point.outward.max_abs_component()
+    nearest = point.outward.map(part => if part.abs() == most { part.sign() } else { 0.0 })
+    Point { ..point, outward: nearest.normalize_or_zero() }
+  })
+}
+
+test "a slim hole is fitted when its directions are the machine's axes, however it sits" (
+  seed: u32,
+) {
+  var rng = random.new(seed)
+  points = along_machine_axes(samples.any_pose(edit rng).place(slim_hole()))
+  expect fit_cylinder(points, :hole, 1.0).band.nanometers() == 40_000
 }
