@@ -9,6 +9,11 @@
   span under 1 mm, or under a twentieth of the depth.
 - **Which points are responsible when several bands are equally narrow?** The report names those
   that touch the band that was found. Its width is the same in every setup, but the lines may differ.
+- **May a note in the points file have several lines and many commas?** It can't be told from two
+  stray quotes with rows between them, so the file is refused rather than risk dropping a point.
+- **How rough may the directions in a slim hole be?** Two rings in one also lie on a fat cylinder
+  that runs across it. If most directions lean 30° or more along the hole, toward its middle or away
+  from it, they agree with both, and the hole may get no verdict. A third ring settles it.
 
 ## Rules that must always hold
 1. Every band that's reported encloses all of its feature's points. No point is ever dropped.
@@ -34,7 +39,8 @@
 - A hole is at its least-squares axis, whatever its size. There's no bonus tolerance for material
   condition, and diameters are reported but not judged.
 - Distances are taken to the nearest nanometer, and a deviation is shown rounded up to 0.0001 mm. A
-  deviation that equals its tolerance passes. Angles are taken to the nearest degree.
+  deviation that equals its tolerance passes, and a length that equals its limit is enough. Angles
+  are taken to the nearest degree, except for a point's direction, which isn't rounded.
 - Tolerances and the probe's radius have at most four decimals. Coordinates are within 100 m of 0.
 - Ball centers less than 0.1 mm apart count as one point, but all of them stay in the band.
 - A plane gets no verdict if its points' least breadth is under 1 mm, or under 1% of their length.

@@ -65,18 +65,27 @@ A JSON file like [example/drawing.json](example/drawing.json), which names each 
   probed depth of its middle counts in both halves. NOTES.md has the other reasons.
 
 ## What's proved, and what's only tested
-Proved, for every run that gives a report:
-- Each band encloses every point that was read for its feature, and a form deviation is its width.
-- Every tolerance on the drawing gets a check. A check passes exactly when it has a deviation that,
-  in whole nanometers, is within the tolerance. Rounding for the report never lowers a deviation.
-- A feature with fewer than 6 points, a cylinder with fewer than 10, or a circle or a cylinder whose
-  widest gap is found to be over 90°, is neither passed nor failed.
-- If a datum or a `square_to` feature can't be fitted, the checks that rely on it are blocked.
-- A part passes only if every check does, and fails if any does.
+The proofs cover runs that give a report. That a run never crashes isn't proved, but it's tested
+with shapeless clouds of points and with damaged files.
 
-Only tested:
-- The geometry: distances, gaps, the ball's correction, the frame and positions. That includes a
-  dense scan of a simulated housing whose errors are known.
+| Proved | Where the proof stops, and tests take over |
+|-|-|
+| The whole points file is read. Each row that the CSV library finds becomes one point, with that row's feature, line and coordinates, or else there's no report. | Splitting the text into rows and numbers, and refusing quotes that would hide a row. |
+| Each feature on the drawing is reported once, with the fit of all of its own points. That fit depends on no other feature, apart from a circle's `square_to`. | Reading the drawing, and the fitting itself. |
+| Each band encloses all of its feature's points, and has one on each limit. A form deviation is its width, in whole nanometers. | The distance from a point to a plane or an axis, and that the band is the narrowest. |
+| The points responsible for a form deviation are just those within a nanometer of the band's limits, and each limit has one. A position lists all of its feature's points. | The same distance, and the points that set a datum. |
+| Nothing is passed or failed on fewer than 6 points, or 10 for a cylinder. | That repeated touches count once. |
+| No circle or cylinder is passed or failed with a gap of over 90°, to the nearest degree, around its fitted axis. | Each point's angle around that axis, and the gaps in the halves of a bore. |
+| A check is blocked if its `square_to` or one of its own datums can't be fitted. Otherwise it's blocked only if its second or third datum was found over 5° out of square. | Finding a datum out of square, and which reference is named. |
+| Each tolerance gets exactly one check. It passes exactly when it has a deviation that, in whole nanometers, is within the tolerance. Rounding up to 0.0001 mm never lowers a deviation. | The frame, and measuring a position in it. |
+| After a report, the exit code is 0 exactly when there are checks and all of them passed, and 1 exactly when one failed. | The exit codes for a wrong command line. |
+| What's printed is the report of those findings, and every check is among its lines. | The wording of each line, and joining the lines. |
+
+The proofs would let a feature go without a verdict needlessly. That good features get one is only
+tested, as are these:
+- Each limit for no verdict, just inside it and just outside.
+- The geometry, including the ball's correction, and that the ball's size changes no result. There's
+  a dense scan of a simulated housing whose errors are known, and a face with a million points.
 - That bands are the narrowest. Planes and circles are compared with an exhaustive search, and
   cylinders with shapes whose answer is known. The search is local, so a badly misshapen feature may
   get a wider band than it needs.
@@ -84,5 +93,6 @@ Only tested:
   Simulated housings with rough, gridded faces and evenly spaced rings are compared between setups.
   A bore that has one full ring and only a few other points may still get slightly different
   figures, since its fit is local too.
-- The other reasons for no verdict, the squareness of datums, and that no other check is blocked.
-- Reading the two files, choosing the points responsible, and the report's text.
+
+Checked at run time: coordinates, tolerances and the probe's radius are in range as they're read,
+and a distance or an angle that isn't finite stops the program before it can be judged.

@@ -34,7 +34,7 @@ pub fn read(text: Str, features: Set<Text>) -> List<Reading> {
     every reading in result { features.has(reading.feature) }
   }
 
-  // No row is dropped. One reader is given the whole text, nothing but `next_reading` moves it on,
+  // No row is dropped. The reader is given the whole text, only `next_reading` asks it for a row,
   // and the result is all that it gave, up to the end of the text.
   claim before csv.named_reader(source, _, _) { source == text }
   claim csv.named_reader.calls.size <= 1
