@@ -423,3 +423,16 @@ test "the probe's radius may be from 0 to 100 m, with four decimals" with scenar
     }
   })
 }
+
+test "four places on a circle are too few, even if each is touched at two depths" with scenarios {
+  with_tool(() => {
+    features = `"top": {"shape": "plane"}, "mouth": {"shape": "circle", "square_to": "top", "roundness": 0.01}`
+
+    // Three lobes make this hole 0.06 out of round, but at these places they look like a shift.
+    places = [(10.03, 0.0), (0.0, 10.0), (-9.97, 0.0), (0.0, -10.0)]
+    rows = [-1, -2].flat_map(z => places.map(((x, y)) => "mouth,{x},{y},{z},{-x},{-y},0\n"))
+    outcome = check(features, bumped("top", "0") + rows.join(""))
+    expect outcome.stdout.contains("it needs 6 separate points, and has 4")
+    expect outcome.exit_code == 3
+  })
+}
