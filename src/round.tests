@@ -305,3 +305,19 @@ test "a slim hole is fitted when its directions are the machine's axes, however 
   points = along_machine_axes(samples.any_pose(edit rng).place(slim_hole()))
   expect fit_cylinder(points, :hole, 1.0).band.nanometers() == 40_000
 }
+
+test "a circle is judged on six places or more, whatever the depths of its touches" (seed: u32) {
+  var rng = random.new(seed), touches = List<(F64, F64, F64)>()
+  places = rng.between(1, 8)
+  for (degrees, radius, _) in ring(places, 10.0, 0.0) {
+    for _ in 0..rng.between(1, 4) { touches.push((degrees, radius, rng.float() * 5.0)) }
+  }
+
+  pose = samples.any_pose(edit rng)
+  (points, direction) = (pose.place(in_hole(touches)), pose.turn.coordinates(up))
+  if places >= 6 {
+    expect fit_circle(points, direction, :hole, 1.0).band.nanometers() == 0
+  } else {
+    expect fit_circle(points, direction, :hole, 1.0) fails :too_few_points(_, 6)
+  }
+}
