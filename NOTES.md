@@ -42,7 +42,8 @@
   deviation that equals its tolerance passes, and a length that equals its limit is enough. Angles
   are taken to the nearest degree, except for a point's direction, which isn't rounded.
 - Tolerances and the probe's radius have at most four decimals. Coordinates are within 100 m of 0.
-- Ball centers less than 0.1 mm apart count as one point, but all of them stay in the band.
+- Ball centers less than 0.1 mm apart count as one point, but all of them stay in the band. In a
+  circle, a difference in depth doesn't set them apart.
 - A plane gets no verdict if its points' least breadth is under 1 mm, or under 1% of their length.
 - A cylinder gets no verdict if its points span less than 1 mm of depth.
 - A feature gets no verdict if any point's direction is over 60° from the least-squares surface's,

@@ -34,8 +34,8 @@ pub fn Flat.normal(self) -> Vector { @plane.basis.w }
 pub fn fit(points: [Point]) -> Flat {
   claim if succeeds { identical(result.band.points, points) and points.size >= 6 }
 
-  sampling.check_count(points, sampling.points_for_plane)
   centers = probe.centers(points)
+  sampling.check_count(centers, sampling.points_for_plane)
   axes = geometry.principal_axes(centers)
   sampling.check_breadth(centers, axes)
 

@@ -12,12 +12,13 @@ import ./sampling { Problem }
 // The narrowest band has an axis of its own.
 pub data Round { axis: Axis, diameter: F64, band: Band<Axis> }
 
-// Fits the points as they're seen along `direction`. Fails with a `Problem`.
+// Fits the points as they're seen along `direction`, whose length is 1. Fails with a `Problem`.
 pub fn fit_circle(points: [Point], direction: Vector, side: Side, probe_radius: F64) -> Round {
   claim if succeeds { identical(result.band.points, points) and points.size >= 6 }
   claim if succeeds { has_no_gap_over(bearings_from(result.axis, points), 90) }
 
-  sampling.check_count(points, sampling.points_for_circle)
+  seen = points.map(point => point.center - direction * point.center.dot(direction))
+  sampling.check_count(seen, sampling.points_for_circle)
   fitted = axis.fit_along(direction, points) else fail Problem.along_a_line
   check_gap(fitted, points)
   measure(fitted, points, side, probe_radius)
@@ -28,7 +29,7 @@ pub fn fit_cylinder(points: [Point], side: Side, probe_radius: F64) -> Round {
   claim if succeeds { identical(result.band.points, points) and points.size >= 10 }
   claim if succeeds { has_no_gap_over(bearings_from(result.axis, points), 90) }
 
-  sampling.check_count(points, sampling.points_for_cylinder)
+  sampling.check_count(probe.centers(points), sampling.points_for_cylinder)
   fitted = axis.fit_freely(points) else fail Problem.along_a_line
   check_gap(fitted, points)
   check_halves(fitted, points)

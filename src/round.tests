@@ -88,7 +88,8 @@ test "a small patch of a wall isn't taken for a small circle" {
 
 test "a circle that's seen edge on isn't fitted" {
   edge_on = vec3(1.0, 0.0, 0.0)
-  expect fit_circle(in_hole(ring(8, 10.0, 0.0)), edge_on, :hole, 1.0) fails :gap(180)
+  expect fit_circle(in_hole(ring(8, 10.0, 0.0)), edge_on, :hole, 1.0) fails :too_few_points(5, 6)
+  expect fit_circle(in_hole(ring(12, 10.0, 0.0)), edge_on, :hole, 1.0) fails :gap(180)
 }
 
 // Each of two rings has four low points and four high ones between them, so no other axis can give

@@ -48,14 +48,14 @@ const breadth_precision = 0.0001
 // No surface is over 55° from the nearest axis of the machine, so a direction may be that rough.
 const max_direction_degrees = 60.0
 
-pub fn check_count(points: [Point], needed: Int) {
-  claim if succeeds { points.size >= needed }
+pub fn check_count(centers: [Vector], needed: Int) {
+  claim if succeeds { centers.size >= needed }
 
   var spots = List<Vector>()
-  for point in points {
+  for center in centers {
     if spots.size >= needed { break }
-    is_repeat = spots.any(spot => length.is_under((spot - point.center).length(), min_spacing))
-    if not is_repeat { spots.push(point.center) }
+    is_repeat = spots.any(spot => length.is_under((spot - center).length(), min_spacing))
+    if not is_repeat { spots.push(center) }
   }
 
   if spots.size < needed { fail Problem.too_few_points(spots.size, needed) }
