@@ -322,3 +322,29 @@ test "a circle is judged on six places or more, whatever the depths of its touch
     expect fit_circle(points, direction, :hole, 1.0) fails :too_few_points(_, 6)
   }
 }
+
+test "two narrow strips of a bore's wall aren't taken for a shallow bore that runs across it" {
+  strips = [0.0, 180.0].flat_map(side => [0.0, 40.0].flat_map(height => {
+    [(side - 2.0, 20.0, height), (side, 19.99, height), (side + 2.0, 20.0, height)].list()
+  }))
+
+  expect bore(strips) fails :gap(176)
+}
+
+test "three rings of four points in a shallow, oval bore aren't taken for two strips" {
+  touches = List.filled_by(12, i => (F64(i * 90), 50.0 + F64(i % 2) * 0.018, F64(i / 4)))
+  expect bore(touches).diameter.is_near(102.018, 1e-6)
+}
+
+// Leans each direction along the axis toward this height, or away from it for a negative angle.
+fn leaning_toward(points: [Point], height: F64, degrees: F64) -> List<Point> {
+  points.map(point => {
+    angle = degrees.to_radians() * if point.center.z < height { 1.0 } else { -1.0 }
+    Point { ..point, outward: point.outward * angle.cos() + up * angle.sin() }
+  })
+}
+
+test "a slim hole is fitted when its directions lean 40° toward its middle, or away from it" {
+  points = leaning_toward(slim_hole(), 15.0, each(29.0, 40.0, -40.0))
+  expect fit_cylinder(points, :hole, 1.0).band.nanometers() == 40_000
+}
