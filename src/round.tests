@@ -348,3 +348,40 @@ test "a slim hole is fitted when its directions lean 40° toward its middle, or 
   points = leaning_toward(slim_hole(), 15.0, each(29.0, 40.0, -40.0))
   expect fit_cylinder(points, :hole, 1.0).band.nanometers() == 40_000
 }
+
+// Two rings, or four lines down the wall, always lie near a second cylinder that runs across them.
+test "a bore's axis runs along it, even if one across it fits better" (seed: u32, is_slim: Bool) {
+  var rng = random.new(seed), touches = List<(F64, F64, F64)>()
+  (rings, count, radius, depth) = if is_slim {
+    (2, 2 * rng.between(3, 6), between(edit rng, 0.5, 3.0), between(edit rng, 10.0, 100.0))
+  } else {
+    (rng.between(3, 5), 4, between(edit rng, 25.0, 100.0), between(edit rng, 2.0, 4.0))
+  }
+
+  // The second cylinder starts to fit better at about half of this error of form.
+  most = if is_slim { radius * radius / depth } else { depth * depth / radius / 4.5 }
+  width = min(rng.float() * most, radius / 20.0)
+  for i in 0..rings * count {
+    height = depth * F64(i / count) / F64(rings - 1)
+    touches.push((F64(i) * 360.0 / F64(count), radius + F64(i % 2) * width, height))
+  }
+
+  points = leaning_toward(in_hole(touches), depth / 2.0, between(edit rng, -40.0, 40.0))
+  pose = samples.any_pose(edit rng)
+  fitted = fit_cylinder(pose.place(points), :hole, 1.0)
+  expect fitted.axis.basis.w.cross(pose.turn.coordinates(up)).length() < 1e-6
+}
+
+// If the bore is as deep as it's wide, the strips' ends surround an axis that runs across it.
+test "two strips of a bore's wall get no verdict, however they sit" (seed: u32, is_rough: Bool) {
+  var rng = random.new(seed), touches = List<(F64, F64, F64)>()
+  (radius, spacing) = (between(edit rng, 10.0, 50.0), between(edit rng, 1.0, 4.0))
+  for i in 0..12 {
+    degrees = F64(i % 2 * 180) + F64(i / 4) * spacing
+    touches.push((degrees, radius + rng.float() * 0.05, F64(i / 2 % 2) * 2.0 * radius))
+  }
+
+  exact = samples.any_pose(edit rng).place(in_hole(touches))
+  points = if is_rough { along_machine_axes(exact) } else { exact }
+  expect fit_cylinder(points, :hole, 1.0) fails :gap(_)
+}
