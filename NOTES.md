@@ -11,9 +11,11 @@
   that touch the band that was found. Its width is the same in every setup, but the lines may differ.
 - **May a note in the points file have several lines and many commas?** It can't be told from two
   stray quotes with rows between them, so the file is refused rather than risk dropping a point.
-- **How rough may the directions in a slim hole be?** Two rings in one also lie on a fat cylinder
-  that runs across it. If most directions lean 30° or more along the hole, toward its middle or away
-  from it, they agree with both, and the hole may get no verdict. A third ring settles it.
+- **How rough may the directions be when the points lie on two cylinders?** Two rings in a slim
+  hole, or four lines down a shallow bore, also lie on a cylinder that runs across it. If the
+  directions clearly suit one of the two better, that one is taken. So directions that are about 40°
+  off can cost such a hole its verdict. A third ring, or a fifth line, settles it. Always taking the
+  closer fit would pass some bores that were only probed in two strips.
 
 ## Rules that must always hold
 1. Every band that's reported encloses all of its feature's points. No point is ever dropped.

@@ -86,6 +86,9 @@ const spread_directions = [
   vec3(-1.0, 1.0, 1.0),
 ]
 
+// Exact directions agree with a bore's own axis by 0.29 more than with the best one across it.
+const clear_lead = 0.1
+
 // A cylinder's fit can settle on a wrong axis, so this starts from several and keeps the best. One
 // principal axis is close for a long or a short bore, but not for one that's about as deep as wide.
 pub fn fit_freely(points: [Point]) -> Axis? {
@@ -97,16 +100,43 @@ pub fn fit_freely(points: [Point]) -> Axis? {
     some(settle(Axis { ..try first_guess(direction, points), reach }, points))
   })
 
-  try fits.min_by(fit => (fit.is_crosswise(points), fit.misfit(points)))
+  // Two rings in a slim hole, or four lines down a shallow one, also lie on a cylinder that runs
+  // across it, and may fit that one better. Only their directions tell the two apart.
+  closest = try fits.min_by(fit => (fit.is_crosswise(points), fit.misfit(points)))
+  needed = closest.agreement(points) + clear_lead
+  likelier = fits.filter(fit => fit.is_plausible(points) and fit.agreement(points) > needed)
+  likelier.min_by(fit => fit.misfit(points)) else closest
 }
 
-// Two rings in a slim hole also lie on a fat cylinder that runs across it, and may fit that one
-// better. Only the directions that they were touched from tell the two apart. Rough ones can agree
-// with the wrong axis by chance, but seldom will most of them, and all from one side of its wall.
+// The cosine between each point's direction and the wall's, which is negative in a hole.
+fn Axis.cosines(self, points: [Point]) -> List<F64> {
+  points.map(point => point.outward.dot(@away_toward(point.center)))
+}
+
+// Rough directions can agree with a wrong axis by chance, but seldom will most of them, and all
+// from one side of its wall.
 fn Axis.is_crosswise(self, points: [Point]) -> Bool {
-  agreements = points.map(point => point.outward.dot(@away_toward(point.center)))
-  agreeing = max(agreements.count(each => each >= 0.5), agreements.count(each => each <= -0.5))
+  cosines = @cosines(points)
+  agreeing = max(cosines.count(each => each >= 0.5), cosines.count(each => each <= -0.5))
   4 * agreeing < 3 * points.size
+}
+
+// How well the directions suit this axis. It's their mean cosine with the wall's, and 1 more if all
+// of them pass through the axis, since chance doesn't do that however far they lean along it.
+fn Axis.agreement(self, points: [Point]) -> F64 {
+  is_aimed_at = points.all(point => {
+    point.outward.dot(@away_toward(point.center).cross(@basis.w)).abs() < 0.1
+  })
+
+  @cosines(points).sum().abs() / F64(points.size) + if is_aimed_at { 1.0 } else { 0.0 }
+}
+
+// The root mean square of the points' distances from the wall.
+fn Axis.scatter(self, points: [Point]) -> F64 { (@misfit(points) / F64(points.size)).sqrt() }
+
+// Whether the points could have been touched on a machined wall around this axis, even a poor one.
+fn Axis.is_plausible(self, points: [Point]) -> Bool {
+  @scatter(points) < min(0.1, @mean_radius(points) / 30.0) and not @is_crosswise(points)
 }
 
 // Fits x² + y² = 2ax + 2by + c, which is linear in the center (a, b).
