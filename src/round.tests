@@ -385,3 +385,13 @@ test "two strips of a bore's wall get no verdict, however they sit" (seed: u32, 
   points = if is_rough { along_machine_axes(exact) } else { exact }
   expect fit_cylinder(points, :hole, 1.0) fails :gap(_)
 }
+
+// The rings at the ends are true, and the one between them is oval, so a slight lean hides some of
+// the oval before it shows at the ends.
+test "a bore with an oval waist gets its narrowest band, however it sits" {
+  waist = List.filled_by(4, i => (F64(45 + i * 90), 100.03 - F64(i % 2) * 0.06, 5.0))
+  points = in_hole(ring(4, 100.0, 0.0) + waist + ring(4, 100.0, 10.0))
+  var rng = random.new(each(0..8))
+  fitted = fit_cylinder(samples.any_pose(edit rng).place(points), :hole, 1.0)
+  expect length.rounded_up(fitted.band.nanometers()) == 0.0568
+}
