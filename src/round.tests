@@ -1,5 +1,6 @@
 import random
 import vectors { Vec2, vec2, vec3 }
+import ./geometry
 import ./samples { between, in_hole, ring }
 
 const up = vec3(0.0, 0.0, 1.0)
@@ -394,4 +395,30 @@ test "a bore with an oval waist gets its narrowest band, however it sits" {
   var rng = random.new(each(0..8))
   fitted = fit_cylinder(samples.any_pose(edit rng).place(points), :hole, 1.0)
   expect length.rounded_up(fitted.band.nanometers()) == 0.0568
+}
+
+// Evenly spaced rings in a bore with two or three lobes. Such points make the most ties.
+fn lobed_bore(edit rng: random.Rng, radius: F64, depth: F64, error: F64) -> List<Point> {
+  (rings, count) = [(2, 6), (2, 8), (3, 4), (3, 6)][rng.below(4)]
+  (lobes, phase) = (F64(rng.between(2, 3)), F64(rng.below(2)) * 90.0)
+  stagger = F64(rng.below(2)) / 2.0
+  in_hole(List.filled_by(rings * count, i => {
+    degrees = (F64(i) + F64(i / count) * stagger) * 360.0 / F64(count)
+    height = depth * F64(i / count) / F64(rings - 1)
+    (degrees, radius + error / 2.0 * (lobes * degrees + phase).to_radians().cos(), height)
+  }))
+}
+
+// The thinnest ring around the points, seen in any direction, is a band around them too.
+test "no lean gives a bore a narrower band than the one that's found" (seed: u32) {
+  var rng = random.new(seed)
+  (radius, depth) = (between(edit rng, 25.0, 100.0), between(edit rng, 1.5, 4.0))
+  error = rng.float() * depth * depth / radius / 4.0
+  points = lobed_bore(edit rng, radius, depth, error)
+  found = fit_cylinder(samples.any_pose(edit rng).place(points), :hole, 1.0).band.width()
+  for _ in 0..40 {
+    direction = geometry.unit(up + samples.any_vector(edit rng) * rng.float() * error / depth)
+    circle = axis.fit_along(direction, points) else panic("the points surround it")
+    expect found < band.narrowest(circle, points).width() + length.nanometer
+  }
 }
