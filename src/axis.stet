@@ -1,4 +1,5 @@
 // The axis of a circle or a cylinder, and its least-squares fit.
+import math { tau }
 import vectors { vec3, vec4 }
 import ./band { Shape }
 import ./geometry { Basis, Vector }
@@ -61,6 +62,21 @@ fn Axis.misfit(self, points: [Point]) -> F64 {
   var total = 0.0
   for point in points { total += (@distance(point.center) - radius).powi(2) }
   total
+}
+
+const leaning_count = 12
+
+// A ring looks oval from a leaning axis. That grows with the square of the lean, so no slope shows
+// it, and a search has to start from these axes too. They lean to every side, until a true ring
+// would look as uneven as the points do, but stay well inside the bore. A circle's axis can't lean.
+pub fn Axis.leanings(self, points: [Point]) -> List<Axis> {
+  if @is_circle() { return [] }
+  radius = @mean_radius(points)
+  lean = min((2.0 * band.around(self, points).width() * radius).sqrt(), radius / 4.0)
+  List.filled_by(leaning_count, i => {
+    angle = tau * F64(i) / F64(leaning_count)
+    @moved(vec4(0.0, 0.0, angle.cos(), angle.sin()) * lean)
+  })
 }
 
 // Points that make a line when they're seen along `direction` give none, or an axis that they don't

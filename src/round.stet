@@ -90,5 +90,17 @@ fn measure(fitted: Axis, points: [Point], side: Side, probe_radius: F64) -> Roun
   sampling.check_directions(points, center => fitted.away_toward(center) * outward)
   diameter = 2.0 * (fitted.mean_radius(points) - probe_radius * outward)
   if diameter <= 0.0 { fail Problem.ball_too_large }
-  Round { axis: fitted, diameter, band: band.narrowest(fitted, points) }
+  Round { axis: fitted, diameter, band: narrowest_band(fitted, points) }
+}
+
+fn narrowest_band(fitted: Axis, points: [Point]) -> Band<Axis> {
+  claim identical(result.points, points)
+
+  var best = band.narrowest(fitted, points)
+  for start in fitted.leanings(points) {
+    tried = band.narrowest(start, points)
+    if length.is_under(tried.width(), best.width()) { best = tried }
+  }
+
+  best
 }
