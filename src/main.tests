@@ -436,3 +436,18 @@ test "four places on a circle are too few, even if each is touched at two depths
     expect outcome.exit_code == 3
   })
 }
+
+test "a shallow, oval bore that fits two axes equally well gets no position" with scenarios {
+  with_tool(() => {
+    rows = List.filled_by(24, i => {
+      (angle, radius) = ((F64(i) * 45.0).to_radians(), [100.03, 100.0, 99.97, 100.0][i % 4])
+      (x, y) = (angle.cos(), angle.sin())
+      "bore,{100.0 + x * radius},{60.0 + y * radius},{F64(i / 8) * 1.45},{-x},{-y},0\n"
+    })
+
+    outcome =
+      check_housing(`"shape": "cylinder"`, housing_bottom() + housing_sides() + rows.join(""))
+    expect outcome.stdout.contains("its points fit two different axes equally well")
+    expect outcome.exit_code == 3
+  })
+}
