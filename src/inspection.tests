@@ -209,3 +209,22 @@ test "damage to some features leaves the checks that don't depend on them as the
     }
   }
 }
+
+// An oval of about this size can be explained as well by leaning the axis, to either side.
+test "a shallow, oval bore gets the same results, however it sits" (seed: u32) {
+  var rng = random.new(seed)
+  (radius, depth) = (between(edit rng, 20.0, 50.0), between(edit rng, 1.5, 3.0))
+  (rings, oval) = (rng.between(2, 3), between(edit rng, 0.5, 1.2) * depth * depth / radius)
+  touches = List.filled_by(rings * 8, i => {
+    height = 4.0 + depth * F64(i / 8) / F64(rings - 1)
+    (F64(i * 45), radius + oval * [0.5, 0.0, -0.5, 0.0][i % 4], height)
+  })
+
+  bore = samples.in_hole(touches)
+    .map(point => Point { ..point, center: point.center + vec3(100.01, 60.01, 0.0) })
+  part = smooth_housing(edit rng, bore)
+  first = inspect_in(samples.any_pose(edit rng), part)
+
+  // So short an axis magnifies a float's error to a few nanometers at the drawing's ends.
+  expect_alike(first, inspect_in(samples.any_pose(edit rng), part), nanometers: length.last_place)
+}
