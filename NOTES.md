@@ -55,6 +55,8 @@
   So does a part that mirrors the drawing.
 - A position gets no verdict if its axis is over 45° from the drawing's, or if the middle of its
   points isn't between `from` and `to`.
+- A cylinder's position gets no verdict if a second axis, 0.001 mm or more away, fits its points as
+  well, to 0.0001 mm. That happens in a shallow, oval bore. Its cylindricity is still judged.
 - If a cylinder's ends are equally far off, to the nanometer, the report names the `from` end.
 - If a check's reference and its own feature are both unusable, it's reported as blocked.
 - A circle's points are seen along its axis, whatever their depths, so a taper adds to its roundness

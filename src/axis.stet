@@ -124,6 +124,15 @@ pub fn fit_freely(points: [Point]) -> Axis? {
   likelier.min_by(fit => fit.misfit(points)) else closest
 }
 
+// Whether another axis, a micron or more away at some point, fits as well to a report's last place.
+// Which of the two is found would depend on how the part sits.
+pub fn Axis.has_rival(self, points: [Point]) -> Bool {
+  @leanings(points).map(start => settle(start, points)).any(other => {
+    other.scatter(points) < @scatter(points) + 0.0001
+      and points.any(point => other.distance(@origin + @basis.w * @locate(point.center).z) >= 0.001)
+  })
+}
+
 // The cosine between each point's direction and the wall's, which is negative in a hole.
 fn Axis.cosines(self, points: [Point]) -> List<F64> {
   points.map(point => point.outward.dot(@away_toward(point.center)))

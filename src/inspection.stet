@@ -202,6 +202,8 @@ fn position_deviation(
     return :refused(:no_verdict(problem))
   }
 
+  if hole.axis.has_rival(hole.band.points) { return :refused(:no_verdict(:two_axes)) }
+
   lines = hole.band.points.map(point => point.line)
   :done(Deviation {
     nanometers: displacement.nanometers(),

@@ -11,6 +11,7 @@ pub type Problem =
   | at_one_depth
   | gap_in_one_half(degrees: Int)
   | free_to_lean
+  | two_axes
   | wrong_direction(lines: List<Int>)
   | ball_too_large
   | out_of_square(degrees: Int)
