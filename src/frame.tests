@@ -153,3 +153,18 @@ test "the second and third faces may be 5° out of square, to the nearest degree
   expect corner(a, b, turned(left, hinge, 5.49 * sign)) succeeds
   expect corner(a, b, turned(left, hinge, 5.51 * sign)) fails :blocked("C", :out_of_square(6))
 }
+
+// The front is probed in a strip that's 100 mm tall, and leans by this angle.
+fn front_strip(breadth: F64, degrees: F64) -> List<Point> {
+  samples.numbered(List.filled_by(6, i => {
+    (x, z) = (F64(i % 2) * breadth, F64(i / 2) * 50.0)
+    (vec3(x, z * degrees.to_radians().tan() - ball, z), front.normal())
+  }))
+}
+
+test "a narrow second face that leans is named, and not the true third one" {
+  expect corner(touches(bottom), front_strip(2.0, 1.5), touches(left)) fails :blocked(
+    "B",
+    :out_of_square(90),
+  )
+}
