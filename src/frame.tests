@@ -168,3 +168,15 @@ test "a narrow second face that leans is named, and not the true third one" {
     :out_of_square(90),
   )
 }
+
+test "a true third face is never blamed for a second one that leans" (seed: u32) {
+  var rng = random.new(seed)
+  var strip =
+    front_strip(samples.between(edit rng, 2.0, 10.0), samples.between(edit rng, -5.0, 5.0))
+  slant = rng.float() * 0.5
+  for edit point in strip { point.center.x += point.center.z * slant }
+  pose = samples.any_pose(edit rng)
+  _ = corner(pose.place(touches(bottom)), pose.place(strip), pose.place(touches(left))) catch e {
+    expect e is :blocked("B", :out_of_square(_))
+  }
+}
