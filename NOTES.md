@@ -52,7 +52,8 @@
   or if correcting a boss for the ball leaves no diameter.
 - A reference face needs the same points as any plane, even as the second or third datum.
 - A second or third datum that's over 5° from where the earlier ones put it blocks that position.
-  So does a part that mirrors the drawing.
+  So does a part that mirrors the drawing, or a second datum so narrow that squaring its plane to
+  the first swings it by over 5°.
 - A position gets no verdict if its axis is over 45° from the drawing's, or if the middle of its
   points isn't between `from` and `to`.
 - A cylinder's position gets no verdict if a second axis, 0.001 mm or more away, fits its points as

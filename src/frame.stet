@@ -31,6 +31,9 @@ pub fn build(references: [Reference; 3], probe_radius: F64) -> Frame {
   check_square(secondary, (geometry.degrees_between(first, measured) - 90.0).abs())
   second = geometry.hinged_normal(probe.centers(secondary.face.band.points), first, measured)
 
+  // A narrow face that leans can swing that plane far from its own direction.
+  check_square(secondary, geometry.degrees_between(second, Basis.of(first, measured).w))
+
   // The third is square to both. If its face points the other way, the part mirrors the drawing.
   handedness = primary.datum.normal().cross(secondary.datum.normal()).dot(tertiary.datum.normal())
   third = first.cross(second) * handedness
