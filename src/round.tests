@@ -422,3 +422,9 @@ test "no lean gives a bore a narrower band than the one that's found" (seed: u32
     expect found < band.narrowest(circle, points).width() + length.nanometer
   }
 }
+
+test "one oval ring and one line along the wall don't hold an axis either" {
+  oval = List.filled_by(8, i => (F64(i * 45), [50.01, 50.0, 49.99, 50.0][i % 4], 10.0))
+  line = [(270.0, 49.99, 0.0), (270.0, 49.99, 20.0)].list()
+  expect bore(oval + line) fails :free_to_lean
+}
