@@ -428,3 +428,18 @@ test "one oval ring and one line along the wall don't hold an axis either" {
   line = [(270.0, 49.99, 0.0), (270.0, 49.99, 20.0)].list()
   expect bore(oval + line) fails :free_to_lean
 }
+
+test "one ring and lines in one plane get no verdict, whatever the bore's form" (seed: u32) {
+  var rng = random.new(seed), touches = List<(F64, F64, F64)>()
+  (radius, depth) = (between(edit rng, 3.0, 60.0), between(edit rng, 10.0, 60.0))
+  (oval, phase) = (rng.float() * 0.05, F64(rng.below(4)) * 90.0)
+  line = [(0.0, radius, 0.0), (F64(rng.below(2)) * 180.0, radius, depth)].list()
+  for (degrees, _, height) in ring(rng.between(8, 16), radius, depth / 2.0) + line {
+    touches.push(
+      (degrees, radius + oval / 2.0 * (2.0 * degrees + phase).to_radians().cos(), height)
+    )
+  }
+
+  points = samples.any_pose(edit rng).place(in_hole(touches))
+  expect fit_cylinder(points, :hole, 1.0) fails :free_to_lean | :gap_in_one_half(_)
+}
