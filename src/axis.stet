@@ -160,7 +160,7 @@ fn Axis.agreement(self, points: [Point]) -> F64 {
 fn Axis.scatter(self, points: [Point]) -> F64 { (@misfit(points) / F64(points.size)).sqrt() }
 
 // Whether the points could have been touched on a machined wall around this axis, even a poor one.
-fn Axis.is_plausible(self, points: [Point]) -> Bool {
+pub fn Axis.is_plausible(self, points: [Point]) -> Bool {
   @scatter(points) < min(0.1, @mean_radius(points) / 30.0) and not @is_crosswise(points)
 }
 

@@ -57,11 +57,25 @@ fn check_halves(around: Axis, points: [Point]) {
   gap = max(widest_gap(around, lower), widest_gap(around, upper))
   if gap > sampling.max_gap_degrees { fail Problem.gap_in_one_half(gap) }
 
-  // One ring can fill both halves, but then it's up to the other points to keep the axis upright.
-  shared = depths.filter(depth => (depth - middle).abs() <= overlap)
+  centered = Axis { ..around, origin: around.origin + around.basis.w * middle }
+  shared = points.filter(point => centered.locate(point.center).z.abs() <= overlap)
+  if shared.is_empty() { return }
+  check_lone_ring(centered, points, overlap)
+
+  // The fit may have leaned already, to make an oval ring look round. So look along the
+  // ring's own normal too.
+  upright = Axis { ..centered, basis: geometry.principal_axes(probe.centers(shared)) }
+  if upright.is_plausible(points) { check_lone_ring(upright, points, overlap) }
+}
+
+// One ring, level with the axis's origin, can fill both halves. But then it's up to the other
+// points to keep the axis upright.
+fn check_lone_ring(around: Axis, points: [Point], overlap: F64) {
+  depths = points.map(point => around.locate(point.center).z)
+  shared = depths.filter(depth => depth.abs() <= overlap)
   (some(bottom), some(top)) = (shared.min(), shared.max()) else return
   is_one_ring = length.is_under(top - bottom, max(sampling.min_spread, overlap))
-  others = points.filter(point => (around.locate(point.center).z - middle).abs() > overlap)
+  others = points.filter(point => around.locate(point.center).z.abs() > overlap)
   if is_one_ring and is_in_one_plane(around, others) { fail Problem.free_to_lean }
 }
 
