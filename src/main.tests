@@ -451,3 +451,12 @@ test "a shallow, oval bore that fits two axes equally well gets no position" wit
     expect outcome.exit_code == 3
   })
 }
+
+test "a file of one line that isn't a points file is an error" with scenarios {
+  with_tool(() => {
+    _ = check(face("A", "1"), "")
+    write_file("points", "Export failed\n")
+    expect run_command("drawing points --probe-radius 1")
+      == error(`points: the header has no column "feature"`)
+  })
+}
