@@ -79,3 +79,10 @@ test "a note may have many commas, or several lines" {
   note = each("a,b,c,d,e,f,g,h,i", "a,b,c,d\ne,f,g")
   expect refusal("feature,x,y,z,i,j,k,note\nA,1,2,3,0,0,1,\"{note}\"") == "accepted"
 }
+
+test "a header needs every column, even if no row follows" {
+  column = each("feature", "x", "y", "z", "i", "j", "k")
+  expect refusal(header.replace(column, "other")) == "the header has no column \"{column}\""
+  expect refusal("") == `the header has no column "feature"`
+  expect refusal(header) == "accepted"
+}
