@@ -65,6 +65,7 @@ fn read_rows(text: Str, features: Set<Text>) -> List<Reading> {
   var reader = csv.named_reader(text, ','), readings = List<Reading>()
   check_quotes(reader.names, reader.line)
   reader.rename_columns(name => name.trim().lower_ascii())
+  check_columns(reader.names)
   while next_reading(edit reader, features) is some(reading) { readings.push(reading) }
   readings
 }
@@ -94,6 +95,14 @@ fn next_reading(edit reader: csv.Reader, features: Set<Text>) -> Reading? {
     else fail BadPoints { message: "line {line}: i, j and k give no direction" }
   point = Point { line, center: vec3<F64>(row.x, row.y, row.z), outward }
   Reading { feature: row.feature, point }
+}
+
+fn check_columns(names: [Text]) {
+  for needed in csv.column_names<Row>() {
+    if not names.has(needed) {
+      fail BadPoints { message: "the header has no column \"{needed}\"" }
+    }
+  }
 }
 
 // Two stray quotes on different lines, such as ditto marks in a column of notes, make one cell of
