@@ -105,6 +105,14 @@ pub fn fit_all(drawing: Drawing, readings: [Reading], probe_radius: F64) -> Fits
 
 // The direction that a circle takes from its `square_to`. Other shapes find their own.
 fn given_axis(feature: Feature, fits: Fits) -> Attempt<Vector>? {
+  claim if result is some(:done(direction)) {
+    feature is :circle(wanted) and match fits.get(wanted.square_to) {
+      some(:done(:flat(face))) => identical(direction, face.plane.basis.w)
+      some(:done(:round(bore))) => identical(direction, bore.axis.basis.w)
+      else => false
+    }
+  }
+
   :circle(circle) = feature else return none
   some(:done(reference(fits, circle.square_to).direction()) catch refusal { :refused(refusal) })
 }

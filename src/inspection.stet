@@ -180,12 +180,12 @@ fn position_deviation(
 ) -> Attempt<Deviation> {
   claim is_blocked(result) == (is_blocked(fit) or has_bad_datum(wanted, result, fits))
 
-  // Every point is named as responsible, and the deviation is that of the offset that's reported.
+  // Every point is named as responsible, and the deviation is twice the offset that's reported.
   claim if result is :done(found) {
     fit is :done(:round(fitted))
       and found.evidence is :position(placement)
       and placement.lines == fitted.band.points.map(point => point.line)
-      and found.nanometers == placement.displacement.nanometers()
+      and found.nanometers == length.nanometers(2.0 * placement.displacement.offset.length())
   }
 
   datums = frame_of(wanted.datums, part, fits, probe_radius) catch refusal {

@@ -49,6 +49,7 @@ fn run(options: Options) -> u8 {
 }
 
 fn main() -> u8 {
+  claim after cli.read<Options> returned given { run(given) called }
   claim run.calls.size <= 1
   claim every run returned code { result == code }
   claim if run failed _ { result == 2 }

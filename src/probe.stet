@@ -39,6 +39,8 @@ pub fn read(text: Str, features: Set<Text>) -> List<Reading> {
   claim before csv.named_reader(source, _, _) { source == text }
   claim csv.named_reader.calls.size <= 1
   claim never uses csv.Reader.next except [csv.named_reader, next_reading]
+  claim never uses csv.Reader.read_all
+  claim never uses csv.Reader.next_with_nulls
   claim if succeeds {
     next_reading never failed and last next_reading returned none
   }
