@@ -7,6 +7,12 @@
   axis can lean to either side, and which it does depends on how the part sits, so rule 7 leaves it
   without a verdict. The 10° is our choice, and so is that the shared points are one ring if they
   span under 1 mm, or under a twentieth of the depth.
+- **Should a wide bore need more than 1 mm of depth?** A cylinder's band may lean, and from a leaning
+  axis an oval looks rounder. So a 100 mm bore that's 0.05 oval, probed over 1.5 mm, can have a
+  cylindricity of 0.036. It can also get no verdict, for a gap in one half that only shows from that
+  axis. A least depth that grows with the diameter would stop both, but refuse good seal bores.
+- **Are four lines down a bore enough?** Three rings of four points meet the count and the gap, but
+  three lobes look like a shift to them, so such a bore passes. A circle needs six places.
 - **Which points are responsible when several bands are equally narrow?** The report names those
   that touch the band that was found. Its width is the same in every setup, but the lines may differ.
 - **May a note in the points file have several lines and many commas?** It can't be told from two
@@ -68,4 +74,4 @@
 - A quoted cell that has a line break and as many commas as a row is an error too. Two stray quotes,
   such as ditto marks in a column of notes, would otherwise hide the rows between them.
 - A feature with no rows has too few points. Extra columns are ignored, and so is the case of the
-  header.
+  header. A header that lacks a column, or has any name twice, is an error.

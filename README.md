@@ -70,12 +70,12 @@ with shapeless clouds of points and with damaged files.
 
 | Proved | Where the proof stops, and tests take over |
 |-|-|
-| The whole points file is read. Each row that the CSV library finds becomes one point, with that row's feature, line and coordinates, or else there's no report. | Splitting the text into rows and numbers, and refusing quotes that would hide a row. |
-| Each feature on the drawing is reported once, with the fit of all of its own points. That fit depends on no other feature, apart from a circle's `square_to`. | Reading the drawing, and the fitting itself. |
+| The whole points file is read. Each row that the CSV library finds becomes one point, with that row's feature, line and coordinates, or else there's no report. | Splitting the text into rows and numbers, refusing quotes that would hide a row, and that one reader is kept from start to end. |
+| Each feature on the drawing is reported once, with the fit of all of its own points. That fit depends on no other feature, apart from a circle's `square_to`, whose direction it's given. | Reading the drawing, and the fitting itself. |
 | Each band encloses all of its feature's points, and has one on each limit. A form deviation is its width, in whole nanometers. | The distance from a point to a plane or an axis, and that the band is the narrowest. |
-| The points responsible for a form deviation are just those within a nanometer of the band's limits, and each limit has one. A position lists all of its feature's points. | The same distance, and the points that set a datum. |
-| Nothing is passed or failed on fewer than 6 points, or 10 for a cylinder. | That repeated touches count once. |
-| No circle or cylinder is passed or failed with a gap of over 90°, to the nearest degree, around its fitted axis. | Each point's angle around that axis, and the gaps in the halves of a bore. |
+| The points responsible for a form deviation are just those within a nanometer of the band's limits, and each limit has one. A position lists all of its feature's points, and is twice the offset that's reported. | The same distance, and the points that set a datum. |
+| Nothing is passed or failed on fewer than 6 points, or 10 for a cylinder. | That repeated touches count once, as a circle's do at any depth. |
+| No circle or cylinder is passed or failed with a gap of over 90°, to the nearest degree, around its fitted axis. | That this is the bore's own axis, each point's angle around it, and the gaps in the halves of a bore. |
 | A check is blocked if its `square_to` or one of its own datums can't be fitted. Otherwise it's blocked only if its second or third datum was found over 5° out of square. | Finding a datum out of square, and which reference is named. |
 | Each tolerance gets exactly one check. It passes exactly when it has a deviation that, in whole nanometers, is within the tolerance. Rounding up to 0.0001 mm never lowers a deviation. | The frame, and measuring a position in it. |
 | After a report, the exit code is 0 exactly when there are checks and all of them passed, and 1 exactly when one failed. | The exit codes for a wrong command line. |
@@ -87,8 +87,8 @@ tested, as are these:
 - The geometry, including the ball's correction, and that the ball's size changes no result. There's
   a dense scan of a simulated housing whose errors are known, and a face with a million points.
 - That bands are the narrowest. Planes and circles are compared with an exhaustive search, and
-  cylinders with shapes whose answer is known. The search is local, so a badly misshapen feature may
-  get a wider band than it needs.
+  cylinders with shapes whose answer is known and with bands about leaning axes. The search stays
+  near the least-squares fit, so a badly misshapen feature may get a wider band than it needs.
 - That results don't depend on how the part sits, or on a touch landing a few microns to one side.
   Simulated housings with rough, gridded faces and evenly spaced rings are compared between setups.
   A bore that has one full ring and only a few other points may still get slightly different
