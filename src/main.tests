@@ -255,17 +255,19 @@ const turned_housing = """
 
   """
 
-fn check_housing(bore_shape: Str, rows: Str) -> CommandResult {
-  features = [
-    `"A": {"shape": "plane", "datum": {"facing": "-z"}}`,
-    `"B": {"shape": "plane", "datum": {"facing": "-y"}}`,
-    `"C": {"shape": "plane", "datum": {"facing": "-x"}}`,
-    `"bore": {"position": {"tolerance": 0.05, "datums": ["A", "B", "C"]`,
-    `"from": [100, 60, 0], "to": [100, 60, 30]}`,
-    bore_shape,
-  ]
+const housing_faces: Text = [
+  `"A": {"shape": "plane", "datum": {"facing": "-z"}}`,
+  `"B": {"shape": "plane", "datum": {"facing": "-y"}}`,
+  `"C": {"shape": "plane", "datum": {"facing": "-x"}}`,
+].join(",")
 
-  check(features.join(",") + "}", rows)
+fn position_at(x: Int, y: Int) -> Text {
+  `"position": {"tolerance": 0.05, "datums": ["A", "B", "C"], `
+    + "\"from\": [{x}, {y}, 0], \"to\": [{x}, {y}, 30]}"
+}
+
+fn check_housing(bore_shape: Str, rows: Str) -> CommandResult {
+  check("{housing_faces}, \"bore\": \{{position_at(100, 60)}, {bore_shape}}", rows)
 }
 
 test "a position doesn't jump if the part is turned, or a face is touched to one side"
@@ -458,5 +460,95 @@ test "a file of one line that isn't a points file is an error" with scenarios {
     write_file("points", "Export failed\n")
     expect run_command("drawing points --probe-radius 1")
       == error(`points: the header has no column "feature"`)
+  })
+}
+
+// Touches in a hole around (x, y), each given as its offset from there.
+fn hole_rows(name: Str, x: F64, y: F64, z: F64, offsets: [(F64, F64)]) -> Text {
+  offsets.map(((a, b)) => "{name},{x + a},{y + b},{z},{-a},{-b},0\n").join("")
+}
+
+// Each touch is followed by three more, a quarter turn apart.
+fn at_quarters(offsets: [(F64, F64)]) -> List<(F64, F64)> {
+  offsets.flat_map(((a, b)) => [(a, b), (-b, a), (-a, -b), (b, -a)].list())
+}
+
+test "three rings of four points get no verdict, and block a circle" with scenarios {
+  with_tool(() => {
+    features = [
+      housing_faces,
+      `"bore": {"shape": "cylinder", "cylindricity": 0.01, ` + position_at(60, 40) + "}",
+      `"seal": {"shape": "circle", "square_to": "bore", "roundness": 0.01}`,
+    ]
+
+    // The bore is in position, and three lobes make it 0.06 out of round.
+    lobed = [(18.53, 0.0), (0.0, 18.5), (-18.47, 0.0), (0.0, -18.5)]
+    bore = [4.0, 15.0, 26.0].map(z => hole_rows("bore", 60.0, 40.0, z, lobed)).join("")
+    seal = hole_rows("seal", 60.0, 40.0, 2.0, at_quarters([(20.0, 0.0), (16.0, 12.0)]))
+    outcome = check(features.join(","), housing_bottom() + housing_sides() + bore + seal)
+    expect outcome.stdout.ends_with("""
+      bore: 12 points
+        NO VERDICT  cylindricity, tolerance 0.0100
+                    its points in one half of the depth are bunched at four places around it
+        NO VERDICT  position, tolerance 0.0500
+                    its points in one half of the depth are bunched at four places around it
+
+      seal: 8 points
+        BLOCKED     roundness, tolerance 0.0100
+                    reference bore is unusable: its points in one half of the depth are bunched at four places around it
+
+      Result: INCOMPLETE (0 passed, 0 failed, 2 without a verdict, 1 blocked)
+
+      """)
+    expect outcome.exit_code == 3
+  })
+}
+
+test "a circle that's touched twice near each of four places gets no verdict" with scenarios {
+  with_tool(() => {
+    features = [
+      `"A": {"shape": "plane"}`,
+      `"narrow": {"shape": "circle", "square_to": "A", "roundness": 0.01}`,
+      `"wider": {"shape": "circle", "square_to": "A", "roundness": 0.01}`,
+    ]
+
+    // The pairs are 20.4° apart in one hole, and 20.6° in the other.
+    narrow = at_quarters([(1.7365, 9.8481), (-1.8052, 9.8357)])
+    wider = at_quarters([(10.0, 0.0), (9.36, 3.52)])
+    rows = hole_rows("narrow", 30.0, 40.0, 8.0, narrow) + hole_rows("wider", 90.0, 40.0, 8.0, wider)
+    outcome = check(features.join(","), housing_bottom() + rows)
+    expect outcome.stdout.ends_with("""
+      narrow: 8 points
+        NO VERDICT  roundness, tolerance 0.0100
+                    its points are bunched at four places around it
+
+      wider: 8 points, diameter 23.0000
+        PASS        roundness 0.0000, tolerance 0.0100
+                    farthest from the axis: lines 18-25
+                    nearest to the axis: lines 18-25
+
+      Result: INCOMPLETE (1 passed, 0 failed, 1 without a verdict, 0 blocked)
+
+      """)
+    expect outcome.exit_code == 3
+  })
+}
+
+test "a boss with four points at one end gets no verdict" with scenarios {
+  with_tool(() => {
+    rows = [(4, at_quarters([(10.0, 0.0), (8.0, 6.0)])), (26, at_quarters([(10.0, 0.0)]))].flat_map(
+      ((z, ring)) => ring.map(((a, b)) => "spigot,{60.0 + a},{40.0 + b},{z},{a},{b},0\n")
+    )
+    outcome =
+      check(`"spigot": {"shape": "cylinder", "side": "boss", "cylindricity": 0.01}`, rows.join(""))
+    expect outcome.stdout.ends_with("""
+      spigot: 12 points
+        NO VERDICT  cylindricity, tolerance 0.0100
+                    its points in one half of the depth are bunched at four places around it
+
+      Result: INCOMPLETE (0 passed, 0 failed, 1 without a verdict, 0 blocked)
+
+      """)
+    expect outcome.exit_code == 3
   })
 }
