@@ -43,21 +43,40 @@ fn check_gap(around: Axis, points: [Point]) {
   if gap > sampling.max_gap_degrees { fail Problem.gap(gap) }
 }
 
-// It takes a ring toward each end to hold an axis. With less, it could lean to hide an error.
-fn check_halves(around: Axis, points: [Point]) {
+// How far a cylinder's points extend along its axis.
+data Extent { low: F64, high: F64 }
+
+fn extent_along(around: Axis, points: [Point]) -> Extent {
   depths = points.map(point => around.locate(point.center).z)
   (some(low), some(high)) = (depths.min(), depths.max()) else panic("there are points")
-  if length.is_under(high - low, sampling.min_spread) { fail Problem.at_one_depth }
+  Extent { low, high }
+}
 
-  // Evenly spaced rings can lie right on the overlap's edges, and rounding mustn't shut them out.
-  overlap = (high - low) * sampling.shared_depth + length.nanometer
-  middle = (low + high) / 2.0
+fn Extent.middle(self) -> F64 { (@low + @high) / 2.0 }
+
+// Evenly spaced rings can lie right on the overlap's edges, and rounding mustn't shut them out.
+fn Extent.overlap(self) -> F64 { (@high - @low) * sampling.shared_depth + length.nanometer }
+
+// The points in each half of a cylinder's depth. Those near the middle are in both.
+fn halves(around: Axis, points: [Point]) -> (List<Point>, List<Point>) {
+  extent = extent_along(around, points)
+  (middle, overlap) = (extent.middle(), extent.overlap())
   lower = points.filter(point => around.locate(point.center).z <= middle + overlap)
   upper = points.filter(point => around.locate(point.center).z >= middle - overlap)
+  (lower, upper)
+}
+
+// It takes a ring toward each end to hold an axis. With less, it could lean to hide an error.
+fn check_halves(around: Axis, points: [Point]) {
+  extent = extent_along(around, points)
+  if length.is_under(extent.high - extent.low, sampling.min_spread) { fail Problem.at_one_depth }
+
+  (lower, upper) = halves(around, points)
   gap = max(widest_gap(around, lower), widest_gap(around, upper))
   if gap > sampling.max_gap_degrees { fail Problem.gap_in_one_half(gap) }
 
-  centered = Axis { ..around, origin: around.origin + around.basis.w * middle }
+  overlap = extent.overlap()
+  centered = Axis { ..around, origin: around.origin + around.basis.w * extent.middle() }
   shared = points.filter(point => centered.locate(point.center).z.abs() <= overlap)
   if shared.is_empty() { return }
   check_lone_ring(centered, points, overlap)
