@@ -3,6 +3,7 @@
 import vectors { Vec2, vec2 }
 
 const degree = 1_000_000_000
+const quarter_turn = 90 * degree
 const full_turn = 360 * degree
 
 // A direction from the center, counterclockwise from the x axis.
@@ -17,6 +18,16 @@ spec fn turn(from: Int, to: Int) -> Int {
 pub spec fn has_no_gap_over(bearings: [Bearing], degrees: Int) -> Bool {
   bearings.size > 0 and every from in bearings {
     any to in bearings { turn(from, to) < degrees * degree + degree / 2 }
+  }
+}
+
+// Four equal sectors, a quarter turn apart, hold every bearing, and each is at most this many
+// degrees wide, to the nearest degree.
+pub spec fn fit_four_sectors(bearings: [Bearing], degrees: Int) -> Bool {
+  any start: Int {
+    every each in bearings {
+      (each - start).floor_mod(quarter_turn) < degrees * degree + degree / 2
+    }
   }
 }
 

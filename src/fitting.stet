@@ -41,6 +41,13 @@ pub spec fn has_enough(attempt: Attempt<Fit>, feature: Feature, points: [Point])
   }
 }
 
+pub spec fn rests_on_bunches(attempt: Attempt<Fit>, feature: Feature, points: [Point]) -> Bool {
+  attempt is :done(:round(fitted)) and match feature {
+    :cylinder(_) => round.has_bunched_half(fitted.axis, points)
+    else => round.is_bunched(fitted.axis, points)
+  }
+}
+
 pub spec fn is_square_to_unusable(feature: Feature, fits: Fits) -> Bool {
   feature is :circle(circle) and is_unusable(fits, circle.square_to)
 }
@@ -53,6 +60,11 @@ pub fn fit_all(drawing: Drawing, readings: [Reading], probe_radius: F64) -> Fits
     if attempt is :done(:round(fitted)) {
       has_no_gap_over(round.bearings_from(fitted.axis, fitted.band.points), 90)
     }
+  }
+
+  claim every name, attempt in result {
+    drawing.features.get(name) is some(feature)
+      and not rests_on_bunches(attempt, feature, probe.points_of(name, readings))
   }
 
   // Every feature has an entry. It depends on nothing but its own points and its `square_to`.
@@ -125,6 +137,7 @@ fn fit_feature(
 ) -> Attempt<Fit> {
   claim has_all(result, points)
   claim has_enough(result, feature, points)
+  claim not rests_on_bunches(result, feature, points)
   claim if result is :done(:round(fitted)) {
     has_no_gap_over(round.bearings_from(fitted.axis, fitted.band.points), 90)
   }

@@ -70,6 +70,12 @@ pub fn inspect(drawing: Drawing, readings: [Reading], probe_radius: F64) -> List
     }
   }
 
+  // Nor is a circle fitted to bunched points, or a cylinder with a bunched half.
+  claim every each in result {
+    drawing.features.get(each.name) is some(feature)
+      and not fitting.rests_on_bunches(each.fit, feature, probe.points_of(each.name, readings))
+  }
+
   // An unusable reference blocks every check that depends on it, and no other.
   claim every each in result {
     drawing.features.get(each.name) is some(feature) and every check in each.checks {

@@ -119,6 +119,9 @@ fn describe_problem(problem: Problem) -> Text {
     :at_one_depth => "its points are all at one depth"
     :gap_in_one_half(degrees) => "its points in one half of the depth {describe_gap(degrees)}"
     :free_to_lean => "apart from one ring, its points lie too close to one plane through its axis"
+    :bunched => "its points are bunched at four places around it"
+    :bunched_in_one_half =>
+      "its points in one half of the depth are bunched at four places around it"
     :two_axes => "its points fit two different axes equally well"
     :ball_too_large => "correcting for the ball leaves no material, so check the probe's radius"
     :out_of_square(degrees) => "it's turned {degrees}° from the drawing, given the datums before it"

@@ -1,7 +1,7 @@
 // Fits holes and bosses.
 import ./axis { Axis }
 import ./band { Band }
-import ./bearings { Bearing, has_no_gap_over }
+import ./bearings { Bearing, fit_four_sectors, has_no_gap_over }
 import ./drawing { Side }
 import ./geometry { Vector }
 import ./length
@@ -12,10 +12,19 @@ import ./sampling { Problem }
 // The narrowest band has an axis of its own.
 pub data Round { axis: Axis, diameter: F64, band: Band<Axis> }
 
+pub spec fn is_bunched(around: Axis, points: [Point]) -> Bool {
+  fit_four_sectors(bearings_from(around, points), 20)
+}
+
+pub spec fn has_bunched_half(around: Axis, points: [Point]) -> Bool {
+  is_bunched(around, halves(around, points).0) or is_bunched(around, halves(around, points).1)
+}
+
 // Fits the points as they're seen along `direction`, whose length is 1. Fails with a `Problem`.
 pub fn fit_circle(points: [Point], direction: Vector, side: Side, probe_radius: F64) -> Round {
   claim if succeeds { identical(result.band.points, points) and points.size >= 6 }
   claim if succeeds { has_no_gap_over(bearings_from(result.axis, points), 90) }
+  claim if succeeds { not is_bunched(result.axis, points) }
 
   seen = points.map(point => point.center - direction * point.center.dot(direction))
   sampling.check_count(seen, sampling.points_for_circle)
@@ -28,6 +37,7 @@ pub fn fit_circle(points: [Point], direction: Vector, side: Side, probe_radius: 
 pub fn fit_cylinder(points: [Point], side: Side, probe_radius: F64) -> Round {
   claim if succeeds { identical(result.band.points, points) and points.size >= 10 }
   claim if succeeds { has_no_gap_over(bearings_from(result.axis, points), 90) }
+  claim if succeeds { not has_bunched_half(result.axis, points) }
 
   sampling.check_count(probe.centers(points), sampling.points_for_cylinder)
   fitted = axis.fit_freely(points) else fail Problem.along_a_line

@@ -443,3 +443,98 @@ test "one ring and lines in one plane get no verdict, whatever the bore's form" 
   points = samples.any_pose(edit rng).place(in_hole(touches))
   expect fit_cylinder(points, :hole, 1.0) fails :free_to_lean | :gap_in_one_half(_)
 }
+
+// Touches in four sectors a quarter turn apart: on both edges of each, and a few in between.
+fn in_sectors(
+  edit rng: random.Rng,
+  degrees: F64,
+  radius: F64,
+  height: F64,
+) -> List<(F64, F64, F64)> {
+  var touches = List<(F64, F64, F64)>(), start = rng.float() * 360.0
+  for _ in 0..4 {
+    touches.extend([(start, radius, height), (start + degrees, radius, height)])
+    for _ in 0..rng.below(3) {
+      touches.push((start + rng.float() * degrees, radius, height))
+    }
+
+    start += 90.0
+  }
+
+  touches
+}
+
+// Half of these are right beside the limit, which is 20° to the nearest degree.
+fn any_sector(edit rng: random.Rng) -> F64 {
+  if rng.chance(0.5) { [20.49, 20.51][rng.below(2)] } else { between(edit rng, 2.0, 45.0) }
+}
+
+// The points of a hole or a boss, in any order.
+fn shuffled(edit rng: random.Rng, take touches: List<(F64, F64, F64)>, side: Side) -> List<Point> {
+  rng.shuffle(edit touches)
+  sign = if side == :hole { 1.0 } else { -1.0 }
+  in_hole(touches).map(point => Point { ..point, outward: point.outward * sign })
+}
+
+test "a circle is judged just when it isn't bunched, in any setup and order" (
+  seed: u32,
+  side: Side,
+) {
+  var rng = random.new(seed)
+  (degrees, radius) = (any_sector(edit rng), between(edit rng, 5.0, 100.0))
+  touches = in_sectors(edit rng, degrees, radius, 0.0)
+  pose = samples.any_pose(edit rng)
+  (points, direction) = (pose.place(shuffled(edit rng, touches, side)), pose.turn.coordinates(up))
+  if degrees < 20.5 {
+    expect fit_circle(points, direction, side, 1.0) fails :bunched
+  } else {
+    expect fit_circle(points, direction, side, 1.0).band.nanometers() == 0
+  }
+}
+
+// Each ring starts at an angle of its own, so the two together are seldom bunched.
+test "a cylinder is judged just when neither half is bunched, in any setup and order" (
+  seed: u32,
+  side: Side,
+) {
+  var rng = random.new(seed)
+  (lower, upper) = (any_sector(edit rng), any_sector(edit rng))
+  (radius, depth) = (between(edit rng, 5.0, 100.0), between(edit rng, 2.0, 100.0))
+  touches = in_sectors(edit rng, lower, radius, 0.0) + in_sectors(edit rng, upper, radius, depth)
+  points = samples.any_pose(edit rng).place(shuffled(edit rng, touches, side))
+  if min(lower, upper) < 20.5 {
+    expect fit_cylinder(points, side, 1.0) fails :bunched_in_one_half
+  } else {
+    expect fit_cylinder(points, side, 1.0).band.nanometers() == 0
+  }
+}
+
+// This is about the harm, and not the rule. The touches are near any four places, or spread evenly
+// over seven or more, and the hole is 0.06 out of round.
+test "three lobes are seen, or else the hole gets no verdict" (seed: u32, is_cylinder: Bool) {
+  var rng = random.new(seed), touches = List<(F64, F64, F64)>()
+  places = if rng.chance(0.75) { 4 } else { rng.between(7, 13) }
+  (radius, phase) = (between(edit rng, 10.0, 60.0), rng.float() * 360.0)
+  (unevenness, scatter) = (rng.float() * 5.0, rng.float() * 15.0)
+  for (even, _, _) in ring(places, radius, 0.0) {
+    place = even + rng.float() * unevenness
+    for i in 0..8 {
+      degrees = place + rng.float() * scatter
+      lobe = 0.03 * (3.0 * degrees + phase).to_radians().cos()
+      touches.push((degrees, radius + lobe, F64(i % 2) * 20.0))
+    }
+  }
+
+  pose = samples.any_pose(edit rng)
+  points = pose.place(shuffled(edit rng, touches, :hole))
+  fitted = (if is_cylinder {
+    fit_cylinder(points, :hole, 1.0)
+  } else {
+    fit_circle(points, pose.turn.coordinates(up), :hole, 1.0)
+  }) catch _ {
+    expect places == 4
+    return
+  }
+
+  expect fitted.band.width() > 0.045
+}

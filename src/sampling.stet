@@ -11,6 +11,8 @@ pub type Problem =
   | at_one_depth
   | gap_in_one_half(degrees: Int)
   | free_to_lean
+  | bunched
+  | bunched_in_one_half
   | two_axes
   | wrong_direction(lines: List<Int>)
   | ball_too_large
