@@ -11,8 +11,6 @@
   axis an oval looks rounder. So a 100 mm bore that's 0.05 oval, probed over 1.5 mm, can have a
   cylindricity of 0.036. It can also get no verdict, for a gap in one half that only shows from that
   axis. A least depth that grows with the diameter would stop both, but refuse good seal bores.
-- **Are four lines down a bore enough?** Three rings of four points meet the count and the gap, but
-  three lobes look like a shift to them, so such a bore passes. A circle needs six places.
 - **Which points are responsible when several bands are equally narrow?** The report names those
   that touch the band that was found. Its width is the same in every setup, but the lines may differ.
 - **May a note in the points file have several lines and many commas?** It can't be told from two
@@ -36,10 +34,16 @@
    evenly spaced rings.
 8. Touching a reference face a few microns to one side, at the same height, doesn't make a position
    jump.
+9. No circle is passed or failed on bunched points, and no cylinder with a bunched half, however the
+   part sits and in whatever order the rows come.
 
 ## Other rules
 - A plane or a circle needs 6 points and a cylinder 10, and no gap around a circle may be over 90°.
   So a half bore never gets a verdict.
+- A hole or a boss that's bunched, as README.md defines it, counts as not fitted. It shows no
+  diameter, its position gets no verdict, and a circle that's square to it is blocked. Any other
+  reason for not fitting it is given first. A cylinder's reason always speaks of one half of the
+  depth, even if both are bunched.
 - A reference face that fails its own flatness still locates the part. It's only unusable if its
   points can't be fitted, or it isn't square to the other faces.
 - A cylinder's band is its cylindricity. To judge the roundness of one section of a bore, list that

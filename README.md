@@ -62,7 +62,11 @@ A JSON file like [example/drawing.json](example/drawing.json), which names each 
   judged at its center. A cylinder's axis is extended to `from` and `to`, and the worse end counts.
 - **There's no verdict** without 6 separate points, or 10 for a cylinder, or with a gap of over 90°
   around a circle, or around either half of a cylinder's depth. A point within a twentieth of the
-  probed depth of its middle counts in both halves. NOTES.md has the other reasons.
+  probed depth of its middle counts in both halves.
+- **Nor is there one if the points are bunched** at four places, around a circle or in either half of
+  a cylinder, since three lobes would look like a shift. They're bunched if four equal sectors around
+  the least-squares axis, a quarter turn apart, hold them all. Each sector may be up to 20° wide, to
+  the nearest degree. NOTES.md has the other reasons.
 
 ## What's proved, and what's only tested
 The proofs cover runs that give a report. That a run never crashes isn't proved, but it's tested
@@ -76,6 +80,7 @@ with shapeless clouds of points and with damaged files.
 | The points responsible for a form deviation are just those within a nanometer of the band's limits, and each limit has one. A position lists all of its feature's points, and is twice the offset that's reported. | The same distance, and the points that set a datum. |
 | Nothing is passed or failed on fewer than 6 points, or 10 for a cylinder. | That repeated touches count once, as a circle's do at any depth. |
 | No circle or cylinder is passed or failed with a gap of over 90°, to the nearest degree, around its fitted axis. | That this is the bore's own axis, each point's angle around it, and the gaps in the halves of a bore. |
+| No circle is passed or failed on points that are bunched around its fitted axis, and no cylinder with a bunched half. | The same axis and angles, which points are in each half, and that other reasons come first. |
 | A check is blocked if its `square_to` or one of its own datums can't be fitted. Otherwise it's blocked only if its second or third datum was found over 5° out of square. | Finding a datum out of square, and which reference is named. |
 | Each tolerance gets exactly one check. It passes exactly when it has a deviation that, in whole nanometers, is within the tolerance. Rounding up to 0.0001 mm never lowers a deviation. | The frame, and measuring a position in it. |
 | After a report, the exit code is 0 exactly when there are checks and all of them passed, and 1 exactly when one failed. | The exit codes for a wrong command line. |

@@ -1,5 +1,5 @@
-// Finds the gaps between points around a center. Angles are whole billionths of a degree, so that
-// the search is exact.
+// Finds the gaps and the bunches among points around a center. Angles are whole billionths of a
+// degree, so that the search is exact.
 import vectors { Vec2, vec2 }
 
 const degree = 1_000_000_000
@@ -21,14 +21,16 @@ pub spec fn has_no_gap_over(bearings: [Bearing], degrees: Int) -> Bool {
   }
 }
 
-// Four equal sectors, a quarter turn apart, hold every bearing, and each is at most this many
-// degrees wide, to the nearest degree.
-pub spec fn fit_four_sectors(bearings: [Bearing], degrees: Int) -> Bool {
-  any start: Int {
-    every each in bearings {
-      (each - start).floor_mod(quarter_turn) < degrees * degree + degree / 2
-    }
+// Four equal sectors, a quarter turn apart, hold every bearing. One begins at `start`, and each is
+// at most this many degrees wide, to the nearest degree.
+spec fn sectors_hold(bearings: [Bearing], start: Int, degrees: Int) -> Bool {
+  every each in bearings {
+    (each - start).floor_mod(quarter_turn) < degrees * degree + degree / 2
   }
+}
+
+pub spec fn fit_four_sectors(bearings: [Bearing], degrees: Int) -> Bool {
+  any start: Int { sectors_hold(bearings, start, degrees) }
 }
 
 pub fn of(position: Vec2<F64>) -> Bearing {
@@ -61,6 +63,21 @@ pub fn widest_gap(bearings: [Bearing]) -> Int {
   (widest + degree / 2) / degree
 }
 
+pub fn are_bunched(bearings: [Bearing], degrees: Int) -> Bool {
+  require 0 <= degrees < 45
+  claim result == fit_four_sectors(bearings, degrees)
+
+  // Whole quarter turns bring each bearing as near to the first as they can.
+  first = bearings.first() else return true
+  offsets = bearings.map(each => (each - first + quarter_turn / 2).floor_mod(quarter_turn))
+  (some(low), some(high)) = (offsets.min(), offsets.max()) else panic("there are bearings")
+
+  // The narrowest sectors start at the lowest of these.
+  spec start = first + low - quarter_turn / 2
+  prove if high - low < degrees * degree + degree / 2 { sectors_hold(bearings, start, degrees) }
+  high - low < degrees * degree + degree / 2
+}
+
 test of {
   vec2(2.0, 0.0)   => 0
   vec2(3.0, 3.0)   => 45_000_000_000
@@ -73,3 +90,5 @@ expect of(vec2(1.0, -1e-15)) == 0
 expect widest_gap([]) == 360
 expect widest_gap([7, 7]) == 360
 expect widest_gap([200 * degree, 10 * degree, 100 * degree]) == 170
+expect are_bunched([350 * degree, 100 * degree + degree / 2 - 1, 180 * degree], 20)
+expect not are_bunched([350 * degree, 100 * degree + degree / 2, 180 * degree], 20)

@@ -552,3 +552,24 @@ test "a boss with four points at one end gets no verdict" with scenarios {
     expect outcome.exit_code == 3
   })
 }
+
+test "two rings of four points are too few, and a third that's turned is enough" with scenarios {
+  with_tool(() => {
+    bottom = hole_rows("bore", 60.0, 40.0, 4.0, at_quarters([(10.0, 0.0)]))
+    top = hole_rows("bore", 60.0, 40.0, 26.0, at_quarters([(10.0, 0.0)]))
+    too_few = check(lone_bore, bottom + top)
+    expect too_few.stdout.contains("it needs 10 separate points, and has 8")
+    expect too_few.exit_code == 3
+
+    turned = hole_rows("bore", 60.0, 40.0, 15.0, at_quarters([(8.0, 6.0)]))
+    outcome = check(lone_bore, bottom + turned + top)
+    expect outcome.stdout.contains("""
+      bore: 12 points, diameter 23.0000
+        PASS        cylindricity 0.0000, tolerance 0.0100
+                    farthest from the axis: lines 2-13
+                    nearest to the axis: lines 2-13
+
+      """)
+    expect outcome.exit_code == 0
+  })
+}

@@ -30,7 +30,11 @@ pub fn fit_circle(points: [Point], direction: Vector, side: Side, probe_radius: 
   sampling.check_count(seen, sampling.points_for_circle)
   fitted = axis.fit_along(direction, points) else fail Problem.along_a_line
   check_gap(fitted, points)
-  measure(fitted, points, side, probe_radius)
+  circle = measure(fitted, points, side, probe_radius)
+
+  // This comes last, so that any other reason is given first.
+  if are_bunched(fitted, points) { fail Problem.bunched }
+  circle
 }
 
 // Fails with a `Problem`.
@@ -43,7 +47,12 @@ pub fn fit_cylinder(points: [Point], side: Side, probe_radius: F64) -> Round {
   fitted = axis.fit_freely(points) else fail Problem.along_a_line
   check_gap(fitted, points)
   check_halves(fitted, points)
-  measure(fitted, points, side, probe_radius)
+  cylinder = measure(fitted, points, side, probe_radius)
+
+  // This comes last too.
+  (lower, upper) = halves(fitted, points)
+  if are_bunched(fitted, lower) or are_bunched(fitted, upper) { fail Problem.bunched_in_one_half }
+  cylinder
 }
 
 fn check_gap(around: Axis, points: [Point]) {
@@ -117,6 +126,12 @@ fn is_in_one_plane(around: Axis, points: [Point]) -> Bool {
 
 fn widest_gap(around: Axis, points: [Point]) -> Int {
   bearings.widest_gap(bearings_from(around, points))
+}
+
+fn are_bunched(around: Axis, points: [Point]) -> Bool {
+  claim result == is_bunched(around, points)
+
+  bearings.are_bunched(bearings_from(around, points), sampling.bunch_degrees)
 }
 
 pub fn bearings_from(around: Axis, points: [Point]) -> List<Bearing> {

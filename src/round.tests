@@ -332,9 +332,12 @@ test "two narrow strips of a bore's wall aren't taken for a shallow bore that ru
   expect bore(strips) fails :gap(176)
 }
 
+fn axis_of(points: [Point]) -> Axis { axis.fit_freely(points) else panic("they aren't in a line") }
+
 test "three rings of four points in a shallow, oval bore aren't taken for two strips" {
   touches = List.filled_by(12, i => (F64(i * 90), 50.0 + F64(i % 2) * 0.018, F64(i / 4)))
-  expect bore(touches).diameter.is_near(102.018, 1e-6)
+  expect bore(touches) fails :bunched_in_one_half
+  expect axis_of(in_hole(touches)).mean_radius(in_hole(touches)).is_near(50.009, 5e-7)
 }
 
 // Leans each direction along the axis toward this height, or away from it for a negative angle.
@@ -369,8 +372,14 @@ test "a bore's axis runs along it, even if one across it fits better" (seed: u32
 
   points = leaning_toward(in_hole(touches), depth / 2.0, between(edit rng, -40.0, 40.0))
   pose = samples.any_pose(edit rng)
-  fitted = fit_cylinder(pose.place(points), :hole, 1.0)
-  expect fitted.axis.basis.w.cross(pose.turn.coordinates(up)).length() < 1e-6
+  fitted = if is_slim {
+    fit_cylinder(pose.place(points), :hole, 1.0).axis
+  } else {
+    expect fit_cylinder(pose.place(points), :hole, 1.0) fails :bunched_in_one_half
+    axis_of(pose.place(points))
+  }
+
+  expect fitted.basis.w.cross(pose.turn.coordinates(up)).length() < 1e-6
 }
 
 // If the bore is as deep as it's wide, the strips' ends surround an axis that runs across it.
@@ -415,7 +424,15 @@ test "no lean gives a bore a narrower band than the one that's found" (seed: u32
   (radius, depth) = (between(edit rng, 25.0, 100.0), between(edit rng, 1.5, 4.0))
   error = rng.float() * depth * depth / radius / 4.0
   points = lobed_bore(edit rng, radius, depth, error)
-  found = fit_cylinder(samples.any_pose(edit rng).place(points), :hole, 1.0).band.width()
+  placed = samples.any_pose(edit rng).place(points)
+  is_four_lines = points[4].outward.dot(points[0].outward) > 0.999
+  found = if is_four_lines {
+    expect fit_cylinder(placed, :hole, 1.0) fails :bunched_in_one_half
+    narrowest_band(axis_of(placed), placed).width()
+  } else {
+    fit_cylinder(placed, :hole, 1.0).band.width()
+  }
+
   for _ in 0..40 {
     direction = geometry.unit(up + samples.any_vector(edit rng) * rng.float() * error / depth)
     circle = axis.fit_along(direction, points) else panic("the points surround it")
@@ -537,4 +554,38 @@ test "three lobes are seen, or else the hole gets no verdict" (seed: u32, is_cyl
   }
 
   expect fitted.band.width() > 0.045
+}
+
+// Two touches near each of four places.
+fn four_pairs(height: F64) -> List<(F64, F64, F64)> {
+  List.filled_by(8, i => (F64(i / 2 * 90 + i % 2 * 5), 10.0, height))
+}
+
+test "every other reason comes before a circle's being bunched" {
+  pairs = in_hole(four_pairs(0.0))
+  outside = pairs.map(point => Point { ..point, outward: -point.outward })
+  expect fit_circle(pairs, up, :hole, 1.0) fails :bunched
+  expect hole_at([0, 5, 90, 180, 270]) fails :too_few_points(5, 6)
+  expect fit_circle(pairs[..6], up, :hole, 1.0) fails :gap(175)
+  expect fit_circle(outside, up, :hole, 1.0) fails :wrong_direction(_)
+  expect fit_circle(outside, up, :boss, 11.0) fails :ball_too_large
+}
+
+test "every other reason comes before a cylinder's being bunched" {
+  pairs = four_pairs(0.0) + four_pairs(9.0)
+  outside = in_hole(pairs).map(point => Point { ..point, outward: -point.outward })
+  expect bore(pairs) fails :bunched_in_one_half
+  expect bore(four_pairs(0.0)[..6] + four_pairs(9.0)[..6]) fails :gap(175)
+  expect bore(four_pairs(0.0) + four_pairs(0.5)) fails :at_one_depth
+  expect bore(four_pairs(0.0) + four_pairs(each(9.0, -9.0))[..6]) fails :gap_in_one_half(175)
+  expect bore(ring(1, 10.0, -20.0) + four_pairs(0.0) + ring(1, 10.0, 20.0)) fails :free_to_lean
+  expect fit_cylinder(outside, :hole, 1.0) fails :wrong_direction(_)
+  expect fit_cylinder(outside, :boss, 11.0) fails :ball_too_large
+}
+
+test "a ring up to a twentieth of the depth from the middle keeps both halves from being bunched" {
+  upward = each(1.0, -1.0)
+  ends = ring(4, 10.0, 0.0) + ring(4, 10.0, 20.0 * upward)
+  expect bore(ends + ring(8, 10.0, 9.0 * upward)) succeeds
+  expect bore(ends + ring(8, 10.0, 8.9999 * upward)) fails :bunched_in_one_half
 }

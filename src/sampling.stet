@@ -27,6 +27,9 @@ pub const points_for_cylinder = 10
 
 pub const max_gap_degrees = 90
 
+// Points in four sectors this narrow, a quarter turn apart, can't tell three lobes from a shift.
+pub const bunch_degrees = 20
+
 // A point within this fraction of a cylinder's probed depth of its middle counts in both halves.
 pub const shared_depth = 1.0 / 20.0
 
