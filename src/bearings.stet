@@ -33,6 +33,18 @@ pub spec fn fit_four_sectors(bearings: [Bearing], degrees: Int) -> Bool {
   any start: Int { sectors_hold(bearings, start, degrees) }
 }
 
+// Wherever four bearings are, they leave too wide a gap or else they're bunched. So no number of
+// touches at them gets past both rules.
+pub proof fn four_are_never_enough(bearings: [Bearing], four: [Bearing; 4]) {
+  require every each in bearings {
+    each == four[0] or each == four[1] or each == four[2] or each == four[3]
+  }
+
+  claim not has_no_gap_over(bearings, 90) or fit_four_sectors(bearings, 20)
+
+  prove if has_no_gap_over(bearings, 90) { sectors_hold(bearings, bearings[0] - 10 * degree, 20) }
+}
+
 pub fn of(position: Vec2<F64>) -> Bearing {
   angle = position.y.atan2(position.x).to_degrees() * F64(degree)
   (angle.round().to_int() else panic("an angle is finite")).floor_mod(full_turn)
