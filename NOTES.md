@@ -36,6 +36,8 @@
    jump.
 9. No circle is passed or failed on bunched points, and no cylinder with a bunched half, however the
    part sits and in whatever order the rows come.
+10. Every tolerance on the drawing is printed exactly once, under its own feature, even when two
+    checks read the same.
 
 ## Other rules
 - A plane or a circle needs 6 points and a cylinder 10, and no gap around a circle may be over 90°.

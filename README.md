@@ -84,7 +84,7 @@ with shapeless clouds of points and with damaged files.
 | A check is blocked if its `square_to` or one of its own datums can't be fitted. Otherwise it's blocked only if its second or third datum was found over 5° out of square. | Finding a datum out of square, and which reference is named. |
 | Each tolerance gets exactly one check. It passes exactly when it has a deviation that, in whole nanometers, is within the tolerance. Rounding up to 0.0001 mm never lowers a deviation. | The frame, and measuring a position in it. |
 | After a report, the exit code is 0 exactly when there are checks and all of them passed, and 1 exactly when one failed. | The exit codes for a wrong command line. |
-| What's printed is the report of those findings, and every check is among its lines. | The wording of each line, and joining the lines. |
+| What's printed is the report of those findings, and each check is in it exactly once, under its own feature. | The wording of each line, and joining the lines. |
 
 The proofs would let a feature go without a verdict needlessly. That good features get one is only
 tested, as are these:

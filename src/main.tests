@@ -573,3 +573,88 @@ test "two rings of four points are too few, and a third that's turned is enough"
     expect outcome.exit_code == 0
   })
 }
+
+// The housing's faces, with too few points on B.
+fn faces_without_datum() -> Text {
+  housing_bottom() + housing_sides().replace("B,110,-1.5,25,0,-1,0\n", "")
+}
+
+test "two holes that one datum blocks each keep their check" with scenarios {
+  with_tool(() => {
+    features = [
+      housing_faces,
+      `"left": {"shape": "circle", "square_to": "A", ` + position_at(15, 15) + "}",
+      `"right": {"shape": "circle", "square_to": "A", ` + position_at(105, 15) + "}",
+    ]
+
+    ring = at_quarters([(2.5, 0.0), (2.0, 1.5)])
+    holes = hole_rows("left", 15.0, 15.0, 8.0, ring) + hole_rows("right", 105.0, 15.0, 8.0, ring)
+    outcome = check(features.join(","), faces_without_datum() + holes)
+    expect outcome.stdout.ends_with("""
+      B: 5 points
+        not fitted: it needs 6 separate points, and has 5
+
+      C: 6 points
+
+      left: 8 points, diameter 8.0000
+        BLOCKED     position, tolerance 0.0500
+                    reference B is unusable: it needs 6 separate points, and has 5
+
+      right: 8 points, diameter 8.0000
+        BLOCKED     position, tolerance 0.0500
+                    reference B is unusable: it needs 6 separate points, and has 5
+
+      Result: INCOMPLETE (0 passed, 0 failed, 0 without a verdict, 2 blocked)
+
+      """)
+    expect outcome.exit_code == 3
+  })
+}
+
+data DrawnHole { has_roundness: Bool, has_position: Bool, is_probed: Bool }
+
+// The holes are all alike, so many of their checks read the same.
+test "each tolerance is printed once, under its own feature" (
+  holes: List<DrawnHole>,
+  has_datum: Bool,
+) with scenarios {
+  with_tool(() => {
+    var features: List<Text> = [housing_faces, face("top", "0.02")]
+    var rows = if has_datum { housing_bottom() + housing_sides() } else { faces_without_datum() }
+    var expected: List<Text> = ["A", "B", "C", "top", "flatness"]
+    for i, hole in holes {
+      var fields = `"shape": "circle", "square_to": "A"`
+      expected.push("H{i}")
+      if hole.has_roundness {
+        fields.add(`, "roundness": 0.01`)
+        expected.push("roundness")
+      }
+
+      if hole.has_position {
+        fields.add(", {position_at(15, 15)}")
+        expected.push("position")
+      }
+
+      features.push("\"H{i}\": \{{fields}}")
+      if hole.is_probed {
+        rows.add(hole_rows("H{i}", 15.0, 15.0, 8.0, at_quarters([(2.5, 0.0), (2.0, 1.5)])))
+      }
+    }
+
+    expect outline(check(features.join(","), rows).stdout) == expected
+  })
+}
+
+// The names of a report's features and checks, in order.
+fn outline(report: Str) -> List<Text> {
+  var names = List<Text>()
+  for line in report.lines()[3..] {
+    if line.contains(", tolerance ") {
+      names.push(line[14..].cut(' ').0.trim_suffix(","))
+    } else if line.contains(" points") and not line.starts_with(" ") {
+      names.push(line.cut(':').0)
+    }
+  }
+
+  names
+}

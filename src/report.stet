@@ -14,20 +14,29 @@ pub fn write(part: Str, probe_radius: Millimeters, findings: [Findings]) -> Text
     .join("")
 }
 
-fn lines_of(part: Str, probe_radius: Millimeters, findings: [Findings]) -> List<Text> {
-  // No check is left out.
-  claim every feature in findings {
-    every check in feature.checks {
-      every line in describe_check(check) { result.has(line) }
+// Each of a feature's checks comes once, right under its name, whatever other checks say.
+spec fn section(feature: Findings) -> [Text] {
+  ["", describe_feature(feature)]
+    + if feature.checks.is_empty() and feature.fit is :refused(refusal) {
+      ["  not fitted: {describe_refusal(refusal)}"]
+    } else {
+      feature.checks.flat_map(check => describe_check(check))
     }
-  }
+}
+
+fn lines_of(part: Str, probe_radius: Millimeters, findings: [Findings]) -> List<Text> {
+  // Between the top three lines and the last two, each feature has its own section, in order.
+  claim result.size >= 5
+    and result[3..result.size - 2] == findings.flat_map(feature => section(feature))
 
   var lines: List<Text> = [
     "Part: {part}",
     "Probe radius: {probe_radius}",
     "Lengths are in mm. Lines are those of the points file.",
   ]
-  for feature in findings {
+  for at, feature in findings {
+    invariant lines.size >= 3 and lines[3..] == findings[..at].flat_map(each => section(each))
+
     lines.push("")
     lines.push(describe_feature(feature))
     for check in feature.checks { lines.append(describe_check(check)) }
