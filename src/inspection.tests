@@ -228,3 +228,33 @@ test "a shallow, oval bore gets the same results, however it sits" (seed: u32) {
   // So short an axis magnifies a float's error to a few nanometers at the drawing's ends.
   expect_alike(first, inspect_in(samples.any_pose(edit rng), part), nanometers: length.last_place)
 }
+
+// Two rings fit an upright axis best until they're depth² / radius out of round. Past that, they
+// fit two axes that lean to opposite sides, which part slowly at first.
+test "a shallow, oval bore that's in position passes, unless it has two axes" (
+  seed: u32,
+  has_two: Bool,
+) {
+  var rng = random.new(seed)
+  (radius, depth) = (between(edit rng, 50.0, 100.0), between(edit rng, 1.5, 2.0))
+  lean = between(edit rng, 0.0011, 0.01) / depth
+  oval = if has_two {
+    depth * depth / radius + lean * lean * radius / 2.0
+  } else {
+    depth * depth / radius * rng.float() * 0.9
+  }
+
+  touches = List.filled_by(16, i => {
+    (F64(i * 45), radius + oval * [0.5, 0.0, -0.5, 0.0][i % 4], 10.0 + depth * F64(i / 8))
+  })
+
+  bore = samples.in_hole(touches)
+    .map(point => Point { ..point, center: point.center + vec3(100.0, 60.0, 0.0) })
+  part = smooth_housing(edit rng, bore)
+  position = inspect_in(samples.any_pose(edit rng), part)[3].checks[1]
+  if has_two {
+    expect position.outcome is :refused(:no_verdict(:two_axes))
+  } else {
+    expect position.verdict() == :passed
+  }
+}

@@ -658,3 +658,22 @@ fn outline(report: Str) -> List<Text> {
 
   names
 }
+
+test "a bore whose two axes are only 0.006 mm apart gets no position" with scenarios {
+  with_tool(() => {
+    ring = [(100.0116, 0.0), (0.0, 99.9884), (-100.0116, 0.0), (0.0, -99.9884)].list()
+      + at_quarters([(70.7107, 70.7107)])
+    bore = hole_rows("bore", 60.0, 40.0, 10.0, ring) + hole_rows("bore", 60.0, 40.0, 11.5, ring)
+    features = housing_faces + `, "bore": {"shape": "cylinder", ` + position_at(60, 40) + "}"
+    outcome = check(features, housing_bottom() + housing_sides() + bore)
+    expect outcome.stdout.ends_with("""
+      bore: 16 points, diameter 202.9993
+        NO VERDICT  position, tolerance 0.0500
+                    its points fit two different axes equally well
+
+      Result: INCOMPLETE (0 passed, 0 failed, 1 without a verdict, 0 blocked)
+
+      """)
+    expect outcome.exit_code == 3
+  })
+}
