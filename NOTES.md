@@ -1,25 +1,10 @@
 # Notes
 
 ## Open questions
-- **Is one full ring in the middle of a bore enough?** It counts in both halves, so it is, even if
-  both ends are barely probed, and such a bore's axis is less sure. The exception is one ring whose
-  other points all lie within 10° of one plane through the axis, such as a line down the wall. That
-  axis can lean to either side, and which it does depends on how the part sits, so rule 7 leaves it
-  without a verdict. The 10° is our choice, and so is that the shared points are one ring if they
-  span under 1 mm, or under a twentieth of the depth.
-- **Should a wide bore need more than 1 mm of depth?** A cylinder's band may lean, and from a leaning
-  axis an oval looks rounder. So a 100 mm bore that's 0.05 oval, probed over 1.5 mm, can have a
-  cylindricity of 0.036. It can also get no verdict, for a gap in one half that only shows from that
-  axis. A least depth that grows with the diameter would stop both, but refuse good seal bores.
-- **Which points are responsible when several bands are equally narrow?** The report names those
-  that touch the band that was found. Its width is the same in every setup, but the lines may differ.
-- **May a note in the points file have several lines and many commas?** It can't be told from two
-  stray quotes with rows between them, so the file is refused rather than risk dropping a point.
-- **How rough may the directions be when the points lie on two cylinders?** Two rings in a slim
-  hole, or four lines down a shallow bore, also lie on a cylinder that runs across it. If the
-  directions clearly suit one of the two better, that one is taken. So directions that are about 40°
-  off can cost such a hole its verdict. A third ring, or a fifth line, settles it. Always taking the
-  closer fit would pass some bores that were only probed in two strips.
+- **Should a half count as bunched if only a leaning axis fills it?** The halves are taken along the
+  least-squares axis, as they are for gaps. In a wide, shallow bore that's out of round, that axis
+  can lean until a half takes in points of the other ring. So a 114 mm bore with three lobes, and
+  rings of eight and four points 2 mm apart, can be judged though one ring is bunched.
 
 ## Rules that must always hold
 1. Every band that's reported encloses all of its feature's points. No point is ever dropped.
@@ -46,6 +31,13 @@
   diameter, its position gets no verdict, and a circle that's square to it is blocked. Any other
   reason for not fitting it is given first. A cylinder's reason always speaks of one half of the
   depth, even if both are bunched.
+- One full ring in the middle of a bore is enough, since it counts in both halves, even if both ends
+  are barely probed. But there's no verdict if the other points all lie within 10° of one plane
+  through the axis, such as a line down the wall, since that axis could lean to either side. The
+  shared points are one ring if they span under 1 mm, or under a twentieth of the depth.
+- Points can lie on two cylinders, as two rings in a slim hole also lie on one that runs across it.
+  If the directions clearly suit one of the two better, that one is taken, and not the closer fit.
+  So directions that are about 40° off can cost such a hole its verdict.
 - A reference face that fails its own flatness still locates the part. It's only unusable if its
   points can't be fitted, or it isn't square to the other faces.
 - A cylinder's band is its cylindricity. To judge the roundness of one section of a bore, list that
@@ -59,7 +51,9 @@
 - Ball centers less than 0.1 mm apart count as one point, but all of them stay in the band. In a
   circle, a difference in depth doesn't set them apart.
 - A plane gets no verdict if its points' least breadth is under 1 mm, or under 1% of their length.
-- A cylinder gets no verdict if its points span less than 1 mm of depth.
+- A cylinder gets no verdict if its points span less than 1 mm of depth. That's enough however
+  wide it is. Its band may lean, so a 100 mm bore that's 0.05 oval, probed over 1.5 mm, can have a
+  cylindricity of 0.036, or get no verdict for a gap in one half that only shows from a leaning axis.
 - A feature gets no verdict if any point's direction is over 60° from the least-squares surface's,
   or if correcting a boss for the ball leaves no diameter.
 - A reference face needs the same points as any plane, even as the second or third datum.
@@ -74,10 +68,12 @@
 - If a check's reference and its own feature are both unusable, it's reported as blocked.
 - A circle's points are seen along its axis, whatever their depths, so a taper adds to its roundness
   unless they're probed at one depth.
-- The points responsible for a band are those within a nanometer of its limits.
+- The points responsible for a band are those within a nanometer of its limits. If several bands are
+  equally narrow, it's the one that was found, so the lines may differ between setups.
 - A row that can't be read, or that names a feature that isn't on the drawing, is an error, and
   there's no report. So is an unknown name in the drawing, or a drawing with no tolerance.
 - A quoted cell that has a line break and as many commas as a row is an error too. Two stray quotes,
-  such as ditto marks in a column of notes, would otherwise hide the rows between them.
+  such as ditto marks in a column of notes, would otherwise hide the rows between them. A real note
+  like that can't be told from them, so it's refused as well.
 - A feature with no rows has too few points. Extra columns are ignored, and so is the case of the
   header. A header that lacks a column, or has any name twice, is an error.

@@ -68,6 +68,16 @@ A JSON file like [example/drawing.json](example/drawing.json), which names each 
   the least-squares axis, a quarter turn apart, hold them all. Each sector may be up to 20° wide, to
   the nearest degree. NOTES.md has the other reasons.
 
+## Limits to know when you probe
+- Only the probed places are judged. Six evenly spaced places can miss three lobes altogether, so
+  seven or more are better.
+- Probe a cylinder over at least a fortieth of its diameter. With less, an oval may look rounder than
+  it is, or get no verdict.
+- Directions that are about 40° off can cost a slim hole with two rings its verdict. A third ring
+  settles it.
+- Where bands tie, the lines named are those of the band that was found.
+- A note in the points file that has several lines and as many commas as a row is refused.
+
 ## What's proved, and what's only tested
 The proofs cover runs that give a report. That a run never crashes isn't proved, but it's tested
 with shapeless clouds of points and with damaged files.
@@ -91,6 +101,7 @@ tested, as are these:
 - Each limit for no verdict, just inside it and just outside.
 - The geometry, including the ball's correction, and that the ball's size changes no result. There's
   a dense scan of a simulated housing whose errors are known, and a face with a million points.
+- That the rows' order and the part's setup don't change whether points are bunched.
 - That bands are the narrowest. Planes and circles are compared with an exhaustive search, and
   cylinders with shapes whose answer is known and with bands about leaning axes. The search stays
   near the least-squares fit, so a badly misshapen feature may get a wider band than it needs.
