@@ -1,14 +1,12 @@
 # Notes
 
 ## Open questions
-- **Should a half count as bunched if only a leaning axis fills it?** The halves are taken along the
-  least-squares axis, as they are for gaps. In a wide, shallow bore that's out of round, that axis
-  can lean until a half takes in points of the other ring. So a 114 mm bore with three lobes, and
-  rings of eight and four points 2 mm apart, can be judged though one ring is bunched.
+None.
 
 ## Rules that must always hold
 1. Every band that's reported encloses all of its feature's points. No point is ever dropped.
-2. A check passes only if its deviation is within the tolerance, and rounding never hides an excess.
+2. A check passes only if its deviation is within the tolerance and any bonus, and rounding never
+   hides an excess.
 3. Too few points, or points that cover too little of a circle, give no verdict.
 4. An unusable reference face blocks every check that depends on it, and no other.
 5. A part passes only if every tolerance on its drawing was judged and passed.
@@ -23,6 +21,14 @@
    part sits and in whatever order the rows come.
 10. Every tolerance on the drawing is printed exactly once, under its own feature, even when two
     checks read the same.
+11. No diameter passes with any point outside its limits, and rounding never hides one or enlarges a
+    bonus.
+12. A bonus never passes a hole that would jam its gauge pin. The pin lies on the drawing's axis,
+    and its diameter is `min` less the stated tolerance. If a cylindrical hole passes its diameter
+    and its position at maximum material, no point probed between `from` and `to` is over a
+    nanometer inside that pin.
+
+A diameter's limits count as a tolerance, here and below.
 
 ## Other rules
 - A plane or a circle needs 6 points and a cylinder 10, and no gap around a circle may be over 90°.
@@ -31,6 +37,10 @@
   diameter, its position gets no verdict, and a circle that's square to it is blocked. Any other
   reason for not fitting it is given first. A cylinder's reason always speaks of one half of the
   depth, even if both are bunched.
+- A cylinder's halves are taken along its least-squares axis, for bunching as for gaps. In a wide,
+  shallow bore that's out of round, that axis can lean until a half takes in points of the other
+  ring. So a 114 mm bore with three lobes, and rings of eight and four points 2 mm apart, can be
+  judged though one ring is bunched.
 - One full ring in the middle of a bore is enough, since it counts in both halves, even if both ends
   are barely probed. But there's no verdict if the other points all lie within 10° of one plane
   through the axis, such as a line down the wall, since that axis could lean to either side. The
@@ -42,12 +52,21 @@
   points can't be fitted, or it isn't square to the other faces.
 - A cylinder's band is its cylindricity. To judge the roundness of one section of a bore, list that
   section as a circle.
-- A hole is at its least-squares axis, whatever its size. There's no bonus tolerance for material
-  condition, and diameters are reported but not judged.
+- A hole is at its least-squares axis, whatever its size or its `material`.
+- A diameter's check comes first under its feature. It names the points within a nanometer of the
+  least distance from the least-squares axis, and of the greatest. The feature's own line gives the
+  least-squares diameter, which isn't judged.
+- A diameter has no verdict, or is blocked, whenever its feature's form would be, with the same
+  reason. A position's datums play no part.
+- A bonus comes from the smallest and largest diameters as they're shown, even if the diameter
+  fails. It's never below 0 or above `max` − `min`. Only a position with `material` gets one.
 - Distances are taken to the nearest nanometer, and a deviation is shown rounded up to 0.0001 mm. A
   deviation that equals its tolerance passes, and a length that equals its limit is enough. Angles
   are taken to the nearest degree, except for a point's direction, which isn't rounded.
 - Tolerances and the probe's radius have at most four decimals. Coordinates are within 100 m of 0.
+- A tolerance is above 0, but a position's may be 0 if it has `material`. A diameter needs both
+  limits, with `min` below `max`. It's an error on a plane, and so is `material` on a feature without
+  a diameter, or a null for either. Each of these errors names the feature.
 - Ball centers less than 0.1 mm apart count as one point, but all of them stay in the band. In a
   circle, a difference in depth doesn't set them apart.
 - A plane gets no verdict if its points' least breadth is under 1 mm, or under 1% of their length.
@@ -62,8 +81,9 @@
   the first swings it by over 5°.
 - A position gets no verdict if its axis is over 45° from the drawing's, or if the middle of its
   points isn't between `from` and `to`.
-- A cylinder's position gets no verdict if a second axis, 0.001 mm or more away, fits its points as
-  well, to 0.0001 mm. That happens in a shallow, oval bore. Its cylindricity is still judged.
+- A cylinder's diameter and position get no verdict if a second axis, 0.001 mm or more away, fits
+  its points as well, to 0.0001 mm. That happens in a shallow, oval bore. Its cylindricity is still
+  judged.
 - If a cylinder's ends are equally far off, to the nanometer, the report names the `from` end.
 - If a check's reference and its own feature are both unusable, it's reported as blocked.
 - A circle's points are seen along its axis, whatever their depths, so a taper adds to its roundness

@@ -72,7 +72,9 @@ A JSON file like [example/drawing.json](example/drawing.json), which names each 
 - Only the probed places are judged. Six evenly spaced places can miss three lobes altogether, so
   seven or more are better.
 - Probe a cylinder over at least a fortieth of its diameter. With less, an oval may look rounder than
-  it is, or get no verdict.
+  it is, or get no verdict. In such a shallow bore, the axis can also lean until one half takes in
+  points of the other ring, and the bore is then judged though one ring is bunched. So give each
+  ring seven places or more.
 - Directions that are about 40° off can cost a slim hole with two rings its verdict. A third ring
   settles it.
 - Where bands tie, the lines named are those of the band that was found.
