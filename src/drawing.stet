@@ -43,7 +43,11 @@ pub data Position {
   to: [Coordinate; 3],
 }
 
-pub type Side = hole | boss
+// `outward` is the way from the surface to the ball, where 1 is away from the axis.
+pub table Side | outward: F64 {
+  hole         | -1.0
+  boss         | 1.0
+}
 
 pub type Characteristic = flatness | roundness | cylindricity | position
 

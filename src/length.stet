@@ -24,14 +24,21 @@ pub fn nanometers(millimeters: F64) -> Int {
 // Compares to the nearest nanometer, so that a length that's right on its limit isn't under it.
 pub fn is_under(millimeters: F64, limit: F64) -> Bool { limit - millimeters > nanometer / 2.0 }
 
-// For a deviation, which a report must never understate.
+// For a deviation or a largest diameter, which a report must never understate.
 pub fn rounded_up(nanometers: Int) -> Millimeters {
   claim nanometers <= result.units * 100 < nanometers + 100
 
   Millimeters.units(nanometers.ceil_div(last_place))
 }
 
-// For a figure that isn't judged, such as a diameter.
+// For a smallest diameter, which a report must never overstate.
+pub fn rounded_down(nanometers: Int) -> Millimeters {
+  claim nanometers - 100 < result.units * 100 <= nanometers
+
+  Millimeters.units(nanometers.floor_div(last_place))
+}
+
+// For a figure that isn't judged, such as a least-squares diameter.
 pub fn rounded(millimeters: F64) -> Millimeters {
   Millimeters.from_float(millimeters, :half_even)
     else panic("lengths are bounded by the coordinates' range")
@@ -42,6 +49,13 @@ test rounded_up {
   1      => 0.0001
   50_000 => 0.05
   50_001 => 0.0501
+}
+
+test rounded_down {
+  -1     => -0.0001
+  99     => 0
+  50_000 => 0.05
+  49_999 => 0.0499
 }
 
 expect nanometers(0.1 + 0.2) == 300_000

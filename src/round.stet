@@ -140,13 +140,8 @@ pub fn bearings_from(around: Axis, points: [Point]) -> List<Bearing> {
 
 // The ball's center stays one radius off the surface: inside a hole, and outside a boss.
 fn measure(fitted: Axis, points: [Point], side: Side, probe_radius: F64) -> Round {
-  outward = match side {
-    :hole => -1.0
-    :boss => 1.0
-  }
-
-  sampling.check_directions(points, center => fitted.away_toward(center) * outward)
-  diameter = 2.0 * (fitted.mean_radius(points) - probe_radius * outward)
+  sampling.check_directions(points, center => fitted.away_toward(center) * side.outward)
+  diameter = 2.0 * (fitted.mean_radius(points) - probe_radius * side.outward)
   if diameter <= 0.0 { fail Problem.ball_too_large }
   Round { axis: fitted, diameter, band: narrowest_band(fitted, points) }
 }

@@ -1,0 +1,25 @@
+// Measures a hole's or a boss's diameter at each of its points.
+import ./axis { Axis }
+import ./band { Contacts }
+import ./drawing { Side }
+import ./length { Millimeters }
+import ./probe { Point }
+import ./round { Round }
+
+// These are rounded outward, as a report shows them.
+pub data Diameters { smallest: Millimeters, largest: Millimeters, contacts: Contacts }
+
+// The diameter that one point gives, in nanometers.
+pub fn at(point: Point, around: Axis, side: Side, probe_radius: F64) -> Int {
+  length.nanometers(2.0 * (around.distance(point.center) - probe_radius * side.outward))
+}
+
+pub fn measure(fitted: Round, side: Side, probe_radius: F64) -> Diameters {
+  points = fitted.band.points
+  sizes = points.map(point => at(point, fitted.axis, side, probe_radius))
+  (some(least), some(greatest)) = (sizes.min(), sizes.max()) else panic("there are points")
+
+  // The feature's own band has another axis, so its contacts may be other points.
+  contacts = band.around(fitted.axis, points).contacts()
+  Diameters { smallest: length.rounded_down(least), largest: length.rounded_up(greatest), contacts }
+}
