@@ -1,7 +1,7 @@
 // Measures a hole's or a boss's diameter at each of its points.
 import ./axis { Axis }
 import ./band { Contacts }
-import ./drawing { Side }
+import ./drawing { Limits, Side }
 import ./length { Millimeters }
 import ./probe { Point }
 import ./round { Round }
@@ -22,4 +22,8 @@ pub fn measure(fitted: Round, side: Side, probe_radius: F64) -> Diameters {
   // The feature's own band has another axis, so its contacts may be other points.
   contacts = band.around(fitted.axis, points).contacts()
   Diameters { smallest: length.rounded_down(least), largest: length.rounded_up(greatest), contacts }
+}
+
+pub fn Diameters.are_within(self, limits: Limits) -> Bool {
+  limits.min <= @smallest and @largest <= limits.max
 }

@@ -29,11 +29,19 @@ pub data Circle {
   square_to: Text,
 
   side: Side = :hole,
+  diameter: Limits?,
   roundness: Tolerance?,
   position: Position?,
 }
 
-pub data Cylinder { side: Side = :hole, cylindricity: Tolerance?, position: Position? }
+pub data Cylinder {
+  side: Side = :hole,
+  diameter: Limits?,
+  cylindricity: Tolerance?,
+  position: Position?,
+}
+
+pub data Limits { min: Tolerance, max: Tolerance } where min < max, "min must be below max"
 
 // The axis should run between these two points, in the coordinates that the datums set up.
 pub data Position {
@@ -124,6 +132,22 @@ pub fn Position.ends(self) -> (Vector, Vector) {
   (vec3<F64>(@from[0], @from[1], @from[2]), vec3<F64>(@to[0], @to[1], @to[2]))
 }
 
+pub fn Feature.side(self) -> Side {
+  match self {
+    :plane(_) => panic("a plane is neither a hole nor a boss")
+    :circle(circle) => circle.side
+    :cylinder(cylinder) => cylinder.side
+  }
+}
+
+pub fn Feature.diameter(self) -> Limits? {
+  match self {
+    :plane(_) => none
+    :circle(circle) => circle.diameter
+    :cylinder(cylinder) => cylinder.diameter
+  }
+}
+
 pub fn Feature.form_tolerance(self) -> Tolerance? {
   match self {
     :plane(face) => face.flatness
@@ -141,7 +165,7 @@ pub fn Feature.position(self) -> Position? {
 }
 
 pub fn Feature.has_tolerance(self) -> Bool {
-  @form_tolerance() is not none or @position() is not none
+  @diameter() is not none or @form_tolerance() is not none or @position() is not none
 }
 
 pub table form_of(feature: Feature) -> Characteristic {

@@ -67,3 +67,31 @@ test "a datum faces the way that the drawing says" {
   datum = read(`{"part": "Lid", "features": {"A": ` + face + "}}").datum("A") else panic("no datum")
   expect datum.normal() == normal and datum.origin() == origin
 }
+
+fn sized(shape: Str, diameter: Str) -> Text {
+  `"A": {"shape": "plane"}, "H": {"shape": ` + shape + `, "diameter": ` + diameter + "}"
+}
+
+test "a diameter is a tolerance, with two limits in order" {
+  shape = each(`"cylinder"`, `"circle", "square_to": "A"`)
+  expect refusal(sized(shape, `{"min": 0.0001, "max": 0.0002}`)) == "accepted"
+  for bad in ["null", "20", "[20, 21]", "\{}", `{"min": 20}`, `{"max": 20}`] {
+    expect refusal(sized(shape, bad)).starts_with("features.H.diameter")
+  }
+
+  for bad in ["0", "-1", "20.00001", "null", `"tight"`] {
+    expect refusal(sized(shape, `{"max": 21, "min": ` + bad + "}"))
+      .starts_with("features.H.diameter.min")
+    expect refusal(sized(shape, `{"min": 19, "max": ` + bad + "}"))
+      .starts_with("features.H.diameter.max")
+  }
+
+  for limits in [`{"min": 20, "max": 20}`, `{"min": 20.0001, "max": 20}`] {
+    expect refusal(sized(shape, limits)) == "features.H.diameter: min must be below max"
+  }
+}
+
+test "a plane has no diameter" {
+  expect refusal(sized(`"plane", "flatness": 1`, each(`{"min": 20, "max": 21}`, "null")))
+    .starts_with("features.H.diameter")
+}

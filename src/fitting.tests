@@ -12,8 +12,8 @@ fn fit_as(feature: Feature, points: [Point]) -> Attempt<Fit> {
 
 const shapes: List<Feature> = [
   :plane(Face { flatness: none, datum: none }),
-  :circle(Circle { square_to: "top", roundness: none, position: none }),
-  :cylinder(Cylinder { cylindricity: none, position: none }),
+  :circle(Circle { square_to: "top", diameter: none, roundness: none, position: none }),
+  :cylinder(Cylinder { diameter: none, cylindricity: none, position: none }),
 ]
 
 fn width(attempt: Attempt<Fit>) -> F64? {

@@ -1,8 +1,9 @@
 // Makes one check for each tolerance on a drawing.
 import ./band { Contacts }
 import ./bearings { has_no_gap_over }
-import ./drawing { Characteristic, Drawing, Feature, Position }
-import ./fitting { Attempt, Fit, Fits, is_blocked }
+import ./diameter { Diameters }
+import ./drawing { Characteristic, Drawing, Feature, Limits, Position }
+import ./fitting { Attempt, Fit, Fits, Refusal, is_blocked }
 import ./frame { Frame, Reference }
 import ./length { Tolerance }
 import ./position { Displacement }
@@ -18,7 +19,16 @@ pub data Placement { displacement: Displacement, lines: List<Int>, frame: Frame 
 
 pub data Deviation { nanometers: Int, evidence: Evidence }
 
-pub data Check { characteristic: Characteristic, tolerance: Tolerance, outcome: Attempt<Deviation> }
+pub type Check = diameter(DiameterCheck) | zone(ZoneCheck)
+
+pub data DiameterCheck { limits: Limits, outcome: Attempt<Diameters> }
+
+// A check of form or position, whose tolerance is the width of a zone.
+pub data ZoneCheck {
+  characteristic: Characteristic,
+  tolerance: Tolerance,
+  outcome: Attempt<Deviation>,
+}
 
 pub data Findings { name: Text, point_count: Int, fit: Attempt<Fit>, checks: List<Check> }
 
@@ -31,9 +41,10 @@ spec fn has_bad_datum(wanted: Position, outcome: Attempt<Deviation>, fits: Fits)
 }
 
 spec fn lacks_frame(check: Check, feature: Feature, fits: Fits) -> Bool {
-  check.characteristic == :position
+  check is :zone(zone)
+    and zone.characteristic == :position
     and feature.position() is some(wanted)
-    and has_bad_datum(wanted, check.outcome, fits)
+    and has_bad_datum(wanted, zone.outcome, fits)
 }
 
 pub fn inspect(drawing: Drawing, readings: [Reading], probe_radius: F64) -> List<Findings> {
@@ -56,7 +67,7 @@ pub fn inspect(drawing: Drawing, readings: [Reading], probe_radius: F64) -> List
   // Nothing is passed or failed unless its feature was fitted from enough points.
   claim every each in result {
     drawing.features.get(each.name) is some(feature) and every check in each.checks {
-      if check.outcome is :done(_) {
+      if check.verdict() is :passed | :failed {
         each.fit is :done(_)
           and fitting.has_enough(each.fit, feature, probe.points_of(each.name, readings))
       }
@@ -79,7 +90,7 @@ pub fn inspect(drawing: Drawing, readings: [Reading], probe_radius: F64) -> List
   // An unusable reference blocks every check that depends on it, and no other.
   claim every each in result {
     drawing.features.get(each.name) is some(feature) and every check in each.checks {
-      is_blocked(check.outcome)
+      (check.verdict() == :blocked)
         == (fitting.is_square_to_unusable(feature, fitted) or lacks_frame(check, feature, fitted))
     }
   }
@@ -96,19 +107,34 @@ pub fn inspect(drawing: Drawing, readings: [Reading], probe_radius: F64) -> List
   findings
 }
 
-// What the drawing says, read without the helpers that the code uses.
-spec fn tolerances_on(feature: Feature) -> [(Characteristic, Tolerance)] {
-  match feature {
-    :plane(face) => listed(:flatness, face.flatness)
-    :circle(circle) =>
-      listed(:roundness, circle.roundness) + listed(:position, circle.position?.tolerance)
-    :cylinder(cylinder) =>
-      listed(:cylindricity, cylinder.cylindricity) + listed(:position, cylinder.position?.tolerance)
+spec type Stated = diameter(Limits) | zone(Characteristic, Tolerance)
+
+spec fn Check.stated(self) -> Stated {
+  match self {
+    :diameter(check) => :diameter(check.limits)
+    :zone(check) => :zone(check.characteristic, check.tolerance)
   }
 }
 
-spec fn listed(characteristic: Characteristic, given: Tolerance?) -> [(Characteristic, Tolerance)] {
-  if given is some(tolerance) { [(characteristic, tolerance)] } else { [] }
+// What the drawing says, read without the helpers that the code uses.
+spec fn tolerances_on(feature: Feature) -> [Stated] {
+  match feature {
+    :plane(face) => listed(:flatness, face.flatness)
+    :circle(circle) => listed_limits(circle.diameter)
+      + listed(:roundness, circle.roundness)
+      + listed(:position, circle.position?.tolerance)
+    :cylinder(cylinder) => listed_limits(cylinder.diameter)
+      + listed(:cylindricity, cylinder.cylindricity)
+      + listed(:position, cylinder.position?.tolerance)
+  }
+}
+
+spec fn listed_limits(given: Limits?) -> [Stated] {
+  if given is some(limits) { [Stated.diameter(limits)] } else { [] }
+}
+
+spec fn listed(characteristic: Characteristic, given: Tolerance?) -> [Stated] {
+  if given is some(tolerance) { [Stated.zone(characteristic, tolerance)] } else { [] }
 }
 
 fn checks_of(
@@ -118,38 +144,62 @@ fn checks_of(
   fits: Fits,
   probe_radius: F64,
 ) -> List<Check> {
-  // Each tolerance gets one check, which holds the deviation that it limits.
-  claim result.map(check => (check.characteristic, check.tolerance)) == tolerances_on(feature)
+  // Each tolerance gets one check, which holds the measurement that it limits.
+  claim result.map(check => check.stated()) == tolerances_on(feature)
   claim every check in result {
-    if check.characteristic == :position {
-      feature.position() is some(wanted)
-        and identical(check.outcome, position_deviation(wanted, fit, part, fits, probe_radius))
-    } else {
-      identical(check.outcome, form_deviation(fit))
+    match check {
+      :diameter(size) => identical(size.outcome, diameters_of(feature, fit, probe_radius))
+      :zone(zone) => if zone.characteristic == :position {
+        feature.position() is some(wanted)
+          and identical(zone.outcome, position_deviation(wanted, fit, part, fits, probe_radius))
+      } else {
+        identical(zone.outcome, form_deviation(fit))
+      }
     }
   }
 
   // Nothing about a feature is judged unless it could be fitted.
   claim if fit is :refused(_) {
-    every check in result { check.outcome is :refused(_) }
+    every check in result { check.verdict() is :no_verdict | :blocked }
   }
 
   claim every check in result {
-    is_blocked(check.outcome) == (is_blocked(fit) or lacks_frame(check, feature, fits))
+    (check.verdict() == :blocked) == (is_blocked(fit) or lacks_frame(check, feature, fits))
   }
 
   var checks = List<Check>()
+  if feature.diameter() is some(limits) {
+    outcome = diameters_of(feature, fit, probe_radius)
+    checks.push(:diameter(DiameterCheck { limits, outcome }))
+  }
+
   if feature.form_tolerance() is some(tolerance) {
     characteristic = drawing.form_of(feature)
-    checks.push(Check { characteristic, tolerance, outcome: form_deviation(fit) })
+    checks.push(:zone(ZoneCheck { characteristic, tolerance, outcome: form_deviation(fit) }))
   }
 
   if feature.position() is some(wanted) {
     outcome = position_deviation(wanted, fit, part, fits, probe_radius)
-    checks.push(Check { characteristic: :position, tolerance: wanted.tolerance, outcome })
+    checks.push(:zone(ZoneCheck {
+      characteristic: :position,
+      tolerance: wanted.tolerance,
+      outcome,
+    }))
   }
 
   checks
+}
+
+fn diameters_of(feature: Feature, fit: Attempt<Fit>, probe_radius: F64) -> Attempt<Diameters> {
+  hole = match fit {
+    :done(:round(fitted)) => fitted
+    :done(:flat(_)) => panic("a plane has no diameter")
+    :refused(refusal) => return :refused(refusal)
+  }
+
+  if hole.axis.has_rival(hole.band.points) { return :refused(:no_verdict(:two_axes)) }
+
+  :done(diameter.measure(hole, feature.side(), probe_radius))
 }
 
 fn form_deviation(fit: Attempt<Fit>) -> Attempt<Deviation> {
@@ -231,6 +281,20 @@ fn reference(name: Str, part: Drawing, fits: Fits) -> Reference {
 }
 
 pub fn Check.verdict(self) -> Verdict {
+  match self {
+    :diameter(check) => check.verdict()
+    :zone(check) => check.verdict()
+  }
+}
+
+fn DiameterCheck.verdict(self) -> Verdict {
+  match @outcome {
+    :done(found) => if found.are_within(@limits) { :passed } else { :failed }
+    :refused(refusal) => unjudged(refusal)
+  }
+}
+
+fn ZoneCheck.verdict(self) -> Verdict {
   claim (result == :passed)
     == (@outcome is :done(found) and found.nanometers <= @tolerance.units * 100)
   claim (result == :failed)
@@ -238,9 +302,13 @@ pub fn Check.verdict(self) -> Verdict {
 
   match @outcome {
     :done(deviation) => verdict.judge(deviation.nanometers, @tolerance)
-    :refused(:no_verdict(_)) => :no_verdict
-    :refused(:blocked(_, _)) => :blocked
+    :refused(refusal) => unjudged(refusal)
   }
+}
+
+table unjudged(refusal: Refusal) -> Verdict {
+  :no_verdict(_) => :no_verdict
+  :blocked(_, _) => :blocked
 }
 
 // The verdict on the whole part.

@@ -14,9 +14,11 @@ const housing_drawing: Text = [
   `"features": {"A": {"shape": "plane", "flatness": 0.01, "datum": {"facing": "-z"}}`,
   `"B": {"shape": "plane", "flatness": 0.01, "datum": {"facing": "-y"}}`,
   `"C": {"shape": "plane", "flatness": 0.01, "datum": {"facing": "-x"}}`,
-  `"bore": {"shape": "cylinder", "cylindricity": 0.01, "position": {"tolerance": 0.05`,
+  `"bore": {"shape": "cylinder", "diameter": {"min": 22.99, "max": 23.01}`,
+  `"cylindricity": 0.01, "position": {"tolerance": 0.05`,
   `"datums": ["A", "B", "C"], "from": [100, 60, 0], "to": [100, 60, 30]}}`,
-  `"seat": {"shape": "circle", "square_to": "A", "roundness": 0.01, "position": {"tolerance": 0.05`,
+  `"seat": {"shape": "circle", "square_to": "A", "diameter": {"min": 30.98, "max": 31.01}`,
+  `"roundness": 0.01, "position": {"tolerance": 0.05`,
   `"datums": ["C", "A", "B"], "from": [100, 60, 0], "to": [100, 60, 30]}}}}`,
 ].join(",")
 
@@ -75,13 +77,28 @@ fn rough_housing(edit rng: random.Rng, take bore: List<Point>) -> Part {
   part
 }
 
+fn Check.refusal(self) -> Refusal? {
+  match self {
+    :diameter(check) => if check.outcome is :refused(refusal) { refusal } else { none }
+    :zone(check) => if check.outcome is :refused(refusal) { refusal } else { none }
+  }
+}
+
+// Diameters are already rounded, so they can differ by a last place.
 fn expect_alike(first: [Findings], second: [Findings], nanometers: Int) {
   others = second.flat_map(feature => feature.checks)
   for i, check in first.flat_map(feature => feature.checks) {
-    match check.outcome {
-      :done(found) => expect others[i].outcome is :done(other)
-        and (found.nanometers - other.nanometers).abs() <= nanometers
-      :refused(refusal) => expect others[i].outcome is :refused(other) and other == refusal
+    expect others[i].refusal() == check.refusal()
+    match check {
+      :diameter(size) => if size.outcome is :done(found) {
+        expect others[i] is :diameter(DiameterCheck { outcome: :done(other), .. })
+          and (found.smallest - other.smallest).abs() <= 0.0001
+          and (found.largest - other.largest).abs() <= 0.0001
+      }
+      :zone(zone) => if zone.outcome is :done(found) {
+        expect others[i] is :zone(ZoneCheck { outcome: :done(other), .. })
+          and (found.nanometers - other.nanometers).abs() <= nanometers
+      }
     }
   }
 }
@@ -174,7 +191,9 @@ const dependencies: List<(Surface, List<Surface>)> = [
   (:b, []),
   (:c, []),
   (:bore, []),
+  (:bore, []),
   (:bore, [:a, :b, :c]),
+  (:seat, [:a]),
   (:seat, [:a]),
   (:seat, [:a, :b, :c]),
 ]
@@ -200,12 +219,12 @@ test "damage to some features leaves the checks that don't depend on them as the
   expect after.size == dependencies.size
   for i, (own, references) in dependencies {
     if references.any(surface => damaged.has(surface)) {
-      expect after[i].outcome is :refused(:blocked(culprit, _))
+      expect after[i].refusal() is some(:blocked(culprit, _))
         and references.any(surface => damaged.has(surface) and surface.key() == culprit)
     } else if damaged.has(own) {
       expect after[i].verdict() == :no_verdict
     } else {
-      expect after[i] == before[i] and after[i].outcome is :done(_)
+      expect after[i] == before[i] and after[i].refusal() is none
     }
   }
 }
@@ -251,9 +270,11 @@ test "a shallow, oval bore that's in position passes, unless it has two axes" (
   bore = samples.in_hole(touches)
     .map(point => Point { ..point, center: point.center + vec3(100.0, 60.0, 0.0) })
   part = smooth_housing(edit rng, bore)
-  position = inspect_in(samples.any_pose(edit rng), part)[3].checks[1]
+  checks = inspect_in(samples.any_pose(edit rng), part)[3].checks
+  (size, position) = (checks[0], checks[2])
+  expect size.refusal() == position.refusal()
   if has_two {
-    expect position.outcome is :refused(:no_verdict(:two_axes))
+    expect position.refusal() is some(:no_verdict(:two_axes))
   } else {
     expect position.verdict() == :passed
   }

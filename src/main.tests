@@ -611,7 +611,7 @@ test "two holes that one datum blocks each keep their check" with scenarios {
   })
 }
 
-data DrawnHole { has_roundness: Bool, has_position: Bool, is_probed: Bool }
+data DrawnHole { has_diameter: Bool, has_roundness: Bool, has_position: Bool, is_probed: Bool }
 
 // The holes are all alike, so many of their checks read the same.
 test "each tolerance is printed once, under its own feature" (
@@ -625,6 +625,11 @@ test "each tolerance is printed once, under its own feature" (
     for i, hole in holes {
       var fields = `"shape": "circle", "square_to": "A"`
       expected.push("H{i}")
+      if hole.has_diameter {
+        fields.add(`, "diameter": {"min": 8, "max": 8.1}`)
+        expected.push("diameter")
+      }
+
       if hole.has_roundness {
         fields.add(`, "roundness": 0.01`)
         expected.push("roundness")
@@ -649,7 +654,7 @@ test "each tolerance is printed once, under its own feature" (
 fn outline(report: Str) -> List<Text> {
   var names = List<Text>()
   for line in report.lines()[3..] {
-    if line.contains(", tolerance ") {
+    if line.contains(", tolerance ") or line.contains(", limits ") {
       names.push(line[14..].cut(' ').0.trim_suffix(","))
     } else if line.contains(" points") and not line.starts_with(" ") {
       names.push(line.cut(':').0)
@@ -675,5 +680,104 @@ test "a bore whose two axes are only 0.006 mm apart gets no position" with scena
 
       """)
     expect outcome.exit_code == 3
+  })
+}
+
+// Eight touches. The ball is `along_x` from the center in the first and third, `along_y` in the
+// second and fourth, and halfway between those in the rest.
+fn oval_offsets(along_x: F64, along_y: F64) -> List<(F64, F64)> {
+  mean = (along_x + along_y) / 2.0
+  [(along_x, 0.0), (0.0, along_y), (-along_x, 0.0), (0.0, -along_y)].list()
+    + at_quarters([(0.6 * mean, 0.8 * mean)])
+}
+
+// An oval ring around (x, y) at each height.
+fn oval_rows(
+  name: Str,
+  center: (F64, F64),
+  heights: [F64],
+  radii: (F64, F64),
+  outward: F64 = -1.0,
+) -> Text {
+  (x, y) = center
+  heights
+    .flat_map(z => oval_offsets(radii.0, radii.1)
+      .map(((a, b)) => { "{name},{x + a},{y + b},{z},{a * outward},{b * outward},0\n" }))
+    .join("")
+}
+
+test "a diameter comes first, and passes within its limits or on them" with scenarios {
+  with_tool(() => {
+    features = [
+      housing_faces,
+      `"bore": {"shape": "cylinder", "cylindricity": 0.01, ` + position_at(60, 40),
+      `"diameter": {"min": 20, "max": 20.021}}`,
+      `"seal": {"shape": "circle", "square_to": "bore", "diameter": {"min": 24, "max": 24.033}}`,
+    ]
+
+    bore = oval_rows("bore", (60.012, 40.016), [4.0, 26.0], (8.507, 8.503))
+    seal = oval_rows("seal", (60.0, 40.0), [29.0], (10.5165, 10.5))
+    outcome = check(features.join(","), housing_bottom() + housing_sides() + bore + seal)
+    expect outcome.stdout.ends_with("""
+      bore: 16 points, diameter 20.0100
+        PASS        diameter 20.0060 to 20.0140, limits 20.0000 to 20.0210
+                    smallest: lines 23, 25, 31, 33
+                    largest: lines 22, 24, 30, 32
+        PASS        cylindricity 0.0040, tolerance 0.0100
+                    farthest from the axis: lines 22, 24, 30, 32
+                    nearest to the axis: lines 23, 25, 31, 33
+        PASS        position 0.0400, tolerance 0.0500
+                    the "from" end is off by x +0.0120, y +0.0160, z 0.0000
+                    fitted to: lines 22-37
+                    datum A set by: lines 2-9
+                    datum B set by: lines 10-15
+                    datum C set by: lines 16-21
+
+      seal: 8 points, diameter 24.0165
+        PASS        diameter 24.0000 to 24.0330, limits 24.0000 to 24.0330
+                    smallest: lines 39, 41
+                    largest: lines 38, 40
+
+      Result: PASS (4 passed, 0 failed, 0 without a verdict, 0 blocked)
+
+      """)
+    expect outcome.exit_code == 0
+  })
+}
+
+test "a diameter fails if any point is outside its limits, however slightly" with scenarios {
+  with_tool(() => {
+    features = [
+      `"A": {"shape": "plane"}`,
+      `"over": {"shape": "cylinder", "diameter": {"min": 20, "max": 20.021}}`,
+      `"spigot": {"shape": "circle", "square_to": "A", "side": "boss"`,
+      `"diameter": {"min": 11.982, "max": 12}}`,
+      `"drilled": {"shape": "circle", "square_to": "A", "diameter": {"min": 8, "max": 8.1}}`,
+    ]
+
+    rows = oval_rows("over", (60.0, 40.0), [4.0, 26.0], (8.51051, 8.50449))
+      + oval_rows("spigot", (20.0, 20.0), [35.0], (7.49501, 7.49099), outward: 1.0)
+      + oval_rows("drilled", (100.0, 20.0), [8.0], (3.0, 3.0))
+    outcome = check(features.join(","), housing_bottom() + rows)
+    expect outcome.stdout.ends_with("""
+      over: 16 points, diameter 20.0150
+        FAIL        diameter 20.0089 to 20.0211, limits 20.0000 to 20.0210
+                    smallest: lines 11, 13, 19, 21
+                    largest: lines 10, 12, 18, 20
+
+      spigot: 8 points, diameter 11.9860
+        FAIL        diameter 11.9819 to 11.9901, limits 11.9820 to 12.0000
+                    smallest: lines 27, 29
+                    largest: lines 26, 28
+
+      drilled: 8 points, diameter 9.0000
+        FAIL        diameter 9.0000 to 9.0000, limits 8.0000 to 8.1000
+                    smallest: lines 34-41
+                    largest: lines 34-41
+
+      Result: FAIL (0 passed, 3 failed, 0 without a verdict, 0 blocked)
+
+      """)
+    expect outcome.exit_code == 1
   })
 }

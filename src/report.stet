@@ -1,7 +1,7 @@
 // Writes the findings for an inspector to read.
 import printf
 import ./fitting { Refusal }
-import ./inspection { Check, Evidence, Findings, Placement }
+import ./inspection { Check, DiameterCheck, Evidence, Findings, Placement, ZoneCheck }
 import ./length { Millimeters }
 import ./sampling { Problem }
 
@@ -69,15 +69,34 @@ fn describe_feature(feature: Findings) -> Text {
 }
 
 fn describe_check(check: Check) -> List<Text> {
+  (heading, details) = match check {
+    :diameter(size) => describe_diameter(size)
+    :zone(zone) => describe_zone(zone)
+  }
+
+  label = check.verdict().label.pad_end(verdict_column)
+  ["  {label}{heading}"] + details.map(detail => "  {" ".repeat(verdict_column)}{detail}")
+}
+
+fn describe_diameter(check: DiameterCheck) -> (Text, List<Text>) {
+  limits = "limits {check.limits.min} to {check.limits.max}"
+  match check.outcome {
+    :done(found) => (
+      "diameter {found.smallest} to {found.largest}, {limits}",
+      ["smallest: {list_lines(found.contacts.low)}", "largest: {list_lines(found.contacts.high)}"],
+    )
+    :refused(refusal) => ("diameter, {limits}", [describe_refusal(refusal)])
+  }
+}
+
+fn describe_zone(check: ZoneCheck) -> (Text, List<Text>) {
   (figure, details): (Text, List<Text>) = match check.outcome {
     :done(deviation) =>
       (" {length.rounded_up(deviation.nanometers)}", describe_evidence(deviation.evidence))
     :refused(refusal) => ("", [describe_refusal(refusal)])
   }
 
-  label = check.verdict().label.pad_end(verdict_column)
-  heading = "  {label}{check.characteristic.name}{figure}, tolerance {check.tolerance}"
-  [heading] + details.map(detail => "  {" ".repeat(verdict_column)}{detail}")
+  ("{check.characteristic.name}{figure}, tolerance {check.tolerance}", details)
 }
 
 fn describe_evidence(evidence: Evidence) -> List<Text> {
