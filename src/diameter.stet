@@ -1,7 +1,7 @@
 // Measures a hole's or a boss's diameter at each of its points.
 import ./axis { Axis }
 import ./band { Contacts }
-import ./drawing { Limits, Side }
+import ./drawing { Limits, Material, Side }
 import ./length { Millimeters }
 import ./probe { Point }
 import ./round { Round }
@@ -26,4 +26,14 @@ pub fn measure(fitted: Round, side: Side, probe_radius: F64) -> Diameters {
 
 pub fn Diameters.are_within(self, limits: Limits) -> Bool {
   limits.min <= @smallest and @largest <= limits.max
+}
+
+// What a position's tolerance grows by. A hole has the most material around it when it's smallest,
+// and a boss when it's largest.
+pub fn Diameters.bonus(self, limits: Limits, material: Material, side: Side) -> Millimeters {
+  (low, high): (Millimeters, Millimeters) = (limits.min, limits.max)
+  match (material, side) {
+    (:maximum, :hole) | (:least, :boss) => @smallest.clamp(low, high) - low
+    (:maximum, :boss) | (:least, :hole) => high - @largest.clamp(low, high)
+  }
 }

@@ -57,3 +57,27 @@ test "three lobes show, though they're the same width all around" {
   found = circle(List.filled_by(12, i => (F64(i * 30), [9.01, 9.0, 8.99, 9.0][i % 4], 0.0)))
   expect found.smallest == 19.98 and found.largest == 20.02
 }
+
+fn bonus_at(
+  smallest: Millimeters,
+  largest: Millimeters,
+  material: Material,
+  side: Side,
+) -> Millimeters {
+  Diameters { smallest, largest, contacts: Contacts { low: [], high: [] } }.bonus(
+    Limits { min: 8, max: 8.1 },
+    material,
+    side,
+  )
+}
+
+test bonus_at {
+  8.01, 8.07, :maximum, :hole => 0.01
+  8.01, 8.07, :least, :hole   => 0.03
+  8.01, 8.07, :maximum, :boss => 0.03
+  8.01, 8.07, :least, :boss   => 0.01
+  7.9, 8.2, :maximum, :hole   => 0
+  7.9, 8.2, :least, :hole     => 0
+  8.2, 8.3, :maximum, :hole   => 0.1
+  7.8, 7.9, :maximum, :boss   => 0.1
+}

@@ -2,7 +2,7 @@
 import json { Json }
 import vectors { vec3 }
 import ./geometry { Vector }
-import ./length { Coordinate, Tolerance }
+import ./length { Coordinate, Millimeters, Tolerance }
 
 pub data Drawing { part: Text, features: Map<Text, Feature> }
 
@@ -45,11 +45,15 @@ pub data Limits { min: Tolerance, max: Tolerance } where min < max, "min must be
 
 // The axis should run between these two points, in the coordinates that the datums set up.
 pub data Position {
-  tolerance: Tolerance,
+  tolerance: Millimeters,
+  material: Material?,
   datums: [Text; 3],
   from: [Coordinate; 3],
   to: [Coordinate; 3],
 }
+
+// The size at which a position's tolerance applies as it's stated. Away from it, there's a bonus.
+pub type Material = maximum | least
 
 // `outward` is the way from the surface to the ball, where 1 is away from the axis.
 pub table Side | outward: F64 {
@@ -65,6 +69,7 @@ Feature is Json { tag = :member("shape") }
 Face is Json { null_is_none = false }
 Circle is Json { null_is_none = false }
 Cylinder is Json { null_is_none = false }
+Position is Json { null_is_none = false }
 
 Facing is Json {
   plus_x as "+x"
@@ -103,6 +108,13 @@ fn Drawing.mistake_in(self, feature: Feature) -> Text? {
   }
 
   position = try feature.position()
+  if position.material is none {
+    if position.tolerance <= 0 { return "position.tolerance: must be above 0" }
+  } else {
+    if position.tolerance < 0 { return "position.tolerance: can't be negative" }
+    if feature.diameter() is none { return "position.material: needs a diameter on the feature" }
+  }
+
   var used_axes = Set<Int>()
   for name in position.datums {
     datum = @datum(name) else return "position.datums: {name} isn't a plane with a datum"

@@ -95,3 +95,28 @@ test "a plane has no diameter" {
   expect refusal(sized(`"plane", "flatness": 1`, each(`{"min": 20, "max": 21}`, "null")))
     .starts_with("features.H.diameter")
 }
+
+fn toleranced(fields: Str, diameter: Str = `"diameter": {"min": 8, "max": 8.1}, `) -> Text {
+  positioned(`["A", "B", "C"]`)
+    .replace(`"position": {"tolerance": 0.1`, diameter + `"position": {"tolerance": ` + fields)
+}
+
+test "a position's tolerance may be 0 only with a material, and never negative" {
+  material = `, "material": ` + each(`"maximum"`, `"least"`)
+  expect refusal(toleranced("0" + material)) == "accepted"
+  expect refusal(toleranced("-0.0001" + material))
+    == "features.H.position.tolerance: can't be negative"
+  expect refusal(toleranced("0.0001")) == "accepted"
+  expect refusal(toleranced(each("0", "-0.0001")))
+    == "features.H.position.tolerance: must be above 0"
+}
+
+test "a material is maximum or least, and needs a diameter" {
+  for bad in ["null", `"Maximum"`, `"regardless"`, `""`, "0", `{"maximum": null}`, `["least"]`] {
+    expect refusal(toleranced(`0.1, "material": ` + bad))
+      .starts_with("features.H.position.material")
+  }
+
+  expect refusal(toleranced(`0.1, "material": "least"`, diameter: ""))
+    == "features.H.position.material: needs a diameter on the feature"
+}

@@ -2,13 +2,13 @@
 import ./band { Contacts }
 import ./bearings { has_no_gap_over }
 import ./diameter { Diameters }
-import ./drawing { Characteristic, Drawing, Feature, Limits, Position }
+import ./drawing { Characteristic, Drawing, Feature, Limits, Material, Position }
 import ./fitting { Attempt, Fit, Fits, Refusal, is_blocked }
 import ./frame { Frame, Reference }
-import ./length { Tolerance }
+import ./length { Millimeters, Tolerance }
 import ./position { Displacement }
 import ./probe { Reading }
-import ./round
+import ./round { Round }
 import ./verdict { Overall, Verdict }
 
 // The points that are responsible for a deviation.
@@ -17,7 +17,7 @@ pub type Evidence = flat(Contacts) | round(Contacts) | position(Placement)
 // Every point has a say in where an axis is, so `lines` has all of the feature's.
 pub data Placement { displacement: Displacement, lines: List<Int>, frame: Frame }
 
-pub data Deviation { nanometers: Int, evidence: Evidence }
+pub data Deviation { nanometers: Int, bonus: Millimeters = 0, evidence: Evidence }
 
 pub type Check = diameter(DiameterCheck) | zone(ZoneCheck)
 
@@ -26,7 +26,8 @@ pub data DiameterCheck { limits: Limits, outcome: Attempt<Diameters> }
 // A check of form or position, whose tolerance is the width of a zone.
 pub data ZoneCheck {
   characteristic: Characteristic,
-  tolerance: Tolerance,
+  tolerance: Millimeters,
+  material: Material? = none,
   outcome: Attempt<Deviation>,
 }
 
@@ -107,12 +108,12 @@ pub fn inspect(drawing: Drawing, readings: [Reading], probe_radius: F64) -> List
   findings
 }
 
-spec type Stated = diameter(Limits) | zone(Characteristic, Tolerance)
+spec type Stated = diameter(Limits) | zone(Characteristic, Millimeters, Material?)
 
 spec fn Check.stated(self) -> Stated {
   match self {
     :diameter(check) => :diameter(check.limits)
-    :zone(check) => :zone(check.characteristic, check.tolerance)
+    :zone(check) => :zone(check.characteristic, check.tolerance, check.material)
   }
 }
 
@@ -122,10 +123,10 @@ spec fn tolerances_on(feature: Feature) -> [Stated] {
     :plane(face) => listed(:flatness, face.flatness)
     :circle(circle) => listed_limits(circle.diameter)
       + listed(:roundness, circle.roundness)
-      + listed(:position, circle.position?.tolerance)
+      + listed_position(circle.position)
     :cylinder(cylinder) => listed_limits(cylinder.diameter)
       + listed(:cylindricity, cylinder.cylindricity)
-      + listed(:position, cylinder.position?.tolerance)
+      + listed_position(cylinder.position)
   }
 }
 
@@ -134,7 +135,15 @@ spec fn listed_limits(given: Limits?) -> [Stated] {
 }
 
 spec fn listed(characteristic: Characteristic, given: Tolerance?) -> [Stated] {
-  if given is some(tolerance) { [Stated.zone(characteristic, tolerance)] } else { [] }
+  if given is some(tolerance) { [Stated.zone(characteristic, tolerance, none)] } else { [] }
+}
+
+spec fn listed_position(given: Position?) -> [Stated] {
+  if given is some(wanted) {
+    [Stated.zone(:position, wanted.tolerance, wanted.material)]
+  } else {
+    []
+  }
 }
 
 fn checks_of(
@@ -151,7 +160,10 @@ fn checks_of(
       :diameter(size) => identical(size.outcome, diameters_of(feature, fit, probe_radius))
       :zone(zone) => if zone.characteristic == :position {
         feature.position() is some(wanted)
-          and identical(zone.outcome, position_deviation(wanted, fit, part, fits, probe_radius))
+          and identical(
+            zone.outcome,
+            position_deviation(wanted, feature, fit, part, fits, probe_radius),
+          )
       } else {
         identical(zone.outcome, form_deviation(fit))
       }
@@ -179,10 +191,11 @@ fn checks_of(
   }
 
   if feature.position() is some(wanted) {
-    outcome = position_deviation(wanted, fit, part, fits, probe_radius)
+    outcome = position_deviation(wanted, feature, fit, part, fits, probe_radius)
     checks.push(:zone(ZoneCheck {
       characteristic: :position,
       tolerance: wanted.tolerance,
+      material: wanted.material,
       outcome,
     }))
   }
@@ -229,6 +242,7 @@ fn form_deviation(fit: Attempt<Fit>) -> Attempt<Deviation> {
 // The datums come first, so an unusable one is named even if the hole can't be fitted either.
 fn position_deviation(
   wanted: Position,
+  feature: Feature,
   fit: Attempt<Fit>,
   part: Drawing,
   fits: Fits,
@@ -263,8 +277,15 @@ fn position_deviation(
   lines = hole.band.points.map(point => point.line)
   :done(Deviation {
     nanometers: displacement.nanometers(),
+    bonus: bonus_of(wanted, feature, hole, probe_radius),
     evidence: :position(Placement { displacement, lines, frame: datums }),
   })
+}
+
+fn bonus_of(wanted: Position, feature: Feature, hole: Round, probe_radius: F64) -> Millimeters {
+  material = wanted.material else return 0
+  limits = feature.diameter() else panic("the drawing's positions were checked")
+  diameter.measure(hole, feature.side(), probe_radius).bonus(limits, material, feature.side())
 }
 
 fn frame_of(names: [Text; 3], part: Drawing, fits: Fits, probe_radius: F64) -> Frame {
@@ -296,12 +317,14 @@ fn DiameterCheck.verdict(self) -> Verdict {
 
 fn ZoneCheck.verdict(self) -> Verdict {
   claim (result == :passed)
-    == (@outcome is :done(found) and found.nanometers <= @tolerance.units * 100)
+    == (@outcome is :done(found)
+      and found.nanometers <= (@tolerance.units + found.bonus.units) * 100)
   claim (result == :failed)
-    == (@outcome is :done(found) and found.nanometers > @tolerance.units * 100)
+    == (@outcome is :done(found)
+      and found.nanometers > (@tolerance.units + found.bonus.units) * 100)
 
   match @outcome {
-    :done(deviation) => verdict.judge(deviation.nanometers, @tolerance)
+    :done(deviation) => verdict.judge(deviation.nanometers, @tolerance, deviation.bonus)
     :refused(refusal) => unjudged(refusal)
   }
 }

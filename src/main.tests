@@ -781,3 +781,107 @@ test "a diameter fails if any point is outside its limits, however slightly" wit
     expect outcome.exit_code == 1
   })
 }
+
+const circle_on_a = `"shape": "circle", "square_to": "A"`
+const bolt_limits = `"diameter": {"min": 8, "max": 8.1}`
+const at_maximum = `0.05, "material": "maximum"`
+
+// A feature at (x, y). `tolerance` is the position's, and any field after it.
+fn drawn(name: Str, fields: [Str], x: Int, y: Int, tolerance: Str) -> Text {
+  "\"{name}\": \{{fields.join(", ")}, {position_at(x, y).replace("0.05", tolerance)}}"
+}
+
+fn check_on_housing(features: [Text], rows: Str) -> CommandResult {
+  check("{housing_faces}, {features.join(",")}", housing_bottom() + housing_sides() + rows)
+}
+
+test "a position at maximum material gets a bonus, and no other tolerance does" with scenarios {
+  with_tool(() => {
+    stud = `"shape": "cylinder", "side": "boss", "diameter": {"min": 11.9, "max": 12}`
+    features = [
+      drawn("h1", [`"shape": "cylinder"`, bolt_limits], 15, 15, at_maximum),
+      drawn("h2", [circle_on_a, bolt_limits], 105, 15, at_maximum),
+      drawn("h3", [circle_on_a, bolt_limits], 105, 65, "0.05"),
+      drawn("stud", [stud, `"cylindricity": 0.01`], 60, 40, at_maximum),
+    ]
+
+    rows = oval_rows("h1", (15.018, 15.024), [4.0, 26.0], (2.525, 2.505))
+      + oval_rows("h2", (105.018, 15.024), [8.0], (2.52502, 2.50498))
+      + oval_rows("h3", (105.018, 65.024), [8.0], (2.54, 2.54))
+      + oval_rows("stud", (59.979, 40.028), [4.0, 26.0], (7.485, 7.47), outward: 1.0)
+    outcome = check_on_housing(features, rows)
+    expect outcome.stdout.ends_with("""
+      h1: 16 points, diameter 8.0300
+        PASS        diameter 8.0100 to 8.0500, limits 8.0000 to 8.1000
+                    smallest: lines 23, 25, 31, 33
+                    largest: lines 22, 24, 30, 32
+        PASS        position 0.0600, tolerance 0.0500 at maximum material, 0.0600 with bonus
+                    the "from" end is off by x +0.0180, y +0.0240, z 0.0000
+                    fitted to: lines 22-37
+                    datum A set by: lines 2-9
+                    datum B set by: lines 10-15
+                    datum C set by: lines 16-21
+
+      h2: 8 points, diameter 8.0300
+        PASS        diameter 8.0099 to 8.0501, limits 8.0000 to 8.1000
+                    smallest: lines 39, 41
+                    largest: lines 38, 40
+        FAIL        position 0.0600, tolerance 0.0500 at maximum material, 0.0599 with bonus
+                    the center is off by x +0.0180, y +0.0240, z 0.0000
+                    fitted to: lines 38-45
+                    datum A set by: lines 2-9
+                    datum B set by: lines 10-15
+                    datum C set by: lines 16-21
+
+      h3: 8 points, diameter 8.0800
+        PASS        diameter 8.0800 to 8.0800, limits 8.0000 to 8.1000
+                    smallest: lines 46-53
+                    largest: lines 46-53
+        FAIL        position 0.0600, tolerance 0.0500
+                    the center is off by x +0.0180, y +0.0240, z 0.0000
+                    fitted to: lines 46-53
+                    datum A set by: lines 2-9
+                    datum B set by: lines 10-15
+                    datum C set by: lines 16-21
+
+      stud: 16 points, diameter 11.9550
+        PASS        diameter 11.9400 to 11.9700, limits 11.9000 to 12.0000
+                    smallest: lines 55, 57, 63, 65
+                    largest: lines 54, 56, 62, 64
+        FAIL        cylindricity 0.0150, tolerance 0.0100
+                    farthest from the axis: lines 54, 56, 62, 64
+                    nearest to the axis: lines 55, 57, 63, 65
+        PASS        position 0.0700, tolerance 0.0500 at maximum material, 0.0800 with bonus
+                    the "from" end is off by x -0.0210, y +0.0280, z 0.0000
+                    fitted to: lines 54-69
+                    datum A set by: lines 2-9
+                    datum B set by: lines 10-15
+                    datum C set by: lines 16-21
+
+      Result: FAIL (6 passed, 3 failed, 0 without a verdict, 0 blocked)
+
+      """)
+    expect outcome.exit_code == 1
+  })
+}
+
+test "a material without a diameter is an error, and so is 0 without a material" with scenarios {
+  with_tool(() => {
+    rows = oval_rows("dowel", (15.0, 15.0), [8.0], (2.505, 2.505))
+    expect check_on_housing([drawn("dowel", [circle_on_a], 15, 15, at_maximum)], rows)
+      == error("drawing: features.dowel.position.material: needs a diameter on the feature")
+    expect check_on_housing([drawn("dowel", [circle_on_a, bolt_limits], 15, 15, "0")], rows)
+      == error("drawing: features.dowel.position.tolerance: must be above 0")
+  })
+}
+
+test "the largest figures that a drawing can hold still add up" with scenarios {
+  with_tool(() => {
+    huge = "922337203685477.5807"
+    limits = `"diameter": {"min": 8, "max": ` + huge + "}"
+    feature = drawn("port", [circle_on_a, limits], 15, 15, huge + `, "material": "least"`)
+    outcome = check_on_housing([feature], oval_rows("port", (15.0, 15.0), [8.0], (3.0, 3.0)))
+    expect outcome.stdout.contains("{huge} at least material, 1844674407370946.1614 with bonus\n")
+    expect outcome.exit_code == 0
+  })
+}

@@ -21,6 +21,7 @@ fn displacement(
     Axis { origin, basis: Basis.around(direction), middle: origin, reach },
     Position {
       tolerance: 0.1,
+      material: none,
       datums: ["A", "B", "C"],
       from: [30.0, 40.0, 0.0],
       to: [to[0], to[1], to[2]],

@@ -96,7 +96,14 @@ fn describe_zone(check: ZoneCheck) -> (Text, List<Text>) {
     :refused(refusal) => ("", [describe_refusal(refusal)])
   }
 
-  ("{check.characteristic.name}{figure}, tolerance {check.tolerance}", details)
+  ("{check.characteristic.name}{figure}, tolerance {describe_tolerance(check)}", details)
+}
+
+fn describe_tolerance(check: ZoneCheck) -> Text {
+  material = check.material else return "{check.tolerance}"
+  stated = "{check.tolerance} at {material.name} material"
+  :done(deviation) = check.outcome else return stated
+  "{stated}, {length.sum_text(check.tolerance, deviation.bonus)} with bonus"
 }
 
 fn describe_evidence(evidence: Evidence) -> List<Text> {

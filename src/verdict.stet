@@ -1,4 +1,4 @@
-import ./length { Millimeters, Tolerance }
+import ./length { Millimeters }
 
 pub table Verdict | label: Str {
   passed          | "PASS"
@@ -17,13 +17,16 @@ claim every part: Overall {
   (part.exit_code == 0) == (part == :passed) and (part.exit_code == 1) == (part == :failed)
 }
 
-pub fn judge(nanometers: Int, tolerance: Tolerance) -> Verdict {
-  claim result == if nanometers <= tolerance.units * 100 { :passed } else { :failed }
+pub fn judge(nanometers: Int, tolerance: Millimeters, bonus: Millimeters) -> Verdict {
+  claim result
+    == if nanometers <= (tolerance.units + bonus.units) * 100 { :passed } else { :failed }
 
   // The verdict agrees with the figure that the report shows.
-  claim (result == :passed) == (length.rounded_up(nanometers) <= tolerance)
+  claim (result == :passed)
+    == (length.rounded_up(nanometers).units <= tolerance.units + bonus.units)
 
-  if length.rounded_up(nanometers) <= tolerance { :passed } else { :failed }
+  // A drawing's figures have no upper limit, so adding the two could overflow.
+  if length.rounded_up(nanometers) - bonus <= tolerance { :passed } else { :failed }
 }
 
 // One failure condemns a part, whatever else couldn't be judged.
@@ -37,9 +40,13 @@ pub fn overall(verdicts: [Verdict]) -> Overall {
 }
 
 test judge {
-  0, 0.05      => :passed
-  50_000, 0.05 => :passed
-  50_001, 0.05 => :failed
+  0, 0.05, 0          => :passed
+  50_000, 0.05, 0     => :passed
+  50_001, 0.05, 0     => :failed
+  65_000, 0.05, 0.015 => :passed
+  65_001, 0.05, 0.015 => :failed
+  0, 0, 0             => :passed
+  1, 0, 0             => :failed
 }
 
 expect overall([:passed, :passed]) == :passed
