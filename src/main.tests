@@ -885,3 +885,166 @@ test "the largest figures that a drawing can hold still add up" with scenarios {
     expect outcome.exit_code == 0
   })
 }
+
+test "a position may be at least material, or have nothing but its bonus" with scenarios {
+  with_tool(() => {
+    at_least = `0.1, "material": "least"`
+    lug = `"side": "boss", "diameter": {"min": 15.8, "max": 16}`
+    features = [
+      drawn("port", [circle_on_a, `"diameter": {"min": 10, "max": 10.2}`], 20, 20, at_least),
+      drawn("lug", [circle_on_a, lug], 100, 20, at_least),
+      drawn("dowel", [`"shape": "cylinder"`, bolt_limits], 60, 40, `0, "material": "maximum"`),
+    ]
+
+    rows = oval_rows("port", (20.06, 20.08), [8.0], (3.54, 3.52))
+      + oval_rows("lug", (99.94, 19.92), [8.0], (9.475, 9.455), outward: 1.0)
+      + oval_rows("dowel", (60.015, 39.98), [4.0, 26.0], (2.535, 2.53))
+    outcome = check_on_housing(features, rows)
+    expect outcome.stdout.ends_with("""
+      port: 8 points, diameter 10.0600
+        PASS        diameter 10.0400 to 10.0800, limits 10.0000 to 10.2000
+                    smallest: lines 23, 25
+                    largest: lines 22, 24
+        PASS        position 0.2000, tolerance 0.1000 at least material, 0.2200 with bonus
+                    the center is off by x +0.0600, y +0.0800, z 0.0000
+                    fitted to: lines 22-29
+                    datum A set by: lines 2-9
+                    datum B set by: lines 10-15
+                    datum C set by: lines 16-21
+
+      lug: 8 points, diameter 15.9300
+        PASS        diameter 15.9100 to 15.9500, limits 15.8000 to 16.0000
+                    smallest: lines 31, 33
+                    largest: lines 30, 32
+        PASS        position 0.2000, tolerance 0.1000 at least material, 0.2100 with bonus
+                    the center is off by x -0.0600, y -0.0800, z 0.0000
+                    fitted to: lines 30-37
+                    datum A set by: lines 2-9
+                    datum B set by: lines 10-15
+                    datum C set by: lines 16-21
+
+      dowel: 16 points, diameter 8.0650
+        PASS        diameter 8.0600 to 8.0700, limits 8.0000 to 8.1000
+                    smallest: lines 39, 41, 47, 49
+                    largest: lines 38, 40, 46, 48
+        PASS        position 0.0500, tolerance 0.0000 at maximum material, 0.0600 with bonus
+                    the "from" end is off by x +0.0150, y -0.0200, z 0.0000
+                    fitted to: lines 38-53
+                    datum A set by: lines 2-9
+                    datum B set by: lines 10-15
+                    datum C set by: lines 16-21
+
+      Result: PASS (6 passed, 0 failed, 0 without a verdict, 0 blocked)
+
+      """)
+    expect outcome.exit_code == 0
+  })
+}
+
+test "a diameter that fails still gives a bonus, from 0 to the width of its limits" with scenarios {
+  with_tool(() => {
+    features = [
+      drawn("big", [circle_on_a, bolt_limits], 15, 15, at_maximum),
+      drawn("small", [circle_on_a, bolt_limits], 105, 15, at_maximum),
+      drawn("loose", [circle_on_a, bolt_limits], 105, 65, at_maximum),
+    ]
+
+    rows = oval_rows("big", (15.06, 15.08), [8.0], (3.0, 3.0))
+      + oval_rows("small", (105.012, 15.016), [8.0], (2.495, 2.485))
+      + oval_rows("loose", (105.036, 65.048), [8.0], (2.565, 2.545))
+    outcome = check_on_housing(features, rows)
+    expect outcome.stdout.ends_with("""
+      big: 8 points, diameter 9.0000
+        FAIL        diameter 9.0000 to 9.0000, limits 8.0000 to 8.1000
+                    smallest: lines 22-29
+                    largest: lines 22-29
+        FAIL        position 0.2000, tolerance 0.0500 at maximum material, 0.1500 with bonus
+                    the center is off by x +0.0600, y +0.0800, z 0.0000
+                    fitted to: lines 22-29
+                    datum A set by: lines 2-9
+                    datum B set by: lines 10-15
+                    datum C set by: lines 16-21
+
+      small: 8 points, diameter 7.9800
+        FAIL        diameter 7.9700 to 7.9900, limits 8.0000 to 8.1000
+                    smallest: lines 31, 33
+                    largest: lines 30, 32
+        PASS        position 0.0400, tolerance 0.0500 at maximum material, 0.0500 with bonus
+                    the center is off by x +0.0120, y +0.0160, z 0.0000
+                    fitted to: lines 30-37
+                    datum A set by: lines 2-9
+                    datum B set by: lines 10-15
+                    datum C set by: lines 16-21
+
+      loose: 8 points, diameter 8.1100
+        FAIL        diameter 8.0900 to 8.1300, limits 8.0000 to 8.1000
+                    smallest: lines 39, 41
+                    largest: lines 38, 40
+        PASS        position 0.1200, tolerance 0.0500 at maximum material, 0.1400 with bonus
+                    the center is off by x +0.0360, y +0.0480, z 0.0000
+                    fitted to: lines 38-45
+                    datum A set by: lines 2-9
+                    datum B set by: lines 10-15
+                    datum C set by: lines 16-21
+
+      Result: FAIL (2 passed, 4 failed, 0 without a verdict, 0 blocked)
+
+      """)
+    expect outcome.exit_code == 1
+  })
+}
+
+test "a diameter goes unjudged with its form or for two axes, but never for a datum"
+    with scenarios {
+  with_tool(() => {
+    bore = `"shape": "cylinder", "diameter": {"min": 20, "max": 20.021}`
+    four = `"shape": "cylinder", "diameter": {"min": 12, "max": 12.1}`
+    features = [
+      housing_faces,
+      drawn("bore", [bore], 60, 40, at_maximum),
+      drawn("four", [four], 20, 20, `0.05, "material": "least"`),
+      `"seal": {"shape": "circle", "square_to": "four", "diameter": {"min": 16, "max": 16.1}}`,
+      `"wide": {"shape": "cylinder", "diameter": {"min": 202.9, "max": 203.1}}`,
+    ]
+
+    wide = oval_offsets(100.0116, 99.9884)[..4] + at_quarters([(70.7107, 70.7107)])
+    rows = oval_rows("bore", (60.0, 40.0), [4.0, 26.0], (8.507, 8.503))
+      + [4.0, 15.0, 26.0]
+        .map(z => hole_rows("four", 20.0, 20.0, z, at_quarters([(4.525, 0.0)])))
+        .join("")
+      + oval_rows("seal", (20.0, 20.0), [29.0], (6.525, 6.525))
+      + [10.0, 11.5].map(z => hole_rows("wide", 60.0, 40.0, z, wide)).join("")
+    outcome = check(features.join(","), faces_without_datum() + rows)
+    expect outcome.stdout.ends_with("""
+      B: 5 points
+        not fitted: it needs 6 separate points, and has 5
+
+      C: 6 points
+
+      bore: 16 points, diameter 20.0100
+        PASS        diameter 20.0060 to 20.0140, limits 20.0000 to 20.0210
+                    smallest: lines 22, 24, 30, 32
+                    largest: lines 21, 23, 29, 31
+        BLOCKED     position, tolerance 0.0500 at maximum material
+                    reference B is unusable: it needs 6 separate points, and has 5
+
+      four: 12 points
+        NO VERDICT  diameter, limits 12.0000 to 12.1000
+                    its points in one half of the depth are bunched at four places around it
+        BLOCKED     position, tolerance 0.0500 at least material
+                    reference B is unusable: it needs 6 separate points, and has 5
+
+      seal: 8 points
+        BLOCKED     diameter, limits 16.0000 to 16.1000
+                    reference four is unusable: its points in one half of the depth are bunched at four places around it
+
+      wide: 16 points, diameter 202.9993
+        NO VERDICT  diameter, limits 202.9000 to 203.1000
+                    its points fit two different axes equally well
+
+      Result: INCOMPLETE (1 passed, 0 failed, 2 without a verdict, 3 blocked)
+
+      """)
+    expect outcome.exit_code == 3
+  })
+}
