@@ -24,13 +24,18 @@ const housing_drawing: Text = [
 
 type Part = Map<Text, List<Point>>
 
-fn inspect_in(pose: Pose, part: Part, probe_radius: F64 = ball) -> List<Findings> {
+fn inspect_in(
+  pose: Pose,
+  part: Part,
+  probe_radius: F64 = ball,
+  source: Str = housing_drawing,
+) -> List<Findings> {
   var readings = List<Reading>()
   for feature, points in part {
     for point in pose.place(points) { readings.push(Reading { feature, point }) }
   }
 
-  inspect(drawing.read(housing_drawing), readings, probe_radius)
+  inspect(drawing.read(source), readings, probe_radius)
 }
 
 // A regular grid on the face that has these two edges.
@@ -278,4 +283,51 @@ test "a shallow, oval bore that's in position passes, unless it has two axes" (
   } else {
     expect position.verdict() == :passed
   }
+}
+
+// The bore's diameter and position, on a drawing that has these figures and maximum material.
+fn gauge(pose: Pose, part: Part, limits: Limits, tolerance: Millimeters) -> (Check, Check) {
+  source = housing_drawing
+    .replace(`"min": 22.99, "max": 23.01`, "\"min\": {limits.min}, \"max\": {limits.max}")
+    .replace(`"tolerance": 0.05`, "\"tolerance\": {tolerance}, \"material\": \"maximum\"")
+  checks = inspect_in(pose, part, source: source)[3].checks
+  (checks[0], checks[2])
+}
+
+// The bore may be shifted, leaning, tapered, lobed and dented. Its narrowest side often faces the
+// drawing's axis, and then it only just clears the pin.
+fn misshapen_bore(edit rng: random.Rng) -> List<Point> {
+  faults =
+    List.filled_by(5, _ => if rng.chance(0.5) { 0.0 } else { between(edit rng, -0.04, 0.04) })
+  [shift, lean, taper, form, dent] = faults else panic("there are five")
+  (lobes, dented) = (F64(rng.between(2, 4)), rng.below(36))
+  samples.in_hole(List.filled_by(36, i => {
+    (degrees, along) = (F64(i * 30), F64(i / 12) / 2.0)
+    wall = form * (lobes * degrees).to_radians().cos() + if i == dented { dent } else { 0.0 }
+    (degrees, 10.0 + taper * along + wall, 30.0 * along)
+  }))
+    .map(point => {
+      off = shift + lean * point.center.z / 30.0
+      Point { ..point, center: point.center + vec3(100.0 + off, 60.0, 0.0) }
+    })
+}
+
+test "a hole that passes at maximum material takes its gauge pin" (seed: u32) {
+  var rng = random.new(seed)
+  bore = misshapen_bore(edit rng)
+  (part, pose) = (smooth_housing(edit rng, bore), samples.any_pose(edit rng))
+  wall = bore.map(point => (point.center - vec3(100.0, 60.0, 0.0)).xy().length() + ball)
+  room = wall.min() else panic("there are points")
+
+  // This pin is the smallest that's over a nanometer into the wall.
+  pin = Millimeters.from_float(2.0 * (room + length.nanometer), :up) else panic("it's about 23")
+  for tolerance in [0, Millimeters.units(rng.between(1, 1000))] {
+    limits = Limits { min: pin + tolerance, max: 24 }
+    (size, position) = gauge(pose, part, limits, tolerance)
+    expect size.verdict() == :failed or position.verdict() == :failed
+  }
+
+  // With room to spare, the bonus is all that it needs.
+  (size, position) = gauge(pose, part, Limits { min: 22.5, max: 24 }, 0)
+  expect size.verdict() == :passed and position.verdict() == :passed
 }
