@@ -15,6 +15,23 @@ pub fn at(point: Point, around: Axis, side: Side, probe_radius: F64) -> Int {
 }
 
 pub fn measure(fitted: Round, side: Side, probe_radius: F64) -> Diameters {
+  // Rounding hides no point, and adds less than a last place.
+  claim every point in fitted.band.points {
+    result.smallest.units * 100
+      <= at(point, fitted.axis, side, probe_radius)
+      <= result.largest.units * 100
+  }
+
+  claim any point in fitted.band.points {
+    at(point, fitted.axis, side, probe_radius) < result.smallest.units * 100 + 100
+  }
+
+  claim any point in fitted.band.points {
+    at(point, fitted.axis, side, probe_radius) > result.largest.units * 100 - 100
+  }
+
+  claim band.around(fitted.axis, fitted.band.points).is_set_by(result.contacts)
+
   points = fitted.band.points
   sizes = points.map(point => at(point, fitted.axis, side, probe_radius))
   (some(least), some(greatest)) = (sizes.min(), sizes.max()) else panic("there are points")
@@ -31,6 +48,14 @@ pub fn Diameters.are_within(self, limits: Limits) -> Bool {
 // What a position's tolerance grows by. A hole has the most material around it when it's smallest,
 // and a boss when it's largest.
 pub fn Diameters.bonus(self, limits: Limits, material: Material, side: Side) -> Millimeters {
+  spec earned = if (material == :maximum) == (side == :hole) {
+    @smallest.units - limits.min.units
+  } else {
+    limits.max.units - @largest.units
+  }
+
+  claim result.units == max(0, min(earned, limits.max.units - limits.min.units))
+
   (low, high): (Millimeters, Millimeters) = (limits.min, limits.max)
   match (material, side) {
     (:maximum, :hole) | (:least, :boss) => @smallest.clamp(low, high) - low

@@ -179,6 +179,38 @@ fn checks_of(
     (check.verdict() == :blocked) == (is_blocked(fit) or lacks_frame(check, feature, fits))
   }
 
+  // A diameter passes exactly when every point's is within the limits.
+  claim every check in result {
+    if check is :diameter(size) and size.outcome is :done(_) {
+      fit is :done(:round(hole))
+        and (check.verdict() == :passed) == every point in hole.band.points {
+          size.limits.min.units * 100
+            <= diameter.at(point, hole.axis, feature.side(), probe_radius)
+            <= size.limits.max.units * 100
+        }
+    }
+  }
+
+  // A hole that passes at maximum material has room for its gauge pin. Every point's diameter, less
+  // the position's deviation, is at least `min` less the stated tolerance.
+  claim every first in result {
+    every second in result {
+      if first is :diameter(size)
+          and second is :zone(zone)
+          and zone.material == :maximum
+          and feature.side() == :hole
+          and first.verdict() == :passed
+          and second.verdict() == :passed {
+        fit is :done(:round(hole))
+          and zone.outcome is :done(found)
+          and every point in hole.band.points {
+            diameter.at(point, hole.axis, :hole, probe_radius) - found.nanometers
+              >= (size.limits.min.units - zone.tolerance.units) * 100
+          }
+      }
+    }
+  }
+
   var checks = List<Check>()
   if feature.diameter() is some(limits) {
     outcome = diameters_of(feature, fit, probe_radius)
@@ -204,6 +236,17 @@ fn checks_of(
 }
 
 fn diameters_of(feature: Feature, fit: Attempt<Fit>, probe_radius: F64) -> Attempt<Diameters> {
+  // It's refused for the same reason as the form, or else only for a second axis.
+  claim match fit {
+    :done(:round(hole)) => if hole.axis.has_rival(hole.band.points) {
+      result is :refused(:no_verdict(:two_axes))
+    } else {
+      result is :done(found) and found == diameter.measure(hole, feature.side(), probe_radius)
+    }
+    :done(:flat(_)) => false
+    :refused(refusal) => result is :refused(given) and given == refusal
+  }
+
   hole = match fit {
     :done(:round(fitted)) => fitted
     :done(:flat(_)) => panic("a plane has no diameter")
@@ -225,8 +268,10 @@ fn form_deviation(fit: Attempt<Fit>) -> Attempt<Deviation> {
       and found.nanometers == length.nanometers(hole.band.high - hole.band.low)
       and found.evidence is :round(contacts)
       and hole.band.is_set_by(contacts)
-    :refused(_) => result is :refused(_)
+    :refused(refusal) => result is :refused(given) and given == refusal
   }
+
+  claim if result is :done(found) { found.bonus == 0 }
 
   match fit {
     :done(:flat(face)) =>
@@ -256,6 +301,17 @@ fn position_deviation(
       and found.evidence is :position(placement)
       and placement.lines == fitted.band.points.map(point => point.line)
       and found.nanometers == length.nanometers(2.0 * placement.displacement.offset.length())
+  }
+
+  // Only a position with a material gets a bonus, and that comes from the feature's own diameters.
+  claim if result is :done(found) {
+    if wanted.material is some(material) {
+      feature.diameter() is some(limits)
+        and diameters_of(feature, fit, probe_radius) is :done(sizes)
+        and found.bonus == sizes.bonus(limits, material, feature.side())
+    } else {
+      found.bonus == 0
+    }
   }
 
   datums = frame_of(wanted.datums, part, fits, probe_radius) catch refusal {
