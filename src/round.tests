@@ -589,3 +589,13 @@ test "a ring up to a twentieth of the depth from the middle keeps both halves fr
   expect bore(ends + ring(8, 10.0, 9.0 * upward)) succeeds
   expect bore(ends + ring(8, 10.0, 8.9999 * upward)) fails :bunched_in_one_half
 }
+
+test "the halves follow the least-squares axis, even where it leans in a shallow bore" {
+  rings = ring(8, 56.0, 0.0) + ring(4, 56.0, 2.0)
+  lobed = rings.map(((degrees, radius, height)) => {
+    (degrees, radius + 0.05 * (3.0 * degrees).to_radians().cos(), height)
+  })
+
+  expect bore(rings) fails :bunched_in_one_half
+  expect bore(lobed) succeeds
+}
