@@ -1,7 +1,7 @@
 # formcheck
 
-Fits planes, circles and cylinders to probed points, and judges flatness, roundness, cylindricity
-and hole position against a drawing's tolerances. All lengths are in millimeters.
+Fits planes, circles and cylinders to probed points, and judges diameter, flatness, roundness,
+cylindricity and hole position against a drawing's tolerances. All lengths are in millimeters.
 
 Build it with `stet build`, and try it on the example:
 
@@ -15,14 +15,17 @@ points file. It ends like this:
                   its points leave a gap of 210°, and 90° is the most allowed
 
     dowel: 6 points, diameter 8.0069
-      FAIL        position 0.1377, tolerance 0.1000
+      PASS        diameter 8.0040 to 8.0102, limits 8.0000 to 8.0150
+                  smallest: line 48
+                  largest: line 49
+      FAIL        position 0.1377, tolerance 0.1000 at maximum material, 0.1040 with bonus
                   the center is off by x +0.0630, y -0.0277, z 0.0000
                   fitted to: lines 44-49
                   datum A set by: line 4
                   datum B set by: line 10
                   datum C set by: line 17
 
-    Result: FAIL (3 passed, 1 failed, 1 without a verdict, 0 blocked)
+    Result: FAIL (5 passed, 1 failed, 1 without a verdict, 0 blocked)
 
 It exits with 0 if every check passes, 1 if any fails, 3 if none fails but some couldn't be judged,
 and 2 if the input can't be used or the report can't be written.
@@ -38,17 +41,23 @@ A JSON file like [example/drawing.json](example/drawing.json), which names each 
 | `shape` | Tolerances | Other fields |
 |-|-|-|
 | `plane` | `flatness` | `datum`, if it's a reference face |
-| `circle` | `roundness`, `position` | `square_to` (required), `side` |
-| `cylinder` | `cylindricity`, `position` | `side` |
+| `circle` | `diameter`, `roundness`, `position` | `square_to` (required), `side` |
+| `cylinder` | `diameter`, `cylindricity`, `position` | `side` |
 
 - `datum` says where the face is on the drawing. `{"facing": "-z", "at": 5}` is the plane z = 5,
   with the material above it. `at` is 0 if it's left out.
 - `square_to` names the plane or the cylinder that gives the direction of a circle's axis.
 - `side` is `hole`, the default, or `boss`.
+- `diameter` has both limits, as in `{"min": 20, "max": 20.021}`.
 - `position` has the `tolerance`, which is a diameter, three `datums` in order of precedence, and
   the ends of the intended axis, `from` and `to`.
+- If its feature has a `diameter`, a position may also have `"material": "maximum"` or `"least"`.
+  Its tolerance then grows by a bonus, and may be 0.
 
 ## How it measures
+- **Diameter** is taken at each point, as twice its distance from the least-squares axis, corrected
+  for the ball. It passes if all are within the limits, or on them. The smallest is shown rounded
+  down to 0.0001, and the largest up.
 - **Form** is the width of the narrowest band that holds all of the points (the minimum zone).
 - **The frame** is three planes that are square to each other.
   - The first has the direction of its face's least-squares plane, with distances taken square to
@@ -60,6 +69,13 @@ A JSON file like [example/drawing.json](example/drawing.json), which names each 
     5° out of square.
 - **Position** is twice the distance from the intended axis to the least-squares one. A circle is
   judged at its center. A cylinder's axis is extended to `from` and `to`, and the worse end counts.
+- **The bonus** comes from the smallest and largest diameters as they're shown, even if the diameter
+  fails. It's never below 0 or above max − min.
+
+  | `material` | Hole | Boss |
+  |-|-|-|
+  | `maximum` | smallest − min | max − largest |
+  | `least` | max − largest | smallest − min |
 - **There's no verdict** without 6 separate points, or 10 for a cylinder, or with a gap of over 90°
   around a circle, or around either half of a cylinder's depth. A point within a twentieth of the
   probed depth of its middle counts in both halves.
@@ -71,6 +87,10 @@ A JSON file like [example/drawing.json](example/drawing.json), which names each 
 ## Limits to know when you probe
 - Only the probed places are judged. Six evenly spaced places can miss three lobes altogether, so
   seven or more are better.
+- Every point counts toward a diameter, so a lobed or dented hole can fail where a two-point gauge
+  would pass it.
+- A circle's position says nothing of how the hole leans. If a pin has to pass all the way, list the
+  hole as a cylinder.
 - Probe a cylinder over at least a fortieth of its diameter. With less, an oval may look rounder than
   it is, or get no verdict. In such a shallow bore, the axis can also lean until one half takes in
   points of the other ring, and the bore is then judged though one ring is bunched. So give each
@@ -94,7 +114,10 @@ with shapeless clouds of points and with damaged files.
 | No circle or cylinder is passed or failed with a gap of over 90°, to the nearest degree, around its fitted axis. | That this is the bore's own axis, each point's angle around it, and the gaps in the halves of a bore. |
 | No circle is passed or failed on points that are bunched around its fitted axis, and no cylinder with a bunched half. | The same axis and angles, which points are in each half, and that other reasons come first. |
 | A check is blocked if its `square_to` or one of its own datums can't be fitted. Otherwise it's blocked only if its second or third datum was found over 5° out of square. | Finding a datum out of square, and which reference is named. |
-| Each tolerance gets exactly one check. It passes exactly when it has a deviation that, in whole nanometers, is within the tolerance. Rounding up to 0.0001 mm never lowers a deviation. | The frame, and measuring a position in it. |
+| Each tolerance gets exactly one check, and so does each diameter. A form or a position passes exactly when it has a deviation that, in whole nanometers, is within the tolerance and any bonus. Rounding up to 0.0001 mm never lowers a deviation. | The frame, and measuring a position in it. |
+| A diameter that's judged passes exactly when every point's, in whole nanometers, is within the limits. The smallest and the largest are rounded outward, by less than 0.0001 mm. It goes unjudged just when its feature can't be fitted, with the form's reason, or when a second axis was found. | Each point's diameter, with the ball's correction for a hole or a boss, and finding a second axis. |
+| Only a position with `material` gets a bonus. It's the one in the table above, from its own feature's rounded diameters, and is from 0 to max − min. | Telling a hole from a boss, and the sum that's printed. |
+| If a hole passes its diameter and its position at maximum material, each point's diameter, less the position's deviation, is at least its gauge pin's: `min` less the stated tolerance. | That a cylinder's points then clear that pin between `from` and `to`. It's tested with shifted, leaning, tapered, lobed and dented bores. |
 | After a report, the exit code is 0 exactly when there are checks and all of them passed, and 1 exactly when one failed. | The exit codes for a wrong command line. |
 | What's printed is the report of those findings, and each check is in it exactly once, under its own feature. | The wording of each line, and joining the lines. |
 

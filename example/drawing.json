@@ -6,6 +6,7 @@
     "C": {"shape": "plane", "datum": {"facing": "-x"}},
     "bore": {
       "shape": "cylinder",
+      "diameter": {"min": 40, "max": 40.025},
       "cylindricity": 0.015,
       "position": {"tolerance": 0.05, "datums": ["A", "B", "C"], "from": [60, 40, 0], "to": [60, 40, 30]}
     },
@@ -13,7 +14,11 @@
     "dowel": {
       "shape": "circle",
       "square_to": "A",
-      "position": {"tolerance": 0.1, "datums": ["A", "B", "C"], "from": [15, 15, 0], "to": [15, 15, 12]}
+      "diameter": {"min": 8, "max": 8.015},
+      "position": {
+        "tolerance": 0.1, "material": "maximum",
+        "datums": ["A", "B", "C"], "from": [15, 15, 0], "to": [15, 15, 12]
+      }
     }
   }
 }

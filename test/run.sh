@@ -42,6 +42,9 @@ B: 6 points
 C: 6 points
 
 bore: 16 points, diameter 40.0093
+  PASS        diameter 40.0044 to 40.0167, limits 40.0000 to 40.0250
+              smallest: line 29
+              largest: line 33
   PASS        cylindricity 0.0052, tolerance 0.0150
               farthest from the axis: lines 27, 33, 37
               nearest to the axis: lines 26, 29, 34
@@ -57,14 +60,17 @@ seal: 6 points
               its points leave a gap of 210°, and 90° is the most allowed
 
 dowel: 6 points, diameter 8.0069
-  FAIL        position 0.1377, tolerance 0.1000
+  PASS        diameter 8.0040 to 8.0102, limits 8.0000 to 8.0150
+              smallest: line 48
+              largest: line 49
+  FAIL        position 0.1377, tolerance 0.1000 at maximum material, 0.1040 with bonus
               the center is off by x +0.0630, y -0.0277, z 0.0000
               fitted to: lines 44-49
               datum A set by: line 4
               datum B set by: line 10
               datum C set by: line 17
 
-Result: FAIL (3 passed, 1 failed, 1 without a verdict, 0 blocked)
+Result: FAIL (5 passed, 1 failed, 1 without a verdict, 0 blocked)
 REPORT
 
 # A million points on a true face, and then one that's too high.
