@@ -16,6 +16,7 @@ rng = random.Random(1)
 rows = ["feature,x,y,z,i,j,k"]
 features = {}
 expected = {}  # The deviation and the tolerance of each feature's checks.
+sizes = {}  # The smallest and the largest diameter of each hole that has limits, and its `max`.
 
 
 def askew(vector):
@@ -66,6 +67,8 @@ face("C", 0, 0.031)
 features["bore"] = {"shape": "cylinder", "cylindricity": 0.01, "position": position(100, 100)}
 expected["bore", "cylindricity"] = (0.008, 0.01)
 expected["bore", "position"] = (2 * 0.0007 * 60, 0.1)
+features["bore"]["diameter"] = {"min": 49.99, "max": 50.01}
+sizes["bore"] = (49.992, 50.008, 50.01)
 for z in range(5, 55):
     ring("bore", 100 + 0.0007 * z, 100, z, 25, 0.008, 1600)
 
@@ -77,6 +80,9 @@ for n in range(100):
     }
     expected[name, "roundness"] = (form, 0.01)
     expected[name, "position"] = (2 * math.hypot(dx, dy), 0.1)
+    if n % 2:
+        features[name]["diameter"] = {"min": 7.9, "max": 8.01}
+        sizes[name] = (8 - form, 8 + form, 8.01)
     ring(name, x + dx, y + dy, 4, 4, form, 96)
 
 with open("drawing.json", "w") as file:
@@ -99,6 +105,11 @@ for line in run.stdout.splitlines():
         # The report rounds up to 0.0001, and the simulation is good to a few nanometers.
         assert -5e-6 < float(check[3]) - deviation < 1.05e-4, (name, line, deviation)
         assert check[1] == ("PASS" if deviation <= tolerance else "FAIL"), (name, line)
+    elif check := re.fullmatch(r"  (\w+) +diameter ([\d.]+) to ([\d.]+), limits .*", line):
+        smallest, largest, most = sizes.pop(name)
+        assert -5e-6 < smallest - float(check[2]) < 1.05e-4, (name, line, smallest)
+        assert -5e-6 < float(check[3]) - largest < 1.05e-4, (name, line, largest)
+        assert check[1] == ("PASS" if largest <= most else "FAIL"), (name, line)
 
-assert not expected, f"not judged: {expected}"
+assert not expected and not sizes, f"not judged: {expected}, {sizes}"
 assert points == len(rows) - 1
