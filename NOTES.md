@@ -1,7 +1,10 @@
 # Notes
 
 ## Open questions
-None.
+- **Should a circle's diameter be judged if it's square to a cylinder with two axes?** It is, since
+  its roundness is. But it's seen along a leaning axis, which makes it look smaller. A true 203 mm
+  circle, square to an oval bore that was probed over 1.5 mm, reads 202.9984 to 203.0000, and so
+  fails if its `min` is 203.
 
 ## Rules that must always hold
 1. Every band that's reported encloses all of its feature's points. No point is ever dropped.
