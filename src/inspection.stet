@@ -358,6 +358,21 @@ fn reference(name: Str, part: Drawing, fits: Fits) -> Reference {
 }
 
 pub fn Check.verdict(self) -> Verdict {
+  claim match self {
+    :diameter(check) => if check.outcome is :done(found) {
+      is_within = check.limits.min <= found.smallest and found.largest <= check.limits.max
+      result == if is_within { :passed } else { :failed }
+    } else {
+      result is :no_verdict | :blocked
+    }
+    :zone(check) => if check.outcome is :done(found) {
+      is_within = found.nanometers <= (check.tolerance.units + found.bonus.units) * 100
+      result == if is_within { :passed } else { :failed }
+    } else {
+      result is :no_verdict | :blocked
+    }
+  }
+
   match self {
     :diameter(check) => check.verdict()
     :zone(check) => check.verdict()
@@ -372,13 +387,6 @@ fn DiameterCheck.verdict(self) -> Verdict {
 }
 
 fn ZoneCheck.verdict(self) -> Verdict {
-  claim (result == :passed)
-    == (@outcome is :done(found)
-      and found.nanometers <= (@tolerance.units + found.bonus.units) * 100)
-  claim (result == :failed)
-    == (@outcome is :done(found)
-      and found.nanometers > (@tolerance.units + found.bonus.units) * 100)
-
   match @outcome {
     :done(deviation) => verdict.judge(deviation.nanometers, @tolerance, deviation.bonus)
     :refused(refusal) => unjudged(refusal)
