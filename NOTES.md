@@ -1,10 +1,13 @@
 # Notes
 
 ## Open questions
-- **Should a circle's diameter be judged if it's square to a cylinder with two axes?** It is, since
-  its roundness is. But it's seen along a leaning axis, which makes it look smaller. A true 203 mm
-  circle, square to an oval bore that was probed over 1.5 mm, reads 202.9984 to 203.0000, and so
-  fails if its `min` is 203.
+- **How should a failure read if three decimals would hide it?** The ticket's rounding would print
+  `FAIL flatness 0.050, tolerance 0.050` for 0.0504 against 0.0500, and would put a diameter of
+  20.0211 on its limit of 20.021. Rules 2 and 11 forbid that, so such a line keeps four decimals.
+  The inspector then has to choose what to write on the form.
+- **Do rules 1 and 11 forbid any other rounding to the nearest?** They're taken to be about the band
+  and the bonus that are judged, which `--decimals` doesn't change. So, as the ticket asks, a band
+  of 0.0061 reads 0.006, and a tolerance of 0.0599 with its bonus reads 0.060 if that hides no excess.
 
 ## Rules that must always hold
 1. Every band that's reported encloses all of its feature's points. No point is ever dropped.
@@ -61,11 +64,17 @@ A diameter's limits count as a tolerance, here and below.
   least-squares diameter, which isn't judged.
 - A diameter has no verdict, or is blocked, whenever its feature's form would be, with the same
   reason. A position's datums play no part.
-- A bonus comes from the smallest and largest diameters as they're shown, even if the diameter
+- A bonus comes from the smallest and largest diameters to four decimals, even if the diameter
   fails. It's never below 0 or above `max` − `min`. Only a position with `material` gets one.
-- Distances are taken to the nearest nanometer, and a deviation is shown rounded up to 0.0001 mm. A
+- Distances are taken to the nearest nanometer, and a deviation is rounded up to 0.0001 mm. A
   deviation that equals its tolerance passes, and a length that equals its limit is enough. Angles
   are taken to the nearest degree, except for a point's direction, which isn't rounded.
+- `--decimals` changes no verdict, exit code or named point. With 3, each figure is rounded from its
+  four decimals, so a deviation of 0.01641 is 0.0165, and reads 0.017. A tolerance and its bonus are
+  added before they're rounded.
+- With `--decimals 3`, a check's first line keeps four decimals if its deviation is over the
+  tolerance and any bonus, its smallest diameter under `min` or its largest over `max`, and the two
+  would read the same. Its offsets and its feature's own line still have three.
 - Tolerances and the probe's radius have at most four decimals. Coordinates are within 100 m of 0.
 - A tolerance is above 0, but a position's may be 0 if it has `material`. A diameter needs both
   limits, with `min` below `max`. It's an error on a plane, and so is `material` on a feature without
@@ -86,7 +95,8 @@ A diameter's limits count as a tolerance, here and below.
   points isn't between `from` and `to`.
 - A cylinder's diameter and position get no verdict if a second axis, 0.001 mm or more away, fits
   its points as well, to 0.0001 mm. That happens in a shallow, oval bore. Its cylindricity is still
-  judged.
+  judged. A circle that's square to it is blocked and shows no diameter, whatever tolerances the
+  cylinder has.
 - If a cylinder's ends are equally far off, to the nanometer, the report names the `from` end.
 - If a check's reference and its own feature are both unusable, it's reported as blocked.
 - A circle's points are seen along its axis, whatever their depths, so a taper adds to its roundness
