@@ -48,8 +48,13 @@ pub spec fn rests_on_bunches(attempt: Attempt<Fit>, feature: Feature, points: [P
   }
 }
 
+spec fn has_two_axes(fits: Fits, name: Str) -> Bool {
+  fits.get(name) is some(:done(:round(bore))) and bore.axis.has_rival(bore.band.points)
+}
+
 pub spec fn is_square_to_unusable(feature: Feature, fits: Fits) -> Bool {
-  feature is :circle(circle) and is_unusable(fits, circle.square_to)
+  feature is :circle(circle)
+    and (is_unusable(fits, circle.square_to) or has_two_axes(fits, circle.square_to))
 }
 
 pub fn fit_all(drawing: Drawing, readings: [Reading], probe_radius: F64) -> Fits {
@@ -89,7 +94,9 @@ pub fn fit_all(drawing: Drawing, readings: [Reading], probe_radius: F64) -> Fits
     fits[name] = fit_feature(feature, probe.points_of(name, readings), none, probe_radius)
   }
 
-  // Circles go last, since each needs the feature that it's square to.
+  // Circles go last, since each needs the feature that it's square to. Those on one cylinder share
+  // its direction, since the search for a second axis is slow.
+  var axes = Map<Text, Attempt<Vector>>()
   for name, feature in drawing.features {
     invariant every other, each in drawing.features {
       if each is :circle(circle) {
@@ -107,8 +114,8 @@ pub fn fit_all(drawing: Drawing, readings: [Reading], probe_radius: F64) -> Fits
       }
     }
 
-    if feature is not :circle(_) { continue }
-    axis = given_axis(feature, fits)
+    :circle(circle) = feature else continue
+    axis = axes.get_or_insert_by(circle.square_to, () => direction_of(circle.square_to, fits))
     fits[name] = fit_feature(feature, probe.points_of(name, readings), axis, probe_radius)
   }
 
@@ -126,7 +133,17 @@ fn given_axis(feature: Feature, fits: Fits) -> Attempt<Vector>? {
   }
 
   :circle(circle) = feature else return none
-  some(:done(reference(fits, circle.square_to).direction()) catch refusal { :refused(refusal) })
+  direction_of(circle.square_to, fits)
+}
+
+// Seen along the wrong one of a cylinder's two axes, a true circle could fail.
+fn direction_of(name: Str, fits: Fits) -> Attempt<Vector> {
+  fit = reference(fits, name) catch refusal { return :refused(refusal) }
+  if fit is :round(bore) and bore.axis.has_rival(bore.band.points) {
+    return :refused(:blocked(name, :two_axes))
+  }
+
+  :done(fit.direction())
 }
 
 fn fit_feature(

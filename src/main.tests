@@ -1048,3 +1048,81 @@ test "a diameter goes unjudged with its form or for two axes, but never for a da
     expect outcome.exit_code == 3
   })
 }
+
+// A 200 mm bore that's probed over 1.5 mm, and a 203 mm seal that's square to it. The bore's radius
+// is `oval` more along x, and that much less along y.
+fn check_seal(bore_tolerances: Str, oval: F64) -> CommandResult {
+  seal = `"shape": "circle", "square_to": "bore", "diameter": {"min": 203, "max": 203.046}`
+  features = [
+    `"bore": {"shape": "cylinder"` + bore_tolerances + "}",
+    drawn("seal", [seal, `"roundness": 0.005`], 60, 40, "0.05"),
+  ]
+
+  wall = oval_offsets(98.5 + oval, 98.5 - oval)[..4] + at_quarters([(69.650018, 69.650018)])
+  lip = oval_offsets(100.006, 100.004)[..4] + at_quarters([(70.714214, 70.714214)])
+  rows = [4.0, 5.5].map(z => hole_rows("bore", 60.0, 40.0, z, wall)).join("")
+  check_on_housing(features, rows + hole_rows("seal", 60.0, 40.0, 8.0, lip))
+}
+
+const wide_limits = `, "diameter": {"min": 199.9, "max": 200.1}`
+
+test "a bore with two axes blocks a circle, whatever its own tolerances" with scenarios {
+  with_tool(() => {
+    (tolerances, counts): (Str, Str) = each(
+      ("", "0 passed, 0 failed, 0"),
+      (wide_limits, "0 passed, 0 failed, 1"),
+      (`, "cylindricity": 0.05`, "1 passed, 0 failed, 0"),
+    )
+
+    outcome = check_seal(tolerances, oval: 0.015)
+    expect outcome.stdout.contains("bore: 16 points, diameter 199.9928\n")
+    expect outcome.stdout.ends_with("""
+      seal: 8 points
+        BLOCKED     diameter, limits 203.0000 to 203.0460
+                    reference bore is unusable: its points fit two different axes equally well
+        BLOCKED     roundness, tolerance 0.0050
+                    reference bore is unusable: its points fit two different axes equally well
+        BLOCKED     position, tolerance 0.0500
+                    reference bore is unusable: its points fit two different axes equally well
+
+      Result: INCOMPLETE ({counts} without a verdict, 3 blocked)
+
+      """)
+    expect outcome.exit_code == 3
+  })
+}
+
+test "a shallow, oval bore with one axis doesn't block a circle" with scenarios {
+  with_tool(() => {
+    outcome = check_seal(wide_limits, oval: 0.005)
+    expect outcome.stdout.contains("""
+      seal: 8 points, diameter 203.0100
+        PASS        diameter 203.0080 to 203.0120, limits 203.0000 to 203.0460
+      """)
+    expect outcome.exit_code == 0
+  })
+}
+
+test "a bore with two axes blocks each of its circles, and no other" with scenarios {
+  with_tool(() => {
+    features = [
+      `"lip": {"shape": "circle", "square_to": "wide"}`,
+      rounds,
+      `"wide": {"shape": "cylinder"}`,
+      `"groove": {"shape": "circle", "square_to": "wide", "roundness": 0.01}`,
+    ]
+
+    wide = oval_offsets(100.0116, 99.9884)[..4] + at_quarters([(70.7107, 70.7107)])
+    rows = [10.0, 11.5].map(z => hole_rows("wide", 0.0, 0.0, z, wide)).join("")
+      + [oval("lip", 12), oval("waist", -5), oval("bore", -2), oval("bore", -9)].join("")
+    report = check(features.join(","), rows).stdout
+    reason = "reference wide is unusable: its points fit two different axes equally well"
+    expect report.contains("lip: 8 points\n  not fitted: {reason}\n")
+    expect report.contains("waist: 8 points, diameter 13.0050\n  PASS")
+    expect report.contains("""
+      groove: 0 points
+        BLOCKED     roundness, tolerance 0.0100
+                    {reason}
+      """)
+  })
+}
