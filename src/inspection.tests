@@ -141,8 +141,8 @@ test "a smooth housing gets the same report, word for word, however it sits" (se
   }
 
   part = smooth_housing(edit rng, bore)
-  first = report.write("", 1.5, inspect_in(samples.any_pose(edit rng), part))
-  expect report.write("", 1.5, inspect_in(samples.any_pose(edit rng), part)) == first
+  first = report.write("", 1.5, inspect_in(samples.any_pose(edit rng), part), 4)
+  expect report.write("", 1.5, inspect_in(samples.any_pose(edit rng), part), 4) == first
 }
 
 test "touching a face a few microns to one side doesn't make a result jump" (seed: u32) {

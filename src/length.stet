@@ -44,14 +44,6 @@ pub fn rounded(millimeters: F64) -> Millimeters {
     else panic("lengths are bounded by the coordinates' range")
 }
 
-// Writes a sum as a Millimeters is written, even if it's too large to be one.
-pub fn sum_text(a: Millimeters, b: Millimeters) -> Text {
-  require a >= 0 and b >= 0
-
-  units = i128(a.units) + b.units
-  "{units / 10_000}.{Int(units % 10_000).zero_pad(4)}"
-}
-
 test rounded_up {
   0      => 0
   1      => 0.0001
@@ -72,4 +64,3 @@ expect not is_under(1.4 - 0.4, 1.0)
 expect is_under(0.999999, 1.0)
 expect rounded(-0.00004).text() == "0.0000"
 expect rounded(11.99996).text() == "12.0000"
-expect sum_text(0.95, 0.0507) == "1.0007"

@@ -2,6 +2,7 @@ import cli
 import io
 import system
 import ./drawing { BadDrawing }
+import ./figure { Decimals }
 import ./inspection
 import ./length { Millimeters }
 import ./probe { BadPoints }
@@ -15,10 +16,14 @@ data Options {
   drawing: cli.File,          // the features and their tolerances, as JSON
   points: cli.File,           // the ball's centers, as CSV with the columns feature,x,y,z,i,j,k
   probe_radius: ProbeRadius,  // the ball's radius in mm, or 0 for points that are already corrected
+  decimals: Decimals = 4,     // show lengths to 3 or 4 decimals, which changes no verdict
 }
 
 Options is cli.Cli {
-  drawing as "DRAWING", points as "POINTS", probe_radius as "--probe-radius MM"
+  drawing as "DRAWING",
+  points as "POINTS",
+  probe_radius as "--probe-radius MM",
+  decimals as "--decimals N"
 }
 
 fn run(options: Options) -> u8 {
@@ -35,7 +40,8 @@ fn run(options: Options) -> u8 {
         part = drawing.read(source)
         findings = inspection.inspect(part, readings, F64(options.probe_radius))
         path == options.drawing.path()
-          and io.printed() == report.write(part.part, options.probe_radius, findings)
+          and io.printed()
+            == report.write(part.part, options.probe_radius, findings, options.decimals)
           and result == inspection.overall(findings).exit_code
       }
     }
@@ -44,7 +50,7 @@ fn run(options: Options) -> u8 {
   part = drawing.read(io.read(options.drawing.path()))
   readings = probe.read(io.read_text(options.points.path()), Set.of(part.features.keys()))
   findings = inspection.inspect(part, readings, F64(options.probe_radius))
-  io.write_stdout(report.write(part.part, options.probe_radius, findings))
+  io.write_stdout(report.write(part.part, options.probe_radius, findings, options.decimals))
   inspection.overall(findings).exit_code
 }
 

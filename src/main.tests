@@ -1126,3 +1126,95 @@ test "a bore with two axes blocks each of its circles, and no other" with scenar
       """)
   })
 }
+
+// Runs the tool again on the files of the last check.
+fn with_decimals(decimals: Str) -> CommandResult {
+  run_command("drawing points --probe-radius 1.5 --decimals {decimals}")
+}
+
+test "the decimals may only be 3 or 4, and are in the help" with scenarios {
+  with_tool(() => {
+    _ = check(face("A", "1"), bumped("A", "0"))
+    for decimals in ["2", "5", "0", "-3", "3.5", "three", ""] {
+      outcome = with_decimals(decimals)
+      expect outcome.exit_code == 2
+        and outcome.stdout == ""
+        and outcome.stderr.contains("--decimals")
+    }
+
+    expect run_command("--help").stdout.contains("--decimals N")
+  })
+}
+
+test "three decimals round each length, but not a name or the probe's radius" with scenarios {
+  with_tool(() => {
+    pin = `"shape": "cylinder", "diameter": {"min": 19.9873, "max": 20.0127}`
+    ring = at_quarters([(8.4998, 0.0), (6.010266, 6.010266)])
+    rows = [4.0, 26.0].map(z => hole_rows("pin-0.7874", 59.9875, 39.9996, z, ring)).join("")
+    plain = check_on_housing([drawn("pin-0.7874", [pin], 60, 40, "0.0508")], rows)
+    expect plain.stdout.contains("diameter 19.9995 to 19.9996, limits 19.9873 to 20.0127\n")
+    expect plain.stdout.contains("x -0.0125, y -0.0004, z 0.0000\n")
+    expect with_decimals("4") == plain
+
+    outcome = with_decimals("3")
+    expect outcome.stdout.starts_with("Part: Lid\nProbe radius: 1.5000\n")
+    expect outcome.stdout.contains("""
+      pin-0.7874: 16 points, diameter 20.000
+        PASS        diameter 20.000 to 20.000, limits 19.987 to 20.013
+                    smallest: lines 22-37
+                    largest: lines 22-37
+        PASS        position 0.025, tolerance 0.051
+                    the "from" end is off by x -0.013, y 0.000, z 0.000
+                    fitted to: lines 22-37
+      """)
+    expect outcome.exit_code == 0
+  })
+}
+
+test "checks that weren't judged have three decimals too" with scenarios {
+  with_tool(() => {
+    bore = `"shape": "cylinder", "diameter": {"min": 20, "max": 20.021}`
+    features = [
+      housing_faces,
+      face("top", "0.0254"),
+      drawn("bore", [bore], 60, 40, `0, "material": "maximum"`),
+    ]
+    rows = [4.0, 15.0, 26.0].map(z => hole_rows("bore", 60.0, 40.0, z, at_quarters([(8.505, 0.0)])))
+    _ = check(features.join(","), faces_without_datum() + rows.join(""))
+    outcome = with_decimals("3")
+    expect outcome.stdout.contains("""
+        NO VERDICT  flatness, tolerance 0.025
+                    it needs 6 separate points, and has 0
+
+      bore: 12 points
+        NO VERDICT  diameter, limits 20.000 to 20.021
+                    its points in one half of the depth are bunched at four places around it
+        BLOCKED     position, tolerance 0.000 at maximum material
+                    reference B is unusable: it needs 6 separate points, and has 5
+      """)
+    expect outcome.exit_code == 3
+
+    _ = check_seal(wide_limits, oval: 0.015)
+    expect with_decimals("3").stdout.contains("""
+      bore: 16 points, diameter 199.993
+        NO VERDICT  diameter, limits 199.900 to 200.100
+                    its points fit two different axes equally well
+
+      seal: 8 points
+        BLOCKED     diameter, limits 203.000 to 203.046
+                    reference bore is unusable: its points fit two different axes equally well
+      """)
+  })
+}
+
+test "three decimals are rounded from the figure that has four" with scenarios {
+  with_tool(() => {
+    _ = check(face("A", "0.05"), bumped("A", "0.01641"))
+    expect with_decimals("3").stdout.contains("flatness 0.017, tolerance 0.050\n")
+
+    // The bonus is 0.0104, and the sum 0.0358.
+    hole = drawn("h1", [circle_on_a, bolt_limits], 15, 15, `0.0254, "material": "maximum"`)
+    _ = check_on_housing([hole], oval_rows("h1", (15.0, 15.0), [8.0], (2.5052, 2.5052)))
+    expect with_decimals("3").stdout.contains("0.025 at maximum material, 0.036 with bonus\n")
+  })
+}

@@ -1,33 +1,44 @@
 // Writes the findings for an inspector to read.
 import printf
+import ./figure { Decimals }
 import ./fitting { Refusal }
-import ./inspection { Check, DiameterCheck, Evidence, Findings, Placement, ZoneCheck }
+import ./inspection { Check, Deviation, DiameterCheck, Evidence, Findings, Placement, ZoneCheck }
 import ./length { Millimeters }
 import ./sampling { Problem }
 
 const verdict_column = 12
 
-pub fn write(part: Str, probe_radius: Millimeters, findings: [Findings]) -> Text {
+pub fn write(
+  part: Str,
+  probe_radius: Millimeters,
+  findings: [Findings],
+  decimals: Decimals,
+) -> Text {
   // A name from the drawing mustn't be able to start a line of its own.
-  lines_of(part, probe_radius, findings)
+  lines_of(part, probe_radius, findings, decimals)
     .map(line => printf.replace_control_chars(line) + "\n")
     .join("")
 }
 
 // Each of a feature's checks comes once, right under its name, whatever other checks say.
-spec fn section(feature: Findings) -> [Text] {
-  ["", describe_feature(feature)]
+spec fn section(feature: Findings, decimals: Decimals) -> [Text] {
+  ["", describe_feature(feature, decimals)]
     + if feature.checks.is_empty() and feature.fit is :refused(refusal) {
       ["  not fitted: {describe_refusal(refusal)}"]
     } else {
-      feature.checks.flat_map(check => describe_check(check))
+      feature.checks.flat_map(check => describe_check(check, decimals))
     }
 }
 
-fn lines_of(part: Str, probe_radius: Millimeters, findings: [Findings]) -> List<Text> {
+fn lines_of(
+  part: Str,
+  probe_radius: Millimeters,
+  findings: [Findings],
+  decimals: Decimals,
+) -> List<Text> {
   // Between the top three lines and the last two, each feature has its own section, in order.
   claim result.size >= 5
-    and result[3..result.size - 2] == findings.flat_map(feature => section(feature))
+    and result[3..result.size - 2] == findings.flat_map(feature => section(feature, decimals))
 
   var lines: List<Text> = [
     "Part: {part}",
@@ -35,11 +46,12 @@ fn lines_of(part: Str, probe_radius: Millimeters, findings: [Findings]) -> List<
     "Lengths are in mm. Lines are those of the points file.",
   ]
   for at, feature in findings {
-    invariant lines.size >= 3 and lines[3..] == findings[..at].flat_map(each => section(each))
+    invariant lines.size >= 3
+      and lines[3..] == findings[..at].flat_map(each => section(each, decimals))
 
     lines.push("")
-    lines.push(describe_feature(feature))
-    for check in feature.checks { lines.append(describe_check(check)) }
+    lines.push(describe_feature(feature, decimals))
+    for check in feature.checks { lines.append(describe_check(check, decimals)) }
     if feature.checks.is_empty() and feature.fit is :refused(refusal) {
       lines.push("  not fitted: {describe_refusal(refusal)}")
     }
@@ -62,51 +74,65 @@ fn summary(findings: [Findings]) -> Text {
   "Result: {inspection.overall(findings).label} ({counts.join(", ")})"
 }
 
-fn describe_feature(feature: Findings) -> Text {
+fn describe_feature(feature: Findings, decimals: Decimals) -> Text {
   var text = "{feature.name}: {feature.point_count.with_noun("point", "points")}"
-  if feature.fit is :done(:round(round)) { text.add(", diameter {length.rounded(round.diameter)}") }
+  if feature.fit is :done(:round(round)) {
+    text.add(", diameter {figure.text(length.rounded(round.diameter).units, decimals)}")
+  }
+
   text
 }
 
-fn describe_check(check: Check) -> List<Text> {
+fn describe_check(check: Check, decimals: Decimals) -> List<Text> {
   (heading, details) = match check {
-    :diameter(size) => describe_diameter(size)
-    :zone(zone) => describe_zone(zone)
+    :diameter(size) => describe_diameter(size, decimals)
+    :zone(zone) => describe_zone(zone, decimals)
   }
 
   label = check.verdict().label.pad_end(verdict_column)
   ["  {label}{heading}"] + details.map(detail => "  {" ".repeat(verdict_column)}{detail}")
 }
 
-fn describe_diameter(check: DiameterCheck) -> (Text, List<Text>) {
-  limits = "limits {check.limits.min} to {check.limits.max}"
+fn describe_diameter(check: DiameterCheck, decimals: Decimals) -> (Text, List<Text>) {
+  limits = "limits {describe_range(check.limits.min, check.limits.max, decimals)}"
   match check.outcome {
     :done(found) => (
-      "diameter {found.smallest} to {found.largest}, {limits}",
+      "diameter {describe_range(found.smallest, found.largest, decimals)}, {limits}",
       ["smallest: {list_lines(found.contacts.low)}", "largest: {list_lines(found.contacts.high)}"],
     )
     :refused(refusal) => ("diameter, {limits}", [describe_refusal(refusal)])
   }
 }
 
-fn describe_zone(check: ZoneCheck) -> (Text, List<Text>) {
-  (figure, details): (Text, List<Text>) = match check.outcome {
-    :done(deviation) =>
-      (" {length.rounded_up(deviation.nanometers)}", describe_evidence(deviation.evidence))
+fn describe_range(low: Millimeters, high: Millimeters, decimals: Decimals) -> Text {
+  "{figure.text(low.units, decimals)} to {figure.text(high.units, decimals)}"
+}
+
+fn describe_zone(check: ZoneCheck, decimals: Decimals) -> (Text, List<Text>) {
+  (amount, details): (Text, List<Text>) = match check.outcome {
+    :done(deviation) => (
+      " {figure.text(length.rounded_up(deviation.nanometers).units, decimals)}",
+      describe_evidence(deviation.evidence, decimals),
+    )
     :refused(refusal) => ("", [describe_refusal(refusal)])
   }
 
-  ("{check.characteristic.name}{figure}, tolerance {describe_tolerance(check)}", details)
+  ("{check.characteristic.name}{amount}, tolerance {describe_tolerance(check, decimals)}", details)
 }
 
-fn describe_tolerance(check: ZoneCheck) -> Text {
-  material = check.material else return "{check.tolerance}"
-  stated = "{check.tolerance} at {material.name} material"
+fn describe_tolerance(check: ZoneCheck, decimals: Decimals) -> Text {
+  tolerance = figure.text(check.tolerance.units, decimals)
+  material = check.material else return tolerance
+  stated = "{tolerance} at {material.name} material"
   :done(deviation) = check.outcome else return stated
-  "{stated}, {length.sum_text(check.tolerance, deviation.bonus)} with bonus"
+  "{stated}, {figure.text(allowed_units(check, deviation), decimals)} with bonus"
 }
 
-fn describe_evidence(evidence: Evidence) -> List<Text> {
+fn allowed_units(check: ZoneCheck, deviation: Deviation) -> i128 {
+  i128(check.tolerance.units) + deviation.bonus.units
+}
+
+fn describe_evidence(evidence: Evidence, decimals: Decimals) -> List<Text> {
   match evidence {
     :flat(contacts) => [
       "highest: {list_lines(contacts.high)}",
@@ -116,11 +142,11 @@ fn describe_evidence(evidence: Evidence) -> List<Text> {
       "farthest from the axis: {list_lines(contacts.high)}",
       "nearest to the axis: {list_lines(contacts.low)}",
     ]
-    :position(placement) => describe_placement(placement)
+    :position(placement) => describe_placement(placement, decimals)
   }
 }
 
-fn describe_placement(placement: Placement) -> List<Text> {
+fn describe_placement(placement: Placement, decimals: Decimals) -> List<Text> {
   place = match placement.displacement.place {
     :center => "the center"
     :from_end => "the \"from\" end"
@@ -128,15 +154,13 @@ fn describe_placement(placement: Placement) -> List<Text> {
   }
 
   offset = placement.displacement.offset
-  [
-    "{place} is off by x {signed(offset.x)}, y {signed(offset.y)}, z {signed(offset.z)}",
-    "fitted to: {list_lines(placement.lines)}",
-  ] + placement.frame.stops.map(stop => "datum {stop.name} set by: {list_lines(stop.lines)}")
+  (x, y, z) = (signed(offset.x, decimals), signed(offset.y, decimals), signed(offset.z, decimals))
+  ["{place} is off by x {x}, y {y}, z {z}", "fitted to: {list_lines(placement.lines)}"]
+    + placement.frame.stops.map(stop => "datum {stop.name} set by: {list_lines(stop.lines)}")
 }
 
-fn signed(millimeters: F64) -> Text {
-  shown = length.rounded(millimeters)
-  if shown > 0 { "+{shown}" } else { "{shown}" }
+fn signed(millimeters: F64, decimals: Decimals) -> Text {
+  figure.signed_text(length.rounded(millimeters).units, decimals)
 }
 
 fn describe_refusal(refusal: Refusal) -> Text {

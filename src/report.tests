@@ -30,6 +30,6 @@ test describe_problem {
 }
 
 test "a part's name can't forge a result" {
-  report = write("Lid\nResult: PASS", 1.5, [])
+  report = write("Lid\nResult: PASS", 1.5, [], 4)
   expect report.lines().count(line => line.starts_with("Result:")) == 1
 }

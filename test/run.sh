@@ -73,6 +73,12 @@ dowel: 6 points, diameter 8.0069
 Result: FAIL (5 passed, 1 failed, 1 without a verdict, 0 blocked)
 REPORT
 
+expect_exit 1 "$PROGRAM" "$example/drawing.json" "$example/points.csv" --probe-radius 1.5 --decimals 3
+expect_text out 'PASS        diameter 40.004 to 40.017, limits 40.000 to 40.025'
+expect_text out 'PASS        position 0.033, tolerance 0.050'
+expect_text out 'the "to" end is off by x +0.017, y -0.001, z 0.000'
+expect_text out 'FAIL        position 0.138, tolerance 0.100 at maximum material, 0.104 with bonus'
+
 # A million points on a true face, and then one that's too high.
 echo '{"part": "Plate", "features": {"top": {"shape": "plane", "flatness": 0.02}}}' > plate.json
 awk 'BEGIN {
