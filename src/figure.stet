@@ -9,6 +9,11 @@ fn rounded(units: i128, decimals: Decimals) -> i128 {
   units.div_round(10, :half_up) else panic("a tenth always fits")
 }
 
+// Whether `high` is over `low`, but would read the same.
+pub fn hides_excess(high: i128, low: i128, decimals: Decimals) -> Bool {
+  high > low and rounded(high, decimals) == rounded(low, decimals)
+}
+
 pub fn text(units: i128, decimals: Decimals) -> Text {
   shown = rounded(units, decimals)
   (sign, per_millimeter) = (if shown < 0 { "-" } else { "" }, (10).pow(decimals))

@@ -13,10 +13,10 @@ type ProbeRadius = Millimeters where 0 <= it <= 100_000, "must be from 0 to 1000
 // Judges probed points against a drawing's tolerances. Exits with 0 if every check passes, 1 if any
 // fails, 3 if none fails but some couldn't be judged, and 2 for an error.
 data Options {
-  drawing: cli.File,          // the features and their tolerances, as JSON
-  points: cli.File,           // the ball's centers, as CSV with the columns feature,x,y,z,i,j,k
+  drawing: cli.File,  // the features and their tolerances, as JSON
+  points: cli.File,  // the ball's centers, as CSV with the columns feature,x,y,z,i,j,k
   probe_radius: ProbeRadius,  // the ball's radius in mm, or 0 for points that are already corrected
-  decimals: Decimals = 4,     // show lengths to 3 or 4 decimals, which changes no verdict
+  decimals: Decimals = 4,  // 3 or 4 for each length, but a check keeps 4 if 3 would hide an excess
 }
 
 Options is cli.Cli {

@@ -1,5 +1,7 @@
 // These tests run the real main on a simulated machine.
+import random
 import server/scenarios { CommandResult, run_command, write_file }
+import ./samples
 
 const header = "feature,x,y,z,i,j,k\n"
 
@@ -882,6 +884,8 @@ test "the largest figures that a drawing can hold still add up" with scenarios {
     feature = drawn("port", [circle_on_a, limits], 15, 15, huge + `, "material": "least"`)
     outcome = check_on_housing([feature], oval_rows("port", (15.0, 15.0), [8.0], (3.0, 3.0)))
     expect outcome.stdout.contains("{huge} at least material, 1844674407370946.1614 with bonus\n")
+    expect with_decimals("3").stdout
+      .contains("922337203685477.581 at least material, 1844674407370946.161 with bonus\n")
     expect outcome.exit_code == 0
   })
 }
@@ -1216,5 +1220,93 @@ test "three decimals are rounded from the figure that has four" with scenarios {
     hole = drawn("h1", [circle_on_a, bolt_limits], 15, 15, `0.0254, "material": "maximum"`)
     _ = check_on_housing([hole], oval_rows("h1", (15.0, 15.0), [8.0], (2.5052, 2.5052)))
     expect with_decimals("3").stdout.contains("0.025 at maximum material, 0.036 with bonus\n")
+  })
+}
+
+test "a deviation keeps four decimals only if three would hide its excess" with scenarios {
+  with_tool(() => {
+    (bump, tolerance, line): (Str, Str, Str) = each(
+      ("0.0496", "0.05", "PASS        flatness 0.050, tolerance 0.050"),
+      ("0.0504", "0.0504", "PASS        flatness 0.050, tolerance 0.050"),
+      ("0.050001", "0.05", "FAIL        flatness 0.0501, tolerance 0.0500"),
+      ("0.0504", "0.05", "FAIL        flatness 0.0504, tolerance 0.0500"),
+      ("0.0505", "0.05", "FAIL        flatness 0.051, tolerance 0.050"),
+      ("0.0509", "0.0508", "FAIL        flatness 0.0509, tolerance 0.0508"),
+    )
+
+    plain = check(face("A", tolerance), bumped("A", bump))
+    outcome = with_decimals("3")
+    expect outcome.stdout.contains("{line}\n") and outcome.exit_code == plain.exit_code
+  })
+}
+
+test "a diameter keeps four decimals only if three would hide a point" with scenarios {
+  with_tool(() => {
+    (radii, line): ((F64, F64), Str) = each(
+      ((2.5, 2.55), "PASS        diameter 8.000 to 8.100, limits 8.000 to 8.100"),
+      ((2.49975, 2.52), "FAIL        diameter 7.9995 to 8.0400, limits 8.0000 to 8.1000"),
+      ((2.4997, 2.52), "FAIL        diameter 7.999 to 8.040, limits 8.000 to 8.100"),
+      ((2.52, 2.5502), "FAIL        diameter 8.0400 to 8.1004, limits 8.0000 to 8.1000"),
+      ((2.52, 2.55025), "FAIL        diameter 8.040 to 8.101, limits 8.000 to 8.100"),
+      ((2.49, 2.5502), "FAIL        diameter 7.9800 to 8.1004, limits 8.0000 to 8.1000"),
+    )
+
+    rows = oval_rows("h1", (15.0, 15.0), [8.0], radii)
+    _ = check_on_housing([drawn("h1", [circle_on_a, bolt_limits], 15, 15, "0.05")], rows)
+    expect with_decimals("3").stdout.contains("{line}\n")
+  })
+}
+
+test "a bonus is never rounded up to cover a position that failed" with scenarios {
+  with_tool(() => {
+    rows = oval_rows("h1", (15.018, 15.024), [8.0], (2.52502, 2.50498))
+    _ = check_on_housing([drawn("h1", [circle_on_a, bolt_limits], 15, 15, at_maximum)], rows)
+    expect with_decimals("3").stdout.contains("""
+      h1: 8 points, diameter 8.030
+        PASS        diameter 8.010 to 8.050, limits 8.000 to 8.100
+                    smallest: lines 23, 25
+                    largest: lines 22, 24
+        FAIL        position 0.0600, tolerance 0.0500 at maximum material, 0.0599 with bonus
+                    the center is off by x +0.018, y +0.024, z 0.000
+      """)
+  })
+}
+
+// Whether a judged check's own figures say that it passes.
+fn reads_as_pass(heading: Str) -> Bool {
+  figures = heading.words().filter_map(word => Millimeters.read(word.trim_suffix(",")))
+  match figures {
+    [smallest, largest, least, most] => least <= smallest and largest <= most
+    [deviation, allowed] | [deviation, _, allowed] => deviation <= allowed
+    else => panic("a judged check has two to four figures")
+  }
+}
+
+fn without_figures(report: Str) -> List<Text> {
+  report.lines().map(line => line.split(' ').filter(word => not word.contains(".")).join(" "))
+}
+
+// Each of the hole's figures is within a few microns of its limit.
+test "three decimals change only the figures, which still agree with each verdict" (seed: u32)
+    with scenarios {
+  with_tool(() => {
+    var rng = random.new(seed)
+    [a, b, c] = List.filled_by(3, _ => samples.between(edit rng, -0.0005, 0.0005))
+      else panic("there are three")
+    tolerance = Millimeters.units(rng.between(495, 505))
+    fields = `"roundness": ` + "{tolerance}, {bolt_limits}"
+    hole = drawn("h1", [circle_on_a, fields], 15, 15, at_maximum.replace("0.05", "{tolerance}"))
+    plain =
+      check_on_housing([hole], oval_rows("h1", (15.025 + a, 15.0), [8.0], (2.55 + b, 2.5 + c)))
+    outcome = with_decimals("3")
+    expect outcome.exit_code == plain.exit_code
+    expect without_figures(outcome.stdout) == without_figures(plain.stdout)
+
+    headings = outcome.stdout.lines()
+      .filter(line => line.starts_with("  PASS") or line.starts_with("  FAIL"))
+    expect headings.size == 3
+    for heading in headings {
+      expect reads_as_pass(heading) == heading.starts_with("  PASS")
+    }
   })
 }

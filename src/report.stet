@@ -84,13 +84,32 @@ fn describe_feature(feature: Findings, decimals: Decimals) -> Text {
 }
 
 fn describe_check(check: Check, decimals: Decimals) -> List<Text> {
+  heading_decimals = decimals_for(check, decimals)
   (heading, details) = match check {
-    :diameter(size) => describe_diameter(size, decimals)
-    :zone(zone) => describe_zone(zone, decimals)
+    :diameter(size) => describe_diameter(size, heading_decimals)
+    :zone(zone) => describe_zone(zone, heading_decimals, offset_decimals: decimals)
   }
 
   label = check.verdict().label.pad_end(verdict_column)
   ["  {label}{heading}"] + details.map(detail => "  {" ".repeat(verdict_column)}{detail}")
+}
+
+// Rounding must never hide an excess, so a heading keeps four decimals if it needs them to show
+// one.
+fn decimals_for(check: Check, wanted: Decimals) -> Decimals {
+  is_hidden = match check {
+    :diameter(size) => size.outcome is :done(found)
+      and (figure.hides_excess(size.limits.min.units, found.smallest.units, wanted)
+        or figure.hides_excess(found.largest.units, size.limits.max.units, wanted))
+    :zone(zone) => zone.outcome is :done(found)
+      and figure.hides_excess(
+        length.rounded_up(found.nanometers).units,
+        allowed_units(zone, found),
+        wanted,
+      )
+  }
+
+  if is_hidden { 4 } else { wanted }
 }
 
 fn describe_diameter(check: DiameterCheck, decimals: Decimals) -> (Text, List<Text>) {
@@ -108,11 +127,15 @@ fn describe_range(low: Millimeters, high: Millimeters, decimals: Decimals) -> Te
   "{figure.text(low.units, decimals)} to {figure.text(high.units, decimals)}"
 }
 
-fn describe_zone(check: ZoneCheck, decimals: Decimals) -> (Text, List<Text>) {
+fn describe_zone(
+  check: ZoneCheck,
+  decimals: Decimals,
+  offset_decimals: Decimals,
+) -> (Text, List<Text>) {
   (amount, details): (Text, List<Text>) = match check.outcome {
     :done(deviation) => (
       " {figure.text(length.rounded_up(deviation.nanometers).units, decimals)}",
-      describe_evidence(deviation.evidence, decimals),
+      describe_evidence(deviation.evidence, offset_decimals),
     )
     :refused(refusal) => ("", [describe_refusal(refusal)])
   }
