@@ -4,7 +4,14 @@
 pub type Decimals = Int where 3 <= it <= 4, "must be 3 or 4"
 
 // Returns the length in units of the last place that's shown.
-fn rounded(units: i128, decimals: Decimals) -> i128 {
+pub fn rounded(units: i128, decimals: Decimals) -> i128 {
+  claim if decimals == 4 { result == units }
+
+  // It's the nearest, and a half goes away from zero.
+  claim if decimals == 3 {
+    if units >= 0 { -5 < result * 10 - units <= 5 } else { -5 <= result * 10 - units < 5 }
+  }
+
   if decimals == 4 { return units }
   units.div_round(10, :half_up) else panic("a tenth always fits")
 }

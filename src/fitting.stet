@@ -48,13 +48,14 @@ pub spec fn rests_on_bunches(attempt: Attempt<Fit>, feature: Feature, points: [P
   }
 }
 
-spec fn has_two_axes(fits: Fits, name: Str) -> Bool {
-  fits.get(name) is some(:done(:round(bore))) and bore.axis.has_rival(bore.band.points)
+spec fn has_two_axes(attempt: Attempt<Fit>) -> Bool {
+  attempt is :done(:round(bore)) and bore.axis.has_rival(bore.band.points)
 }
 
 pub spec fn is_square_to_unusable(feature: Feature, fits: Fits) -> Bool {
   feature is :circle(circle)
-    and (is_unusable(fits, circle.square_to) or has_two_axes(fits, circle.square_to))
+    and fits.get(circle.square_to) is some(base)
+    and (base is :refused(_) or has_two_axes(base))
 }
 
 pub fn fit_all(drawing: Drawing, readings: [Reading], probe_radius: F64) -> Fits {
@@ -90,6 +91,16 @@ pub fn fit_all(drawing: Drawing, readings: [Reading], probe_radius: F64) -> Fits
         and not is_blocked(entry)
     }
 
+    invariant every other, each in drawing.features {
+      if each is not :circle(_) and not _rest.has(other) {
+        fits.get(other) is some(entry)
+          and identical(
+            entry,
+            fit_feature(each, probe.points_of(other, readings), none, probe_radius),
+          )
+      }
+    }
+
     if feature is :circle(_) { continue }
     fits[name] = fit_feature(feature, probe.points_of(name, readings), none, probe_radius)
   }
@@ -114,8 +125,16 @@ pub fn fit_all(drawing: Drawing, readings: [Reading], probe_radius: F64) -> Fits
       }
     }
 
+    invariant every other, axis in axes {
+      fits.get(other) is some(entry)
+        and direction_of(other, entry) returns _
+        and identical(axis, direction_of(other, entry))
+        and is_blocked(axis) == (entry is :refused(_) or has_two_axes(entry))
+    }
+
     :circle(circle) = feature else continue
-    axis = axes.get_or_insert_by(circle.square_to, () => direction_of(circle.square_to, fits))
+    base = attempt_of(fits, circle.square_to)
+    axis = axes.get_or_insert_by(circle.square_to, () => direction_of(circle.square_to, base))
     fits[name] = fit_feature(feature, probe.points_of(name, readings), axis, probe_radius)
   }
 
@@ -124,6 +143,7 @@ pub fn fit_all(drawing: Drawing, readings: [Reading], probe_radius: F64) -> Fits
 
 // The direction that a circle takes from its `square_to`. Other shapes find their own.
 fn given_axis(feature: Feature, fits: Fits) -> Attempt<Vector>? {
+  claim (result is none) == (feature is not :circle(_))
   claim if result is some(:done(direction)) {
     feature is :circle(wanted) and match fits.get(wanted.square_to) {
       some(:done(:flat(face))) => identical(direction, face.plane.basis.w)
@@ -133,12 +153,14 @@ fn given_axis(feature: Feature, fits: Fits) -> Attempt<Vector>? {
   }
 
   :circle(circle) = feature else return none
-  direction_of(circle.square_to, fits)
+  direction_of(circle.square_to, attempt_of(fits, circle.square_to))
 }
 
 // Seen along the wrong one of a cylinder's two axes, a true circle could fail.
-fn direction_of(name: Str, fits: Fits) -> Attempt<Vector> {
-  fit = reference(fits, name) catch refusal { return :refused(refusal) }
+fn direction_of(name: Str, attempt: Attempt<Fit>) -> Attempt<Vector> {
+  claim is_blocked(result) == (attempt is :refused(_) or has_two_axes(attempt))
+
+  fit = usable(name, attempt) catch refusal { return :refused(refusal) }
   if fit is :round(bore) and bore.axis.has_rival(bore.band.points) {
     return :refused(:blocked(name, :two_axes))
   }
@@ -174,8 +196,14 @@ fn fit_feature(
 }
 
 // The fit of a feature that another depends on. Fails with `:blocked` if it's unusable.
-pub fn reference(fits: Fits, name: Str) -> read Fit {
-  match fits.get(name) else panic("the drawing's references were checked") {
+pub fn reference(fits: Fits, name: Str) -> read Fit { usable(name, attempt_of(fits, name)) }
+
+fn attempt_of(fits: Fits, name: Str) -> read Attempt<Fit> {
+  fits.get(name) else panic("the drawing's references were checked")
+}
+
+fn usable(name: Str, attempt: Attempt<Fit>) -> read Fit {
+  match attempt {
     :done(fit) => fit
     :refused(:no_verdict(problem)) => fail Refusal.blocked(name, problem)
     :refused(:blocked(other, problem)) => fail Refusal.blocked(other, problem)

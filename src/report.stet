@@ -94,9 +94,33 @@ fn describe_check(check: Check, decimals: Decimals) -> List<Text> {
   ["  {label}{heading}"] + details.map(detail => "  {" ".repeat(verdict_column)}{detail}")
 }
 
+spec fn reads_in_order(low: Millimeters, high: Millimeters, decimals: Decimals) -> Bool {
+  figure.rounded(low.units, decimals) <= figure.rounded(high.units, decimals)
+}
+
+// Whether each of a check's figures, once rounded, is within its limit just when it really is.
+spec fn reads_true(check: Check, decimals: Decimals) -> Bool {
+  match check {
+    :diameter(size) => if size.outcome is :done(found) {
+      reads_in_order(size.limits.min, found.smallest, decimals)
+          == (size.limits.min <= found.smallest)
+        and reads_in_order(found.largest, size.limits.max, decimals)
+          == (found.largest <= size.limits.max)
+    }
+    :zone(zone) => if zone.outcome is :done(found) {
+      deviation = figure.rounded(length.rounded_up(found.nanometers).units, decimals)
+      allowed = figure.rounded(allowed_units(zone, found), decimals)
+      (deviation <= allowed) == (check.verdict() == :passed)
+    }
+  }
+}
+
 // Rounding must never hide an excess, so a heading keeps four decimals if it needs them to show
 // one.
 fn decimals_for(check: Check, wanted: Decimals) -> Decimals {
+  claim reads_true(check, result)
+  claim if reads_true(check, wanted) { result == wanted }
+
   is_hidden = match check {
     :diameter(size) => size.outcome is :done(found)
       and (figure.hides_excess(size.limits.min.units, found.smallest.units, wanted)
