@@ -30,6 +30,18 @@ points file. It ends like this:
 It exits with 0 if every check passes, 1 if any fails, 3 if none fails but some couldn't be judged,
 and 2 if the input can't be used or the report can't be written.
 
+## Three decimals
+For a form that takes lengths to 0.001 mm, add `--decimals 3`. The only other value is 4, the default.
+The option changes no verdict, no exit code, and none of the points that are named.
+
+- Each length is the four-decimal figure rounded to the nearest 0.001, with halves going away from
+  zero. So 0.0165 reads 0.017, -0.0005 reads -0.001, and an offset of -0.0004 reads 0.000.
+- The probe's radius keeps its four decimals.
+- So does a failed check's first line, if three would make a figure that's beyond its limit read as
+  if it were on it:
+
+      FAIL        flatness 0.0504, tolerance 0.0500
+
 ## The points
 A CSV file with the columns `feature,x,y,z,i,j,k`. `x,y,z` is the center of the ball, in the
 machine's coordinates. `i,j,k` is the direction from the surface to the ball. It only shows which
@@ -46,7 +58,8 @@ A JSON file like [example/drawing.json](example/drawing.json), which names each 
 
 - `datum` says where the face is on the drawing. `{"facing": "-z", "at": 5}` is the plane z = 5,
   with the material above it. `at` is 0 if it's left out.
-- `square_to` names the plane or the cylinder that gives the direction of a circle's axis.
+- `square_to` names the plane or the cylinder that gives the direction of a circle's axis. The
+  circle is blocked if that can't be fitted, or is a cylinder that fits two axes equally well.
 - `side` is `hole`, the default, or `boss`.
 - `diameter` has both limits, as in `{"min": 20, "max": 20.021}`.
 - `position` has the `tolerance`, which is a diameter, three `datums` in order of precedence, and
@@ -56,7 +69,7 @@ A JSON file like [example/drawing.json](example/drawing.json), which names each 
 
 ## How it measures
 - **Diameter** is taken at each point, as twice its distance from the least-squares axis, corrected
-  for the ball. It passes if all are within the limits, or on them. The smallest is shown rounded
+  for the ball. It passes if all are within the limits, or on them. The smallest is rounded
   down to 0.0001, and the largest up.
 - **Form** is the width of the narrowest band that holds all of the points (the minimum zone).
 - **The frame** is three planes that are square to each other.
@@ -69,7 +82,7 @@ A JSON file like [example/drawing.json](example/drawing.json), which names each 
     5° out of square.
 - **Position** is twice the distance from the intended axis to the least-squares one. A circle is
   judged at its center. A cylinder's axis is extended to `from` and `to`, and the worse end counts.
-- **The bonus** comes from the smallest and largest diameters as they're shown, even if the diameter
+- **The bonus** comes from the smallest and largest diameters to four decimals, even if the diameter
   fails. It's never below 0 or above max − min.
 
   | `material` | Hole | Boss |
@@ -92,9 +105,9 @@ A JSON file like [example/drawing.json](example/drawing.json), which names each 
 - A circle's position says nothing of how the hole leans. If a pin has to pass all the way, list the
   hole as a cylinder.
 - Probe a cylinder over at least a fortieth of its diameter. With less, an oval may look rounder than
-  it is, or get no verdict. In such a shallow bore, the axis can also lean until one half takes in
-  points of the other ring, and the bore is then judged though one ring is bunched. So give each
-  ring seven places or more.
+  it is, or get no verdict and block a circle that's square to it. In such a shallow bore, the axis
+  can also lean until one half takes in points of the other ring, and the bore is then judged though
+  one ring is bunched. So give each ring seven places or more.
 - Directions that are about 40° off can cost a slim hole with two rings its verdict. A third ring
   settles it.
 - Where bands tie, the lines named are those of the band that was found.
@@ -113,12 +126,13 @@ with shapeless clouds of points and with damaged files.
 | Nothing is passed or failed on fewer than 6 points, or 10 for a cylinder. | That repeated touches count once, as a circle's do at any depth. |
 | No circle or cylinder is passed or failed with a gap of over 90°, to the nearest degree, around its fitted axis. | That this is the bore's own axis, each point's angle around it, and the gaps in the halves of a bore. |
 | No circle is passed or failed on points that are bunched around its fitted axis, and no cylinder with a bunched half. | The same axis and angles, which points are in each half, and that other reasons come first. |
-| A check is blocked if its `square_to` or one of its own datums can't be fitted. Otherwise it's blocked only if its second or third datum was found over 5° out of square. | Finding a datum out of square, and which reference is named. |
+| A check is blocked if its `square_to` or one of its own datums can't be fitted, or if a second axis was found for its `square_to`. Otherwise it's blocked only if its second or third datum was found over 5° out of square. | Finding a second axis or a datum out of square, and which reference and reason are named. |
 | Each tolerance gets exactly one check, and so does each diameter. A form or a position passes exactly when it has a deviation that, in whole nanometers, is within the tolerance and any bonus. Rounding up to 0.0001 mm never lowers a deviation. | The frame, and measuring a position in it. |
 | A diameter that's judged passes exactly when every point's, in whole nanometers, is within the limits. The smallest and the largest are rounded outward, by less than 0.0001 mm. It goes unjudged just when its feature can't be fitted, with the form's reason, or when a second axis was found. | Each point's diameter, with the ball's correction for a hole or a boss, and finding a second axis. |
 | Only a position with `material` gets a bonus. It's the one in the table above, from its own feature's rounded diameters, and is from 0 to max − min. | Telling a hole from a boss, and the sum that's printed. |
 | If a hole passes its diameter and its position at maximum material, each point's diameter, less the position's deviation, is at least its gauge pin's: `min` less the stated tolerance. | That a cylinder's points then clear that pin between `from` and `to`. It's tested with shifted, leaning, tapered, lobed and dented bores. |
-| After a report, the exit code is 0 exactly when there are checks and all of them passed, and 1 exactly when one failed. | The exit codes for a wrong command line. |
+| A length is rounded to the nearest 0.001, with halves away from zero. At the decimals chosen for a check, each rounded figure is within its rounded limit exactly when the judged one is. They're the decimals that were asked for, unless those would break that. | Writing the digits and the sign, and that each figure is printed with the right decimals. |
+| After a report, the exit code is 0 exactly when there are checks and all of them passed, and 1 exactly when one failed, whatever the decimals. | The exit codes for a wrong command line. |
 | What's printed is the report of those findings, and each check is in it exactly once, under its own feature. | The wording of each line, and joining the lines. |
 
 The proofs would let a feature go without a verdict needlessly. That good features get one is only
