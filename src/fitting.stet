@@ -141,7 +141,8 @@ pub fn fit_all(drawing: Drawing, readings: [Reading], probe_radius: F64) -> Fits
   fits
 }
 
-// The direction that a circle takes from its `square_to`. Other shapes find their own.
+// The direction that a circle takes from its `square_to`. Other shapes find their own. This is
+// what `fit_all` is proved to give it, worked out afresh for each circle.
 fn given_axis(feature: Feature, fits: Fits) -> Attempt<Vector>? {
   claim (result is none) == (feature is not :circle(_))
   claim if result is some(:done(direction)) {
