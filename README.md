@@ -114,40 +114,48 @@ A JSON file like [example/drawing.json](example/drawing.json), which names each 
 - A note in the points file that has several lines and as many commas as a row is refused.
 
 ## What's proved, and what's only tested
-The proofs cover runs that give a report. That a run never crashes isn't proved, but it's tested
-with shapeless clouds of points and with damaged files.
+The proofs cover how measurements are judged, in runs that give a report. All of them leave these
+jobs to tests:
+- **Measuring.** That's fitting each plane and axis, finding a second axis, building the frame,
+  correcting for the ball, and taking each distance and angle. So it isn't proved that a good part
+  passes, or even gets a verdict, or that a bad one fails.
+- **Writing each line of the report,** including its PASS or FAIL, its figures and its line numbers.
+- **Reading the drawing.**
 
-| Proved | Where the proof stops, and tests take over |
+| Proved | Also left to tests |
 |-|-|
-| The whole points file is read. Each row that the CSV library finds becomes one point, with that row's feature, line and coordinates, or else there's no report. | Splitting the text into rows and numbers, refusing quotes that would hide a row, and that one reader is kept from start to end. |
-| Each feature on the drawing is reported once, with the fit of all of its own points. That fit depends on no other feature, apart from a circle's `square_to`, whose direction it's given. | Reading the drawing, and the fitting itself. |
-| Each band encloses all of its feature's points, and has one on each limit. A form deviation is its width, in whole nanometers. | The distance from a point to a plane or an axis, and that the band is the narrowest. |
-| The points responsible for a form deviation are just those within a nanometer of the band's limits, and each limit has one. A position lists all of its feature's points, and is twice the offset that's reported. | The same distance, and the points that set a datum. |
+| Every row of the points file becomes one point, with that row's feature, line and coordinates, or else there's no report. | Splitting the file into rows and numbers without missing any, and refusing quotes that would hide a row. |
+| Each feature's fit uses all of its own points. It depends on no other feature, except that a circle is given the direction of its `square_to`. | |
+| Each band encloses all of its feature's points, and has one on each limit. A form deviation is its width, in whole nanometers. | That the band is the narrowest. |
+| The points responsible for a form deviation are just those within a nanometer of the band's limits. A position lists all of its feature's points, and is twice its offset. | Which points set a datum, and which end of a cylinder is worse. |
 | Nothing is passed or failed on fewer than 6 points, or 10 for a cylinder. | That repeated touches count once, as a circle's do at any depth. |
-| No circle or cylinder is passed or failed with a gap of over 90°, to the nearest degree, around its fitted axis. | That this is the bore's own axis, each point's angle around it, and the gaps in the halves of a bore. |
-| No circle is passed or failed on points that are bunched around its fitted axis, and no cylinder with a bunched half. | The same axis and angles, which points are in each half, and that other reasons come first. |
-| A check is blocked if its `square_to` or one of its own datums can't be fitted, or if a second axis was found for its `square_to`. Otherwise it's blocked only if its second or third datum was found over 5° out of square. | Finding a second axis or a datum out of square, and which reference and reason are named. |
-| Each tolerance gets exactly one check, and so does each diameter. A form or a position passes exactly when it has a deviation that, in whole nanometers, is within the tolerance and any bonus. Rounding up to 0.0001 mm never lowers a deviation. | The frame, and measuring a position in it. |
-| A diameter that's judged passes exactly when every point's, in whole nanometers, is within the limits. The smallest and the largest are rounded outward, by less than 0.0001 mm. It goes unjudged just when its feature can't be fitted, with the form's reason, or when a second axis was found. | Each point's diameter, with the ball's correction for a hole or a boss, and finding a second axis. |
-| Only a position with `material` gets a bonus. It's the one in the table above, from its own feature's rounded diameters, and is from 0 to max − min. | Telling a hole from a boss, and the sum that's printed. |
-| If a hole passes its diameter and its position at maximum material, each point's diameter, less the position's deviation, is at least its gauge pin's: `min` less the stated tolerance. | That a cylinder's points then clear that pin between `from` and `to`. It's tested with shifted, leaning, tapered, lobed and dented bores. |
-| A length is rounded to the nearest 0.001, with halves away from zero. At the decimals chosen for a check, each rounded figure is within its rounded limit exactly when the judged one is. They're the decimals that were asked for, unless those would break that. | Writing the digits and the sign, and that each figure is printed with the right decimals. |
+| No circle or cylinder is passed or failed with a gap of over 90°, to the nearest degree, around its fitted axis. | The gaps in each half of a cylinder. |
+| No circle is passed or failed on points that are bunched around its fitted axis, and no cylinder with a bunched half. | Which points are in each half, and that other reasons come first. |
+| A check is blocked if its `square_to` or one of its own datums can't be fitted, or if a second axis was found for its `square_to`. Otherwise it's blocked only if its second or third datum was found over 5° out of square. | That a datum that's out of square does block it, and which reference and reason are named. |
+| Each tolerance gets exactly one check, and so does each diameter. A form or a position passes exactly when it has a deviation that, in whole nanometers, is within the tolerance and any bonus. Rounding up to 0.0001 mm never lowers a deviation. | |
+| A diameter is judged unless its feature can't be fitted, or a second axis was found. It passes exactly when the diameter at every point, in whole nanometers, is within the limits. The smallest is rounded down and the largest up, by less than 0.0001 mm. | |
+| Only a position with `material` gets a bonus. It's the one in the table above, from its own feature's rounded diameters, and is from 0 to max − min. | Telling a hole from a boss. |
+| If a hole passes its diameter and its position at maximum material, its smallest diameter less its position's deviation is at least the size of its gauge pin. That size is `min` less the stated tolerance. | That a cylinder's points then clear that pin between `from` and `to`. It's tested with shifted, leaning, tapered, lobed and dented bores. |
+| For `--decimals 3`, a four-decimal figure is rounded to the nearest 0.001, with halves away from zero. A check keeps four decimals just when three would make a figure that's beyond its limit look within it. | That each figure is printed with the decimals that were chosen for it. |
 | After a report, the exit code is 0 exactly when there are checks and all of them passed, and 1 exactly when one failed, whatever the decimals. | The exit codes for a wrong command line. |
-| What's printed is the report of those findings, and each check is in it exactly once, under its own feature. | The wording of each line, and joining the lines. |
+| The report has each feature on the drawing once, and each check once, under its own feature. | Joining the lines into one text. |
 
-The proofs would let a feature go without a verdict needlessly. That good features get one is only
-tested, as are these:
+The tests also try these:
+- Shapeless clouds of points and damaged files, since it isn't proved that a run never crashes.
 - Each limit for no verdict, just inside it and just outside.
-- The geometry, including the ball's correction, and that the ball's size changes no result. There's
-  a dense scan of a simulated housing whose errors are known, and a face with a million points.
+- A dense scan of a simulated housing whose errors are known, and a face with a million points.
 - That the rows' order and the part's setup don't change whether points are bunched.
 - That bands are the narrowest. Planes and circles are compared with an exhaustive search, and
   cylinders with shapes whose answer is known and with bands about leaning axes. The search stays
   near the least-squares fit, so a badly misshapen feature may get a wider band than it needs.
-- That results don't depend on how the part sits, or on a touch landing a few microns to one side.
-  Simulated housings with rough, gridded faces and evenly spaced rings are compared between setups.
-  A bore that has one full ring and only a few other points may still get slightly different
-  figures, since its fit is local too.
+- That results don't depend on the ball's size, on how the part sits, or on a touch landing a few
+  microns to one side. The simulated housings have rough, gridded faces and evenly spaced rings.
+  A bore that has one full ring and only a few other points may still get slightly different figures.
+
+**Those tests miss some oval bores.** If one is shallow, or most of its points are in one ring, it can
+wrongly fail its position, and a true circle that's square to it can fail its roundness. Those
+verdicts can also change with the ball's size, or with how the part sits. Probing over a fortieth of
+the diameter doesn't prevent this. [REVIEWS.md](REVIEWS.md) has the cases.
 
 Checked at run time: coordinates, tolerances and the probe's radius are in range as they're read,
 and a distance or an angle that isn't finite stops the program before it can be judged.
