@@ -1,16 +1,10 @@
 # Notes
 
 ## Open questions
-- **How should a failure read if three decimals would hide it?** The ticket's rounding would print
-  `FAIL flatness 0.050, tolerance 0.050` for 0.0504 against 0.0500, and would put a diameter of
-  20.0211 on its limit of 20.021. Rules 2 and 11 forbid that, so such a line keeps four decimals.
-  The inspector then has to choose what to write on the form.
-- **Do rules 1 and 11 forbid any other rounding to the nearest?** They're taken to be about the band
-  and the bonus that are judged, which `--decimals` doesn't change. So, as the ticket asks, a band
-  of 0.0061 reads 0.006, and a tolerance of 0.0599 with its bonus reads 0.060 if that hides no excess.
+None.
 
 ## Rules that must always hold
-1. Every band that's reported encloses all of its feature's points. No point is ever dropped.
+1. Every band that's judged encloses all of its feature's points. No point is ever dropped.
 2. A check passes only if its deviation is within the tolerance and any bonus, and rounding never
    hides an excess.
 3. Too few points, or points that cover too little of a circle, give no verdict.
@@ -27,8 +21,8 @@
    part sits and in whatever order the rows come.
 10. Every tolerance on the drawing is printed exactly once, under its own feature, even when two
     checks read the same.
-11. No diameter passes with any point outside its limits, and rounding never hides one or enlarges a
-    bonus.
+11. No diameter passes with any point outside its limits, and rounding never hides one or enlarges the
+    bonus that's judged.
 12. A bonus never passes a hole that would jam its gauge pin. The pin lies on the drawing's axis,
     and its diameter is `min` less the stated tolerance. If a cylindrical hole passes its diameter
     and its position at maximum material, no point probed between `from` and `to` is over a
@@ -71,7 +65,8 @@ A diameter's limits count as a tolerance, here and below.
   are taken to the nearest degree, except for a point's direction, which isn't rounded.
 - `--decimals` changes no verdict, exit code or named point. With 3, each figure is rounded from its
   four decimals, so a deviation of 0.01641 is 0.0165, and reads 0.017. A tolerance and its bonus are
-  added before they're rounded.
+  added before they're rounded. So a band of 0.0061 reads 0.006, and a tolerance of 0.0599 with its
+  bonus reads 0.060 if that hides no excess.
 - With `--decimals 3`, a check's first line keeps four decimals if its deviation is over the
   tolerance and any bonus, its smallest diameter under `min` or its largest over `max`, and the two
   would read the same. Its offsets and its feature's own line still have three.
