@@ -331,3 +331,54 @@ test "a hole that passes at maximum material takes its gauge pin" (seed: u32) {
   (size, position) = gauge(pose, part, Limits { min: 22.5, max: 24 }, 0)
   expect size.verdict() == :passed and position.verdict() == :passed
 }
+
+// Touches some spots of each feature again, each time up to `farthest` along the surface.
+fn touched_again(edit rng: random.Rng, take part: Part, farthest: F64) -> Part {
+  for _, edit points in part {
+    for _ in 0..rng.below(4) {
+      spot = points[rng.below(points.size)]
+      for _ in 0..rng.between(1, 5) {
+        aside = samples.any_vector(edit rng).cross(spot.outward).normalize_or_zero()
+        points.push(Point { ..spot, center: spot.center + aside * farthest * rng.float() })
+      }
+    }
+  }
+
+  part
+}
+
+// A rough housing that already has groups and chains of close touches. Some faces have only five
+// spots besides, so that the count decides their verdicts.
+fn crowded_housing(edit rng: random.Rng) -> Part {
+  var part = rough_housing(edit rng, ringed_hole(rng.between(2, 5), 10.0))
+  if edit part.get(["A", "B", "C", "none"][rng.below(4)]) is some(points) {
+    points.remove_range(2, points.size - 3)
+  }
+
+  touched_again(edit rng, part, farthest: 0.15)
+}
+
+test "repeating rows changes no length and no verdict" (seed: u32) {
+  var rng = random.new(seed)
+  (part, pose) = (crowded_housing(edit rng), samples.any_pose(edit rng))
+  first = inspect_in(pose, part)
+  second = inspect_in(pose, touched_again(edit rng, part, farthest: 0.0))
+  expect_alike(first, second, nanometers: 0)
+  expect diameters(first) == diameters(second)
+}
+
+test "the rows' order changes no result, however close the touches are" (seed: u32) {
+  var rng = random.new(seed), part = crowded_housing(edit rng)
+  pose = samples.any_pose(edit rng)
+  first = inspect_in(pose, part)
+  for _, edit points in part { rng.shuffle(edit points) }
+  expect_alike(first, inspect_in(pose, part), nanometers: 1)
+}
+
+test "touching spots again, a few microns away, gives them no more say" (seed: u32) {
+  var rng = random.new(seed)
+  part = rough_housing(edit rng, ringed_hole(rng.between(2, 5), 10.0))
+  pose = samples.any_pose(edit rng)
+  again = touched_again(edit rng, part, farthest: 0.003)
+  expect_alike(inspect_in(pose, part), inspect_in(pose, again), nanometers: 20)
+}
