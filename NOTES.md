@@ -1,7 +1,12 @@
 # Notes
 
 ## Open questions
-None.
+- **May a weight change in one step at 0.1 mm, despite rules 6 to 8?** Two touches that are 0.098
+  apart share a weight, and at 0.102 each has its own. On a reference face with a bump of 0.012, that
+  moved a position by 0.0004. Another ball, or the rounding of another setup, can also take touches
+  across the step: a 0.03 oval that's scanned at just 0.1 mm read positions from 0.0198 to 0.0210.
+  The owner gave the weights on both sides, so treating only the touches at the step differently
+  would just move it. It stands for now. Removing it takes weights that fade over a wider distance.
 
 ## Rules that must always hold
 1. Every band that's judged encloses all of its feature's points. No point is ever dropped.
@@ -27,6 +32,7 @@ None.
     and its diameter is `min` less the stated tolerance. If a cylindrical hole passes its diameter
     and its position at maximum material, no point probed between `from` and `to` is over a
     nanometer inside that pin.
+13. Repeating a row changes no length and no verdict.
 
 A diameter's limits count as a tolerance, here and below.
 
@@ -74,8 +80,8 @@ A diameter's limits count as a tolerance, here and below.
 - A tolerance is above 0, but a position's may be 0 if it has `material`. A diameter needs both
   limits, with `min` below `max`. It's an error on a plane, and so is `material` on a feature without
   a diameter, or a null for either. Each of these errors names the feature.
-- Ball centers less than 0.1 mm apart count as one point, but all of them stay in the band. In a
-  circle, a difference in depth doesn't set them apart.
+- A row repeats another of its feature if `x,y,z` and the direction are the same. The two are one
+  touch before a weight is shared, even among other close touches, since rule 13 needs that.
 - A plane gets no verdict if its points' least breadth is under 1 mm, or under 1% of their length.
 - A cylinder gets no verdict if its points span less than 1 mm of depth. That's enough however
   wide it is. Its band may lean, so a 100 mm bore that's 0.05 oval, probed over 1.5 mm, can have a

@@ -68,6 +68,15 @@ A JSON file like [example/drawing.json](example/drawing.json), which names each 
   Its tolerance then grows by a bonus, and may be 0.
 
 ## How it measures
+- **Close touches share a weight** in every least-squares fit, datums included. Touches are close if
+  the ball's centers are under 0.1 mm apart, and in a circle, depth doesn't separate them.
+  - A touch weighs 1/n if n touches are close to it, including itself. A repeated row is the same
+    touch, and isn't counted again.
+  - So a group that are all close to each other, and to no others, shares one point's weight equally.
+    In a chain of three that are 0.06 mm apart, the ends weigh 1/2 and the middle 1/3.
+  - The number of separate points is the total weight, rounded down. A dense scan along a line has
+    about one for each 0.2 mm.
+  - Every row is still listed, and counts for bands, diameters and a datum's highest point.
 - **Diameter** is taken at each point, as twice its distance from the least-squares axis, corrected
   for the ball. It passes if all are within the limits, or on them. The smallest is rounded
   down to 0.0001, and the largest up.
@@ -110,13 +119,15 @@ A JSON file like [example/drawing.json](example/drawing.json), which names each 
   one ring is bunched. So give each ring seven places or more.
 - Directions that are about 40° off can cost a slim hole with two rings its verdict. A third ring
   settles it.
+- Don't scan at a spacing of just 0.1 mm. The slightest change then decides which touches share a
+  weight, and can move a figure.
 - Where bands tie, the lines named are those of the band that was found.
 - A note in the points file that has several lines and as many commas as a row is refused.
 
 ## What's proved, and what's only tested
 The proofs cover how measurements are judged, in runs that give a report. All of them leave these
 jobs to tests:
-- **Measuring.** That's fitting each plane and axis, finding a second axis, building the frame,
+- **Measuring.** That's weighing the touches, fitting each plane and axis, finding a second axis, building the frame,
   correcting for the ball, and taking each distance and angle. So it isn't proved that a good part
   passes, or even gets a verdict, or that a bad one fails.
 - **Writing each line of the report,** including its PASS or FAIL, its figures and its line numbers.
@@ -125,10 +136,10 @@ jobs to tests:
 | Proved | Also left to tests |
 |-|-|
 | Every row of the points file becomes one point, with that row's feature, line and coordinates, or else there's no report. | Splitting the file into rows and numbers without missing any, and refusing quotes that would hide a row. |
-| Each feature's fit uses all of its own points. It depends on no other feature, except that a circle is given the direction of its `square_to`. | |
+| Each feature's band is made from all of its own points. Its fit depends on no other feature, except that a circle is given the direction of its `square_to`. | That every touch has its weight in the least-squares fit. |
 | Each band encloses all of its feature's points, and has one on each limit. A form deviation is its width, in whole nanometers. | That the band is the narrowest. |
 | The points responsible for a form deviation are just those within a nanometer of the band's limits. A position lists all of its feature's points, and is twice its offset. | Which points set a datum, and which end of a cylinder is worse. |
-| Nothing is passed or failed on fewer than 6 points, or 10 for a cylinder. | That repeated touches count once, as a circle's do at any depth. |
+| Nothing is passed or failed on fewer than 6 points, or 10 for a cylinder. | That close touches count as one, as a circle's do at any depth. |
 | No circle or cylinder is passed or failed with a gap of over 90°, to the nearest degree, around its fitted axis. | The gaps in each half of a cylinder. |
 | No circle is passed or failed on points that are bunched around its fitted axis, and no cylinder with a bunched half. | Which points are in each half, and that other reasons come first. |
 | A check is blocked if its `square_to` or one of its own datums can't be fitted, or if a second axis was found for its `square_to`. Otherwise it's blocked only if its second or third datum was found over 5° out of square. | That a datum that's out of square does block it, and which reference and reason are named. |
@@ -144,6 +155,8 @@ The tests also try these:
 - Shapeless clouds of points and damaged files, since it isn't proved that a run never crashes.
 - Each limit for no verdict, just inside it and just outside.
 - A dense scan of a simulated housing whose errors are known, and a face with a million points.
+- That repeating rows or shuffling them changes no result, and that touching a spot again gives it
+  no more say.
 - That the rows' order and the part's setup don't change whether points are bunched.
 - That bands are the narrowest. Planes and circles are compared with an exhaustive search, and
   cylinders with shapes whose answer is known and with bands about leaning axes. The search stays

@@ -5,7 +5,7 @@ import ./band { Shape }
 import ./geometry { Basis, Vector }
 import ./linear
 import ./minimax { Step }
-import ./probe { Point }
+import ./weighing { Touch }
 
 pub data Axis {
   origin: Vector,
@@ -50,18 +50,14 @@ pub fn Axis.away_toward(self, position: Vector) -> Vector {
   @basis.u * across.x + @basis.v * across.y
 }
 
-pub fn Axis.mean_radius(self, points: [Point]) -> F64 {
-  var total = 0.0
-  for point in points { total += @distance(point.center) }
-  total / F64(points.size)
+pub fn Axis.mean_radius(self, touches: [Touch]) -> F64 {
+  weighing.mean(touches, touch => @distance(touch.center))
 }
 
-// The sum of the squared differences from the mean radius.
-fn Axis.misfit(self, points: [Point]) -> F64 {
-  radius = @mean_radius(points)
-  var total = 0.0
-  for point in points { total += (@distance(point.center) - radius).powi(2) }
-  total
+// The mean of the squared differences from the mean radius.
+fn Axis.misfit(self, touches: [Touch]) -> F64 {
+  radius = @mean_radius(touches)
+  weighing.mean(touches, touch => (@distance(touch.center) - radius).powi(2))
 }
 
 const leaning_count = 12
@@ -69,10 +65,12 @@ const leaning_count = 12
 // A ring looks oval from a leaning axis. That grows with the square of the lean, so no slope shows
 // it, and a search has to start from these axes too. They lean to every side, until a true ring
 // would look as uneven as the points do, but stay well inside the bore. A circle's axis can't lean.
-pub fn Axis.leanings(self, points: [Point]) -> List<Axis> {
+pub fn Axis.leanings(self, touches: [Touch]) -> List<Axis> {
   if @is_circle() { return [] }
-  radius = @mean_radius(points)
-  lean = min((2.0 * band.around(self, points).width() * radius).sqrt(), radius / 4.0)
+  radius = @mean_radius(touches)
+  distances = touches.map(touch => @distance(touch.center))
+  (some(low), some(high)) = (distances.min(), distances.max()) else panic("there are touches")
+  lean = min((2.0 * (high - low) * radius).sqrt(), radius / 4.0)
   List.filled_by(leaning_count, i => {
     angle = tau * F64(i) / F64(leaning_count)
     @moved(vec4(0.0, 0.0, angle.cos(), angle.sin()) * lean)
@@ -81,8 +79,8 @@ pub fn Axis.leanings(self, points: [Point]) -> List<Axis> {
 
 // Points that make a line when they're seen along `direction` give none, or an axis that they don't
 // surround.
-pub fn fit_along(direction: Vector, points: [Point]) -> Axis? {
-  settle(try first_guess(direction, points), points)
+pub fn fit_along(direction: Vector, touches: [Touch]) -> Axis? {
+  settle(try first_guess(direction, touches), touches)
 }
 
 // Toward the faces, edges and corners of a cube. No direction is over 28° from one of these lines.
@@ -107,108 +105,109 @@ const clear_lead = 0.1
 
 // A cylinder's fit can settle on a wrong axis, so this starts from several and keeps the best. One
 // principal axis is close for a long or a short bore, but not for one that's about as deep as wide.
-pub fn fit_freely(points: [Point]) -> Axis? {
-  centers = probe.centers(points)
-  reach = geometry.reach(geometry.centroid(centers), centers)
-  principal = geometry.principal_axes(centers)
+pub fn fit_freely(touches: [Touch]) -> Axis? {
+  reach = geometry.reach(weighing.centroid(touches), weighing.centers(touches))
+  principal = weighing.principal_axes(touches)
   directions = [principal.u, principal.v, principal.w].list() + spread_directions.list()
   fits = directions.filter_map(direction => {
-    some(settle(Axis { ..try first_guess(direction, points), reach }, points))
+    some(settle(Axis { ..try first_guess(direction, touches), reach }, touches))
   })
 
   // Two rings in a slim hole, or four lines down a shallow one, also lie on a cylinder that runs
   // across it, and may fit that one better. Only their directions tell the two apart.
-  closest = try fits.min_by(fit => (fit.is_crosswise(points), fit.misfit(points)))
-  needed = closest.agreement(points) + clear_lead
-  likelier = fits.filter(fit => fit.is_plausible(points) and fit.agreement(points) > needed)
-  likelier.min_by(fit => fit.misfit(points)) else closest
+  closest = try fits.min_by(fit => (fit.is_crosswise(touches), fit.misfit(touches)))
+  needed = closest.agreement(touches) + clear_lead
+  likelier = fits.filter(fit => fit.is_plausible(touches) and fit.agreement(touches) > needed)
+  likelier.min_by(fit => fit.misfit(touches)) else closest
 }
 
 // Whether another axis, a micron or more away at some point, fits as well to a report's last place.
 // Which of the two is found would depend on how the part sits.
-pub fn Axis.has_rival(self, points: [Point]) -> Bool {
-  @leanings(points).map(start => settle(start, points)).any(other => {
-    other.scatter(points) < @scatter(points) + 0.0001
-      and points.any(point => other.distance(@origin + @basis.w * @locate(point.center).z) >= 0.001)
+pub fn Axis.has_rival(self, touches: [Touch]) -> Bool {
+  @leanings(touches).map(start => settle(start, touches)).any(other => {
+    other.scatter(touches) < @scatter(touches) + 0.0001
+      and touches.any(
+        touch => other.distance(@origin + @basis.w * @locate(touch.center).z) >= 0.001
+      )
   })
 }
 
-// The cosine between each point's direction and the wall's, which is negative in a hole.
-fn Axis.cosines(self, points: [Point]) -> List<F64> {
-  points.map(point => point.outward.dot(@away_toward(point.center)))
-}
+// The cosine between a touch's direction and the wall's, which is negative in a hole.
+fn Axis.cosine(self, touch: Touch) -> F64 { touch.outward.dot(@away_toward(touch.center)) }
 
 // Rough directions can agree with a wrong axis by chance, but seldom will most of them, and all
 // from one side of its wall.
-fn Axis.is_crosswise(self, points: [Point]) -> Bool {
-  cosines = @cosines(points)
-  agreeing = max(cosines.count(each => each >= 0.5), cosines.count(each => each <= -0.5))
-  4 * agreeing < 3 * points.size
+fn Axis.is_crosswise(self, touches: [Touch]) -> Bool {
+  outside = weighing.count(touches.filter(touch => @cosine(touch) >= 0.5))
+  inside = weighing.count(touches.filter(touch => @cosine(touch) <= -0.5))
+  4 * max(outside, inside) < 3 * weighing.count(touches)
 }
 
 // How well the directions suit this axis. It's their mean cosine with the wall's, and 1 more if all
 // of them pass through the axis, since chance doesn't do that however far they lean along it.
-fn Axis.agreement(self, points: [Point]) -> F64 {
-  is_aimed_at = points.all(point => {
-    point.outward.dot(@away_toward(point.center).cross(@basis.w)).abs() < 0.1
+fn Axis.agreement(self, touches: [Touch]) -> F64 {
+  is_aimed_at = touches.all(touch => {
+    touch.outward.dot(@away_toward(touch.center).cross(@basis.w)).abs() < 0.1
   })
 
-  @cosines(points).sum().abs() / F64(points.size) + if is_aimed_at { 1.0 } else { 0.0 }
+  weighing.mean(touches, touch => @cosine(touch)).abs() + if is_aimed_at { 1.0 } else { 0.0 }
 }
 
 // The root mean square of the points' distances from the wall.
-fn Axis.scatter(self, points: [Point]) -> F64 { (@misfit(points) / F64(points.size)).sqrt() }
+fn Axis.scatter(self, touches: [Touch]) -> F64 { @misfit(touches).sqrt() }
 
 // Whether the points could have been touched on a machined wall around this axis, even a poor one.
-pub fn Axis.is_plausible(self, points: [Point]) -> Bool {
-  @scatter(points) < min(0.1, @mean_radius(points) / 30.0) and not @is_crosswise(points)
+pub fn Axis.is_plausible(self, touches: [Touch]) -> Bool {
+  @scatter(touches) < min(0.1, @mean_radius(touches) / 30.0) and not @is_crosswise(touches)
 }
 
 // Fits x² + y² = 2ax + 2by + c, which is linear in the center (a, b).
-fn first_guess(direction: Vector, points: [Point]) -> Axis? {
-  middle = geometry.centroid(probe.centers(points))
+fn first_guess(direction: Vector, touches: [Touch]) -> Axis? {
+  middle = weighing.centroid(touches)
   centered = Axis { origin: middle, basis: Basis.around(direction), middle, reach: none }
   var equations = linear.LeastSquares<3> {}
-  for point in points {
-    across = centered.locate(point.center).xy()
-    equations.add([2.0 * across.x, 2.0 * across.y, 1.0], across.length_squared())
+  for touch in touches {
+    across = centered.locate(touch.center).xy()
+    equations.add([2.0 * across.x, 2.0 * across.y, 1.0], across.length_squared(), touch.weight())
   }
 
   center = try equations.solve()
   guess = centered.moved(vec4(center[0], center[1], 0.0, 0.0))
-  if guess.misfit(points).is_finite() { guess } else { none }
+  if guess.misfit(touches).is_finite() { guess } else { none }
 }
 
 const max_steps = 50
 const negligible_step = 1e-10
 
 // The Gauss-Newton method. A step that overshoots is halved until it helps.
-fn settle(start: Axis, points: [Point]) -> Axis {
-  longest = geometry.reach(start.middle, probe.centers(points))
-  var axis = start, misfit = start.misfit(points)
+fn settle(start: Axis, touches: [Touch]) -> Axis {
+  longest = geometry.reach(start.middle, weighing.centers(touches))
+  var axis = start, misfit = start.misfit(touches)
   for _ in 0..max_steps {
-    var step = best_step(axis, points) else break
+    var step = best_step(axis, touches) else break
 
     // Nearly singular equations can ask for a tilt so large that the basis would collapse.
     if step.max_abs_component() > longest { step = step * (longest / step.max_abs_component()) }
-    while step.length() > negligible_step and not (axis.moved(step).misfit(points) < misfit) {
+    while step.length() > negligible_step and not (axis.moved(step).misfit(touches) < misfit) {
       step = step / 2.0
     }
 
     if step.length() <= negligible_step { break }
     axis = axis.moved(step)
-    misfit = axis.misfit(points)
+    misfit = axis.misfit(touches)
   }
 
   axis
 }
 
 // The fifth unknown is the radius.
-fn best_step(axis: Axis, points: [Point]) -> Step? {
-  radius = axis.mean_radius(points)
+fn best_step(axis: Axis, touches: [Touch]) -> Step? {
+  radius = axis.mean_radius(touches)
   var equations = linear.LeastSquares<5> {}
-  for row in band.rows(axis, points) {
-    equations.add([row.slope.x, row.slope.y, row.slope.z, row.slope.w, 1.0], radius - row.distance)
+  for touch in touches {
+    slope = axis.slope(touch.center)
+    shortfall = radius - axis.distance(touch.center)
+    equations.add([slope.x, slope.y, slope.z, slope.w, 1.0], shortfall, touch.weight())
   }
 
   step = try equations.solve()

@@ -92,7 +92,7 @@ pub fn narrowest<S: Shape>(start: S, points: [Point]) -> Band<S> {
   best
 }
 
-pub fn rows<S: Shape>(shape: S, points: [Point]) -> List<Row> {
+fn rows<S: Shape>(shape: S, points: [Point]) -> List<Row> {
   points.map(point => Row {
     distance: shape.distance(point.center),
     slope: shape.slope(point.center),

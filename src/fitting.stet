@@ -49,7 +49,7 @@ pub spec fn rests_on_bunches(attempt: Attempt<Fit>, feature: Feature, points: [P
 }
 
 spec fn has_two_axes(attempt: Attempt<Fit>) -> Bool {
-  attempt is :done(:round(bore)) and bore.axis.has_rival(bore.band.points)
+  attempt is :done(:round(bore)) and bore.axis.has_rival(bore.touches)
 }
 
 pub spec fn is_square_to_unusable(feature: Feature, fits: Fits) -> Bool {
@@ -162,7 +162,7 @@ fn direction_of(name: Str, attempt: Attempt<Fit>) -> Attempt<Vector> {
   claim is_blocked(result) == (attempt is :refused(_) or has_two_axes(attempt))
 
   fit = usable(name, attempt) catch refusal { return :refused(refusal) }
-  if fit is :round(bore) and bore.axis.has_rival(bore.band.points) {
+  if fit is :round(bore) and bore.axis.has_rival(bore.touches) {
     return :refused(:blocked(name, :two_axes))
   }
 

@@ -5,8 +5,8 @@ import ./drawing { Datum }
 import ./fitting { Refusal }
 import ./geometry { Basis, Vector }
 import ./plane { Flat, Plane }
-import ./probe
 import ./sampling
+import ./weighing
 
 pub data Reference { name: Text, datum: Datum, face: Flat }
 
@@ -29,7 +29,8 @@ pub fn build(references: [Reference; 3], probe_radius: F64) -> Frame {
   // The second plane is square to the first, and can only swing about the first's normal.
   measured = secondary.face.normal()
   check_square(secondary, (geometry.degrees_between(first, measured) - 90.0).abs())
-  second = geometry.hinged_normal(probe.centers(secondary.face.band.points), first, measured)
+  offsets = weighing.offsets(weighing.weigh(secondary.face.band.points))
+  second = geometry.hinged_normal(offsets, first, measured)
 
   // A narrow face that leans can swing that plane far from its own direction.
   check_square(secondary, geometry.degrees_between(second, Basis.of(first, measured).w))

@@ -56,7 +56,7 @@ test "the part rests on its high points" {
 
 // The sum of the squared distances from the best plane that has this normal.
 fn squares(points: [Point], normal: Vector) -> F64 {
-  middle = geometry.centroid(probe.centers(points))
+  middle = weighing.centroid(weighing.weigh(points))
   var total = 0.0
   for point in points {
     total += (point.center - middle).dot(geometry.unit(normal)).powi(2)

@@ -12,14 +12,6 @@ pub fn whole_degrees(degrees: F64) -> Int {
   degrees.round().to_int() else panic("an angle is finite")
 }
 
-pub fn centroid(positions: [Vector]) -> Vector {
-  require positions.size > 0
-
-  var total = vec3(0.0, 0.0, 0.0)
-  for position in positions { total += position }
-  total / F64(positions.size)
-}
-
 // The distance from `origin` to the farthest position.
 pub fn reach(origin: Vector, positions: [Vector]) -> F64 {
   positions.map(position => (position - origin).length()).max() else panic("there are positions")
@@ -55,10 +47,8 @@ pub fn Basis.tilted(self, toward_u: F64, toward_v: F64) -> Basis {
   Basis.of(@v - w * @v.dot(w), w)
 }
 
-// The positions spread most along `u` and least along `w`, so `w` is the normal of their
-// least-squares plane.
-pub fn principal_axes(positions: [Vector]) -> Basis {
-  offsets = centered(positions)
+// The sum of the offsets' squares is greatest along `u` and least along `w`.
+pub fn principal_axes(offsets: [Vector]) -> Basis {
   var axes = [vec3(1.0, 0.0, 0.0), vec3(0.0, 1.0, 0.0), vec3(0.0, 0.0, 1.0)]
 
   // Jacobi's method turns each pair of axes until the offsets along them are uncorrelated. It
@@ -75,17 +65,12 @@ pub fn principal_axes(positions: [Vector]) -> Basis {
   Basis.of(axes[1], axes[0])
 }
 
-// The normal of the positions' least-squares plane, among the planes that contain `hinge`. It's on
+// The normal of the offsets' least-squares plane, among the planes that contain `hinge`. It's on
 // the same side as `roughly`, which can't run along the hinge.
-pub fn hinged_normal(positions: [Vector], hinge: Vector, roughly: Vector) -> Vector {
+pub fn hinged_normal(offsets: [Vector], hinge: Vector, roughly: Vector) -> Vector {
   start = Basis.of(hinge, roughly)
-  (_, normal) = uncorrelate(centered(positions), start.u, start.w)
+  (_, normal) = uncorrelate(offsets, start.u, start.w)
   normal
-}
-
-fn centered(positions: [Vector]) -> List<Vector> {
-  center = centroid(positions)
-  positions.map(position => position - center)
 }
 
 // Turns two square directions in their own plane, by at most 90°, until the offsets spread most
@@ -105,7 +90,7 @@ fn moment(offsets: [Vector], a: Vector, b: Vector) -> F64 {
 test "the principal axes of a slanted strip" {
   strip = Basis.around(vec3(1.0, 2.0, 3.0))
   corners = [(9.0, 2.0), (-9.0, 2.0), (9.0, -2.0), (-9.0, -2.0)]
-  axes = principal_axes(corners.map(((a, b)) => vec3(5.0, 6.0, 7.0) + strip.u * a + strip.v * b))
+  axes = principal_axes(corners.map(((a, b)) => strip.u * a + strip.v * b))
   expect axes.u.cross(strip.u).length() < 1e-12
   expect axes.w.cross(strip.w).length() < 1e-12
   expect (axes.u.cross(axes.v) - axes.w).length() < 1e-12

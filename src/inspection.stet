@@ -238,7 +238,7 @@ fn checks_of(
 fn diameters_of(feature: Feature, fit: Attempt<Fit>, probe_radius: F64) -> Attempt<Diameters> {
   // It's refused for the same reason as the form, or else only for a second axis.
   claim match fit {
-    :done(:round(hole)) => if hole.axis.has_rival(hole.band.points) {
+    :done(:round(hole)) => if hole.axis.has_rival(hole.touches) {
       result is :refused(:no_verdict(:two_axes))
     } else {
       result is :done(found) and found == diameter.measure(hole, feature.side(), probe_radius)
@@ -253,7 +253,7 @@ fn diameters_of(feature: Feature, fit: Attempt<Fit>, probe_radius: F64) -> Attem
     :refused(refusal) => return :refused(refusal)
   }
 
-  if hole.axis.has_rival(hole.band.points) { return :refused(:no_verdict(:two_axes)) }
+  if hole.axis.has_rival(hole.touches) { return :refused(:no_verdict(:two_axes)) }
 
   :done(diameter.measure(hole, feature.side(), probe_radius))
 }
@@ -328,7 +328,7 @@ fn position_deviation(
     return :refused(:no_verdict(problem))
   }
 
-  if hole.axis.has_rival(hole.band.points) { return :refused(:no_verdict(:two_axes)) }
+  if hole.axis.has_rival(hole.touches) { return :refused(:no_verdict(:two_axes)) }
 
   lines = hole.band.points.map(point => point.line)
   :done(Deviation {

@@ -376,8 +376,10 @@ test "the rows' order changes no result, however close the touches are" (seed: u
 }
 
 test "touching spots again, a few microns away, gives them no more say" (seed: u32) {
-  var rng = random.new(seed)
-  part = rough_housing(edit rng, ringed_hole(rng.between(2, 5), 10.0))
+  var rng = random.new(seed), part = rough_housing(edit rng, ringed_hole(rng.between(2, 5), 10.0))
+
+  // A circle's second ring would share each spot's weight, and rightly lose some to a new touch.
+  if edit part.get("seat") is some(points) { points.truncate(8) }
   pose = samples.any_pose(edit rng)
   again = touched_again(edit rng, part, farthest: 0.003)
   expect_alike(inspect_in(pose, part), inspect_in(pose, again), nanometers: 20)

@@ -27,10 +27,10 @@ pub fn solve<n>(take rows: [[F64; n]; n], take right: [F64; n]) -> [F64; n]? {
 // The normal equations of a linear least-squares problem in n unknowns.
 pub data LeastSquares<n> { rows: [[F64; n]; n] = [[0.0; n]; n], right: [F64; n] = [0.0; n] }
 
-pub fn LeastSquares.add(edit self, factors: [F64; n], wanted: F64) {
+pub fn LeastSquares.add(edit self, factors: [F64; n], wanted: F64, weight: F64) {
   for i in 0..n {
-    for j in 0..n { @rows[i][j] += factors[i] * factors[j] }
-    @right[i] += factors[i] * wanted
+    for j in 0..n { @rows[i][j] += weight * factors[i] * factors[j] }
+    @right[i] += weight * factors[i] * wanted
   }
 }
 
@@ -44,9 +44,12 @@ pub fn LeastSquares.solve(self) -> [F64; n]? {
   solve(rows, @right)
 }
 
-test "least squares takes the mean, and leaves an unused unknown at 0" {
+test "least squares takes the weighted mean, and leaves an unused unknown at 0" {
   var equations = LeastSquares<2> {}
-  for wanted in [1.0, 2.0, 6.0] { equations.add([1.0, 0.0], wanted) }
+  for (wanted, weight) in [(1.0, 0.5), (3.0, 0.5), (4.0, 1.0)] {
+    equations.add([1.0, 0.0], wanted, weight)
+  }
+
   expect equations.solve() == some([3.0, 0.0])
 }
 

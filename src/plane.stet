@@ -4,6 +4,7 @@ import ./geometry { Basis, Vector }
 import ./minimax { Step }
 import ./probe { Point }
 import ./sampling
+import ./weighing
 
 pub data Plane {
   origin: Vector,
@@ -34,13 +35,14 @@ pub fn Flat.normal(self) -> Vector { @plane.basis.w }
 pub fn fit(points: [Point]) -> Flat {
   claim if succeeds { identical(result.band.points, points) and points.size >= 6 }
 
-  centers = probe.centers(points)
-  sampling.check_count(centers, sampling.points_for_plane)
-  axes = geometry.principal_axes(centers)
+  touches = weighing.weigh(points)
+  sampling.check_count(touches, sampling.points_for_plane)
+  centers = weighing.centers(touches)
+  axes = weighing.principal_axes(touches)
   sampling.check_breadth(centers, axes)
 
-  is_outward = 2 * points.count(point => point.outward.dot(axes.w) > 0.0) >= points.size
-  origin = geometry.centroid(centers)
+  is_outward = 2 * touches.count(touch => touch.outward.dot(axes.w) > 0.0) >= touches.size
+  origin = weighing.centroid(touches)
   least_squares = Plane {
     origin,
     basis: Basis.of(axes.v, if is_outward { axes.w } else { -axes.w }),

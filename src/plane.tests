@@ -65,7 +65,7 @@ test "points near one line aren't fitted" {
 }
 
 fn square_pad(side: F64) -> List<Point> {
-  from_above(probe.centers(grid([0.0; 9])).map(center => center * side / 40.0))
+  from_above(samples.centers(grid([0.0; 9])).map(center => center * side / 40.0))
 }
 
 test "a pad that's under 1 mm broad isn't fitted, even when it's turned" {
@@ -80,7 +80,7 @@ test "a face is fitted just when it's 1 mm broad at its narrowest, however it si
   hexagon = samples.in_hole(samples.ring(6, breadth / (3.0).sqrt(), 0.0))
   for face in [
     square_pad(breadth),
-    from_above(probe.centers(hexagon)),
+    from_above(samples.centers(hexagon)),
     strip(50.0 * breadth, breadth),
   ] {
     points = samples.any_pose(edit rng).place(face)
@@ -95,20 +95,22 @@ test "a point from another side is named and not dropped" {
 }
 
 test "a touch is a repeat if it's under 0.1 mm from any earlier one" {
-  five = probe.centers(grid([0.0; 9])[..5])
+  five = samples.centers(grid([0.0; 9])[..5])
   (repeated, aside) = (five[each(0..5)], vec3(0.6, 0.8, 0.0))
   expect fit(from_above(five + [repeated + aside * 0.100001])) succeeds
   expect fit(from_above(five + [repeated + aside * 0.099999])) fails :too_few_points(5, 6)
 }
 
 test "a repeated touch stays in the band" {
-  points = from_above(probe.centers(grid([0.0; 9])) + [vec3(20.0, 20.0, 0.03)])
+  points = from_above(samples.centers(grid([0.0; 9])) + [vec3(20.0, 20.0, 0.03)])
   expect fit(points).band.nanometers() == 30_000
   expect fit(points).band.contacts().high == [10]
 }
 
 fn strip(length: F64, breadth: F64) -> List<Point> {
-  from_above(probe.centers(square_pad(1.0)).map(center => center.times(vec3(length, breadth, 1.0))))
+  from_above(
+    samples.centers(square_pad(1.0)).map(center => center.times(vec3(length, breadth, 1.0)))
+  )
 }
 
 test "a face has to be 1 mm broad, and a hundredth of its length" {
@@ -130,7 +132,7 @@ test "a direction on a face may be 60° off, and no more" {
 
 test "touches that are exactly 0.1 mm apart are separate, however they sit" (seed: u32) {
   var rng = random.new(seed)
-  points = from_above(probe.centers(grid([0.0; 9])[..5]) + [vec3(0.1, 0.0, 0.0)])
+  points = from_above(samples.centers(grid([0.0; 9])[..5]) + [vec3(0.1, 0.0, 0.0)])
   expect fit(samples.any_pose(edit rng).place(points)) succeeds
 }
 

@@ -125,5 +125,3 @@ pub fn points_of(feature: Str, readings: [Reading]) -> List<Point> {
 
   readings.filter(reading => reading.feature == feature).map(reading => reading.point)
 }
-
-pub fn centers(points: [Point]) -> List<Vector> { points.map(point => point.center) }

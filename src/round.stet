@@ -7,10 +7,11 @@ import ./geometry { Vector }
 import ./length
 import ./probe { Point }
 import ./sampling { Problem }
+import ./weighing { Touch }
 
 // The size and the place come from least squares, since one stray point moves those very little.
 // The narrowest band has an axis of its own.
-pub data Round { axis: Axis, diameter: F64, band: Band<Axis> }
+pub data Round { axis: Axis, diameter: F64, touches: List<Touch>, band: Band<Axis> }
 
 pub spec fn is_bunched(around: Axis, points: [Point]) -> Bool {
   fit_four_sectors(bearings_from(around, points), 20)
@@ -26,11 +27,11 @@ pub fn fit_circle(points: [Point], direction: Vector, side: Side, probe_radius: 
   claim if succeeds { has_no_gap_over(bearings_from(result.axis, points), 90) }
   claim if succeeds { not is_bunched(result.axis, points) }
 
-  seen = points.map(point => point.center - direction * point.center.dot(direction))
-  sampling.check_count(seen, sampling.points_for_circle)
-  fitted = axis.fit_along(direction, points) else fail Problem.along_a_line
+  touches = weighing.weigh_along(direction, points)
+  sampling.check_count(touches, sampling.points_for_circle)
+  fitted = axis.fit_along(direction, touches) else fail Problem.along_a_line
   check_gap(fitted, points)
-  circle = measure(fitted, points, side, probe_radius)
+  circle = measure(fitted, points, touches, side, probe_radius)
 
   // This comes last, so that any other reason is given first.
   if are_bunched(fitted, points) { fail Problem.bunched }
@@ -43,11 +44,12 @@ pub fn fit_cylinder(points: [Point], side: Side, probe_radius: F64) -> Round {
   claim if succeeds { has_no_gap_over(bearings_from(result.axis, points), 90) }
   claim if succeeds { not has_bunched_half(result.axis, points) }
 
-  sampling.check_count(probe.centers(points), sampling.points_for_cylinder)
-  fitted = axis.fit_freely(points) else fail Problem.along_a_line
+  touches = weighing.weigh(points)
+  sampling.check_count(touches, sampling.points_for_cylinder)
+  fitted = axis.fit_freely(touches) else fail Problem.along_a_line
   check_gap(fitted, points)
-  check_halves(fitted, points)
-  cylinder = measure(fitted, points, side, probe_radius)
+  check_halves(fitted, points, touches)
+  cylinder = measure(fitted, points, touches, side, probe_radius)
 
   // This comes last too.
   (lower, upper) = halves(fitted, points)
@@ -86,7 +88,7 @@ fn halves(around: Axis, points: [Point]) -> (List<Point>, List<Point>) {
 }
 
 // It takes a ring toward each end to hold an axis. With less, it could lean to hide an error.
-fn check_halves(around: Axis, points: [Point]) {
+fn check_halves(around: Axis, points: [Point], touches: [Touch]) {
   extent = extent_along(around, points)
   if length.is_under(extent.high - extent.low, sampling.min_spread) { fail Problem.at_one_depth }
 
@@ -96,14 +98,14 @@ fn check_halves(around: Axis, points: [Point]) {
 
   overlap = extent.overlap()
   centered = Axis { ..around, origin: around.origin + around.basis.w * extent.middle() }
-  shared = points.filter(point => centered.locate(point.center).z.abs() <= overlap)
+  shared = touches.filter(touch => centered.locate(touch.center).z.abs() <= overlap)
   if shared.is_empty() { return }
   check_lone_ring(centered, points, overlap)
 
   // The fit may have leaned already, to make an oval ring look round. So look along the
   // ring's own normal too.
-  upright = Axis { ..centered, basis: geometry.principal_axes(probe.centers(shared)) }
-  if upright.is_plausible(points) { check_lone_ring(upright, points, overlap) }
+  upright = Axis { ..centered, basis: weighing.principal_axes(shared) }
+  if upright.is_plausible(touches) { check_lone_ring(upright, points, overlap) }
 }
 
 // One ring, level with the axis's origin, can fill both halves. But then it's up to the other
@@ -139,18 +141,29 @@ pub fn bearings_from(around: Axis, points: [Point]) -> List<Bearing> {
 }
 
 // The ball's center stays one radius off the surface: inside a hole, and outside a boss.
-fn measure(fitted: Axis, points: [Point], side: Side, probe_radius: F64) -> Round {
+fn measure(
+  fitted: Axis,
+  points: [Point],
+  touches: [Touch],
+  side: Side,
+  probe_radius: F64,
+) -> Round {
   sampling.check_directions(points, center => fitted.away_toward(center) * side.outward)
-  diameter = 2.0 * (fitted.mean_radius(points) - probe_radius * side.outward)
+  diameter = 2.0 * (fitted.mean_radius(touches) - probe_radius * side.outward)
   if diameter <= 0.0 { fail Problem.ball_too_large }
-  Round { axis: fitted, diameter, band: narrowest_band(fitted, points) }
+  Round {
+    axis: fitted,
+    diameter,
+    touches: copy touches,
+    band: narrowest_band(fitted, points, touches),
+  }
 }
 
-fn narrowest_band(fitted: Axis, points: [Point]) -> Band<Axis> {
+fn narrowest_band(fitted: Axis, points: [Point], touches: [Touch]) -> Band<Axis> {
   claim identical(result.points, points)
 
   var best = band.narrowest(fitted, points)
-  for start in fitted.leanings(points) {
+  for start in fitted.leanings(touches) {
     tried = band.narrowest(start, points)
     if length.is_under(tried.width(), best.width()) { best = tried }
   }

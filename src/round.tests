@@ -2,6 +2,7 @@ import random
 import vectors { Vec2, vec2, vec3 }
 import ./geometry
 import ./samples { between, in_hole, ring }
+import ./weighing { weigh }
 
 const up = vec3(0.0, 0.0, 1.0)
 
@@ -332,12 +333,14 @@ test "two narrow strips of a bore's wall aren't taken for a shallow bore that ru
   expect bore(strips) fails :gap(176)
 }
 
-fn axis_of(points: [Point]) -> Axis { axis.fit_freely(points) else panic("they aren't in a line") }
+fn axis_of(points: [Point]) -> Axis {
+  axis.fit_freely(weigh(points)) else panic("they aren't in a line")
+}
 
 test "three rings of four points in a shallow, oval bore aren't taken for two strips" {
   touches = List.filled_by(12, i => (F64(i * 90), 50.0 + F64(i % 2) * 0.018, F64(i / 4)))
   expect bore(touches) fails :bunched_in_one_half
-  expect axis_of(in_hole(touches)).mean_radius(in_hole(touches)).is_near(50.009, 5e-7)
+  expect axis_of(in_hole(touches)).mean_radius(weigh(in_hole(touches))).is_near(50.009, 5e-7)
 }
 
 // Leans each direction along the axis toward this height, or away from it for a negative angle.
@@ -428,14 +431,14 @@ test "no lean gives a bore a narrower band than the one that's found" (seed: u32
   is_four_lines = points[4].outward.dot(points[0].outward) > 0.999
   found = if is_four_lines {
     expect fit_cylinder(placed, :hole, 1.0) fails :bunched_in_one_half
-    narrowest_band(axis_of(placed), placed).width()
+    narrowest_band(axis_of(placed), placed, weigh(placed)).width()
   } else {
     fit_cylinder(placed, :hole, 1.0).band.width()
   }
 
   for _ in 0..40 {
     direction = geometry.unit(up + samples.any_vector(edit rng) * rng.float() * error / depth)
-    circle = axis.fit_along(direction, points) else panic("the points surround it")
+    circle = axis.fit_along(direction, weigh(points)) else panic("the points surround it")
     expect found < band.narrowest(circle, points).width() + length.nanometer
   }
 }

@@ -55,3 +55,5 @@ pub fn in_hole(touches: [(F64, F64, F64)]) -> List<Point> {
 pub fn ring(count: Size, radius: F64, height: F64) -> List<(F64, F64, F64)> {
   List.filled_by(count, i => (F64(i) * 360.0 / F64(count), radius, height))
 }
+
+pub fn centers(points: [Point]) -> List<Vector> { points.map(point => point.center) }

@@ -3,6 +3,7 @@ import math { pi }
 import ./geometry { Basis, Vector }
 import ./length
 import ./probe { Point }
+import ./weighing { Touch }
 
 pub type Problem =
   | too_few_points(found: Int, needed: Int)
@@ -45,26 +46,17 @@ pub const max_lean_degrees = 45
 // The least that points have to spread across a plane, or along a cylinder.
 pub const min_spread = 1.0
 
-// Touches closer than this are repeats. They stay in the band, but count as one point.
-const min_spacing = 0.1
-
 // A face's least breadth is found to within this, which is a report's last place.
 const breadth_precision = 0.0001
 
 // No surface is over 55° from the nearest axis of the machine, so a direction may be that rough.
 const max_direction_degrees = 60.0
 
-pub fn check_count(centers: [Vector], needed: Int) {
-  claim if succeeds { centers.size >= needed }
+pub fn check_count(touches: [Touch], needed: Int) {
+  claim if succeeds { touches.size >= needed }
 
-  var spots = List<Vector>()
-  for center in centers {
-    if spots.size >= needed { break }
-    is_repeat = spots.any(spot => length.is_under((spot - center).length(), min_spacing))
-    if not is_repeat { spots.push(center) }
-  }
-
-  if spots.size < needed { fail Problem.too_few_points(spots.size, needed) }
+  found = weighing.count(touches)
+  if found < needed { fail Problem.too_few_points(found, needed) }
 }
 
 // A plane could turn freely about a line of points, until any bow in the line was hidden.
