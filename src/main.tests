@@ -1319,12 +1319,22 @@ fn touch(name: Str, place: Vector, outward: Vector, ball: F64 = 1.5) -> Text {
   "{name},{cells.map(cell => cell.to_fixed(6)).join(",")}\n"
 }
 
-// Six spots on each of the true faces A, B and C, which take lines 2-19.
-fn true_faces() -> Text {
-  spots = List.filled_by(6, i => (F64(10 + i / 2 * 40), F64(i % 2 * 30)))
-  bottom = spots.map(((u, v)) => touch("A", vec3(u, 3.0 * v, 0.0), vec3(0.0, 0.0, -1.0)))
-  front = spots.map(((u, v)) => touch("B", vec3(u, 0.0, v), vec3(0.0, -1.0, 0.0)))
-  left = spots.map(((u, v)) => touch("C", vec3(0.0, u, v), vec3(-1.0, 0.0, 0.0)))
+// Six spots on a face, each as its distance along the face and its height.
+const grid_spots: List<(F64, F64)> = List.filled_by(6, i => (F64(10 + i / 2 * 40), F64(i % 2 * 30)))
+
+// Flat faces, which take lines 2-19. B and C lean into the part by these angles, in degrees.
+fn flat_faces(
+  lean_b: F64 = 0.0,
+  lean_c: F64 = 0.0,
+  on_b: [(F64, F64)] = grid_spots,
+  ball: F64 = 1.5,
+) -> Text {
+  (b, c) = (lean_b.to_radians(), lean_c.to_radians())
+  (to_a, to_b, to_c) =
+    (vec3(0.0, 0.0, -1.0), vec3(0.0, -b.cos(), b.sin()), vec3(-c.cos(), 0.0, c.sin()))
+  bottom = grid_spots.map(((u, v)) => touch("A", vec3(u, 3.0 * v, 0.0), to_a, ball))
+  front = on_b.map(((u, v)) => touch("B", vec3(u, v * b.tan(), v), to_b, ball))
+  left = grid_spots.map(((u, v)) => touch("C", vec3(v * c.tan(), u, v), to_c, ball))
   (bottom + front + left).join("")
 }
 
@@ -1349,7 +1359,7 @@ fn dented_hole(angles: [Int]) -> Text {
 test "an oversize spot still fails when it's touched again" with scenarios {
   with_tool(() => {
     features = "{housing_faces}, \"hole\": \{{circle_on_a}, {hole_limits}}"
-    outcome = check(features, true_faces() + dented_hole(eighths + [0, 0]))
+    outcome = check(features, flat_faces() + dented_hole(eighths + [0, 0]))
     expect outcome.stdout.ends_with("""
       hole: 10 points, diameter 20.0123
         FAIL        diameter 20.0068 to 20.0235, limits 20.0000 to 20.0210
@@ -1366,7 +1376,7 @@ test "an oversize spot still fails when it's touched again" with scenarios {
 test "close touches share a weight, on datums too, and each still counts as a point"
     with scenarios {
   with_tool(() => {
-    faces = true_faces()
+    faces = flat_faces()
       .replace("A,10.000000,0.000000,-1.500000", "A,10,0,-1.492")
       .replace("B,90.000000,-1.500000,0.000000", "B,90,-1.512,0")
     again = """
@@ -1415,7 +1425,7 @@ test "a scan that runs past its start reads as one turn does" with scenarios {
     angles = List.filled_by(40, i => 10 * i - 20)
     scan =
       wall("hole", vec3(59.988, 60.0, 5.0), angles, degrees => oval_radius(20.0, 0.03, degrees))
-    outcome = check("{housing_faces}, {hole}", true_faces() + scan)
+    outcome = check("{housing_faces}, {hole}", flat_faces() + scan)
     expect outcome.stdout.contains("""
       hole: 40 points, diameter 40.0000
         PASS        diameter 39.9700 to 40.0300, limits 39.9680 to 40.0320
@@ -1437,5 +1447,24 @@ test "four spots and a chain of three close touches are too few, in any order" w
     outcome = check(face("top", "0.05"), rows.join(""))
     expect outcome.stdout.contains("it needs 6 separate points, and has 5")
     expect outcome.exit_code == 3
+  })
+}
+
+test "a second datum that leans doesn't move a hole when it's probed in an L" with scenarios {
+  with_tool(() => {
+    in_l = [(10.0, 0.0), (50.0, 0.0), (90.0, 0.0), (10.0, 15.0), (10.0, 30.0), (30.0, 30.0)]
+    rows = flat_faces(lean_b: 1.0, on_b: in_l)
+      + wall("hole", vec3(59.998, 59.999, 5.0), eighths, _ => 10.0)
+    outcome = check("{housing_faces}, {drawn("hole", [circle_on_a], 60, 60, "0.05")}", rows)
+    expect outcome.stdout.contains("""
+      hole: 8 points, diameter 20.0000
+        PASS        position 0.0045, tolerance 0.0500
+                    the center is off by x -0.0020, y -0.0010, z 0.0000
+                    fitted to: lines 20-27
+                    datum A set by: lines 2-7
+                    datum B set by: lines 8-10
+                    datum C set by: lines 14-19
+      """)
+    expect outcome.exit_code == 0
   })
 }
