@@ -180,3 +180,39 @@ test "a true third face is never blamed for a second one that leans" (seed: u32)
     expect e is :blocked("B", :out_of_square(_))
   }
 }
+
+// Corrected touches on a flat face that falls away from the drawing's origin by these slopes. One
+// is at the origin, and the rest are scattered over a patch that may be narrow and slanted.
+fn flat_face(
+  edit rng: random.Rng,
+  datum: Datum,
+  along: (Vector, F64),
+  across: (Vector, F64),
+) -> List<Point> {
+  [u, v] = [along, across].map(((way, slope)) => {
+    (if slope < 0.0 { -way } else { way }) - datum.normal() * slope.abs()
+  }) else panic("two")
+
+  outward = geometry.unit(u.cross(v) * u.cross(v).dot(datum.normal()))
+  (breadth, height) =
+    (samples.between(edit rng, 3.0, 100.0), samples.between(edit rng, 10.0, 100.0))
+  slant = rng.float() * 0.5
+  spots = [(0.0, 0.0), (1.0, 0.0), (0.0, 1.0)].list()
+    + List.filled_by(rng.between(4, 9), _ => (rng.float(), rng.float()))
+  samples.numbered(spots.map(((a, b)) => {
+    (u * (a * breadth + b * height * slant) + v * b * height, outward)
+  }))
+}
+
+test "flat faces that lean give the drawing's frame, wherever they're probed" (seed: u32) {
+  var rng = random.new(seed)
+  (x, y, z) = (vec3(1.0, 0.0, 0.0), vec3(0.0, 1.0, 0.0), vec3(0.0, 0.0, 1.0))
+  leans = List.filled_by(3, _ => samples.between(edit rng, -0.065, 0.065))
+  pose = samples.any_pose(edit rng)
+  a = pose.place(flat_face(edit rng, bottom, (x, 0.0), (y, 0.0)))
+  b = pose.place(flat_face(edit rng, front, (x, 0.0), (z, leans[0])))
+  c = pose.place(flat_face(edit rng, left, (y, leans[1]), (z, leans[2])))
+  frame = build([reference("A", bottom, a), reference("B", front, b), reference("C", left, c)], 0.0)
+  position = samples.any_vector(edit rng) * 100.0
+  expect (frame.locate(pose.turn.coordinates(position) + pose.shift) - position).length() < 1e-8
+}
