@@ -33,6 +33,8 @@
     and its position at maximum material, no point probed between `from` and `to` is over a
     nanometer inside that pin.
 13. Repeating a row changes no length and no verdict.
+14. Perfectly flat reference faces that are probed to their highest points give the same frame, with
+    any pattern.
 
 A diameter's limits count as a tolerance, here and below.
 
@@ -90,8 +92,7 @@ A diameter's limits count as a tolerance, here and below.
   or if correcting a boss for the ball leaves no diameter.
 - A reference face needs the same points as any plane, even as the second or third datum.
 - A second or third datum that's over 5° from where the earlier ones put it blocks that position.
-  So does a part that mirrors the drawing, or a second datum so narrow that squaring its plane to
-  the first swings it by over 5°.
+  So does a part that mirrors the drawing.
 - A position gets no verdict if its axis is over 45° from the drawing's, or if the middle of its
   points isn't between `from` and `to`.
 - A cylinder's diameter and position get no verdict if a second axis, 0.001 mm or more away, fits

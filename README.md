@@ -83,8 +83,8 @@ A JSON file like [example/drawing.json](example/drawing.json), which names each 
 - **Form** is the width of the narrowest band that holds all of the points (the minimum zone).
 - **The frame** is three planes that are square to each other.
   - The first has the direction of its face's least-squares plane, with distances taken square to
-    the plane. The second has that of the least-squares plane among those that are square to the
-    first. The third is square to both.
+    the plane. The second is square to the first, and runs along the line where its face's own
+    least-squares plane meets the first. The third is square to both.
   - Each is moved out of the material until it touches its face's highest point, and is corrected
     for the ball. `datum A set by:` lists the points that it touches, to a nanometer.
   - A face's own least-squares direction also serves for `square_to`, and to tell whether it's over

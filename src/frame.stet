@@ -6,7 +6,6 @@ import ./fitting { Refusal }
 import ./geometry { Basis, Vector }
 import ./plane { Flat, Plane }
 import ./sampling
-import ./weighing
 
 pub data Reference { name: Text, datum: Datum, face: Flat }
 
@@ -26,14 +25,10 @@ pub fn build(references: [Reference; 3], probe_radius: F64) -> Frame {
   [primary, secondary, tertiary] = references
   first = primary.face.normal()
 
-  // The second plane is square to the first, and can only swing about the first's normal.
+  // The second plane is square to the first, along the line where its face's own plane meets that.
   measured = secondary.face.normal()
   check_square(secondary, (geometry.degrees_between(first, measured) - 90.0).abs())
-  offsets = weighing.offsets(weighing.weigh(secondary.face.band.points))
-  second = geometry.hinged_normal(offsets, first, measured)
-
-  // A narrow face that leans can swing that plane far from its own direction.
-  check_square(secondary, geometry.degrees_between(second, Basis.of(first, measured).w))
+  second = Basis.of(first, measured).w
 
   // The third is square to both. If its face points the other way, the part mirrors the drawing.
   handedness = primary.datum.normal().cross(secondary.datum.normal()).dot(tertiary.datum.normal())

@@ -3,6 +3,7 @@ import vectors { vec3 }
 import ./drawing { Facing }
 import ./probe { Point }
 import ./samples
+import ./weighing
 
 const ball = 1.5
 
@@ -89,8 +90,10 @@ test "each datum's plane has its least-squares direction, and touches its highes
   for turn in [-1e-7, 1e-7] {
     expect squares(faces[0], first) < squares(faces[0], first + second * turn)
     expect squares(faces[0], first) < squares(faces[0], first + third * turn)
-    expect squares(faces[1], second) < squares(faces[1], second + third * turn)
   }
+
+  // The third normal runs along the second plane, so it has to run along that face's own plane too.
+  expect third.dot(plane.fit(faces[1]).normal()).abs() < 1e-12
 
   for i, stop in frame.stops {
     expect not stop.lines.is_empty()
@@ -162,11 +165,9 @@ fn front_strip(breadth: F64, degrees: F64) -> List<Point> {
   }))
 }
 
-test "a narrow second face that leans is named, and not the true third one" {
-  expect corner(touches(bottom), front_strip(2.0, 1.5), touches(left)) fails :blocked(
-    "B",
-    :out_of_square(90),
-  )
+test "a narrow second face that leans still gives a frame" {
+  frame = corner(touches(bottom), front_strip(2.0, 1.5), touches(left))
+  expect (frame.turn(vec3(5.0, 6.0, 7.0)) - vec3(5.0, 6.0, 7.0)).length() < 1e-8
 }
 
 test "a true third face is never blamed for a second one that leans" (seed: u32) {
@@ -176,9 +177,7 @@ test "a true third face is never blamed for a second one that leans" (seed: u32)
   slant = rng.float() * 0.5
   for edit point in strip { point.center.x += point.center.z * slant }
   pose = samples.any_pose(edit rng)
-  _ = corner(pose.place(touches(bottom)), pose.place(strip), pose.place(touches(left))) catch e {
-    expect e is :blocked("B", :out_of_square(_))
-  }
+  expect corner(pose.place(touches(bottom)), pose.place(strip), pose.place(touches(left))) succeeds
 }
 
 // Corrected touches on a flat face that falls away from the drawing's origin by these slopes. One

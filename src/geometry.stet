@@ -65,14 +65,6 @@ pub fn principal_axes(offsets: [Vector]) -> Basis {
   Basis.of(axes[1], axes[0])
 }
 
-// The normal of the offsets' least-squares plane, among the planes that contain `hinge`. It's on
-// the same side as `roughly`, which can't run along the hinge.
-pub fn hinged_normal(offsets: [Vector], hinge: Vector, roughly: Vector) -> Vector {
-  start = Basis.of(hinge, roughly)
-  (_, normal) = uncorrelate(offsets, start.u, start.w)
-  normal
-}
-
 // Turns two square directions in their own plane, by at most 90°, until the offsets spread most
 // along the first and least along the second.
 fn uncorrelate(offsets: [Vector], a: Vector, b: Vector) -> (Vector, Vector) {

@@ -69,12 +69,11 @@ pub fn centroid(touches: [Touch]) -> Vector {
 
 // The touches spread most along `u` and least along `w`, so `w` is the normal of their
 // least-squares plane.
-pub fn principal_axes(touches: [Touch]) -> Basis { geometry.principal_axes(offsets(touches)) }
-
-// Each touch's offset from the centroid, scaled so that its square has the touch's weight.
-pub fn offsets(touches: [Touch]) -> List<Vector> {
+pub fn principal_axes(touches: [Touch]) -> Basis {
   middle = centroid(touches)
-  touches.map(touch => (touch.center - middle) * touch.weight().sqrt())
+
+  // The offsets are squared, which gives each its whole weight.
+  geometry.principal_axes(touches.map(touch => (touch.center - middle) * touch.weight().sqrt()))
 }
 
 pub fn centers(touches: [Touch]) -> List<Vector> { touches.map(touch => touch.center) }
