@@ -9,10 +9,10 @@ const header = "feature,x,y,z,i,j,k\n"
 
 fn with_tool(scene: fn()) { scenarios.run(main, autostart: false, scene) }
 
-fn check(features: Str, rows: Str) -> CommandResult {
+fn check(features: Str, rows: Str, ball: F64 = 1.5) -> CommandResult {
   write_file("drawing", `{"part": "Lid", "features": {` + features + "}}")
   write_file("points", header + rows)
-  run_command("drawing points --probe-radius 1.5")
+  run_command("drawing points --probe-radius {ball}")
 }
 
 fn face(name: Str, flatness: Str) -> Text {
@@ -1339,11 +1339,11 @@ fn flat_faces(
 }
 
 // Touches at these angles in an upright hole. Its radius is given for each angle, in degrees.
-fn wall(name: Str, center: Vector, angles: [Int], radius: fn(Int) -> F64) -> Text {
+fn wall(name: Str, center: Vector, angles: [Int], radius: fn(Int) -> F64, ball: F64 = 1.5) -> Text {
   angles
     .map(degrees => {
       away = vec3(F64(degrees).to_radians().cos(), F64(degrees).to_radians().sin(), 0.0)
-      touch(name, center + away * radius(degrees), -away)
+      touch(name, center + away * radius(degrees), -away, ball)
     })
     .join("")
 }
@@ -1464,6 +1464,25 @@ test "a second datum that leans doesn't move a hole when it's probed in an L" wi
                     datum A set by: lines 2-7
                     datum B set by: lines 8-10
                     datum C set by: lines 14-19
+      """)
+    expect outcome.exit_code == 0
+  })
+}
+
+test "faces with 3° of draft give the same position with any ball" with scenarios {
+  with_tool(() => {
+    ball = each(3.0, 1.5, 0.5, 0.0)
+    hole = wall("hole", vec3(59.998, 59.999, 5.0), eighths, _ => 10.0, ball)
+    features = "{housing_faces}, {drawn("hole", [circle_on_a], 60, 60, "0.01")}"
+    outcome = check(features, flat_faces(lean_b: 3.0, lean_c: 3.0, ball: ball) + hole, ball)
+    expect outcome.stdout.contains("""
+      hole: 8 points, diameter 20.0000
+        PASS        position 0.0045, tolerance 0.0100
+                    the center is off by x -0.0020, y -0.0010, z 0.0000
+                    fitted to: lines 20-27
+                    datum A set by: lines 2-7
+                    datum B set by: lines 8, 10, 12
+                    datum C set by: lines 14, 16, 18
       """)
     expect outcome.exit_code == 0
   })
