@@ -203,15 +203,24 @@ fn flat_face(
   }))
 }
 
-test "flat faces that lean give the drawing's frame, wherever they're probed" (seed: u32) {
+test "flat faces that lean give the drawing's frame, with any pattern and any ball" (seed: u32) {
   var rng = random.new(seed)
   (x, y, z) = (vec3(1.0, 0.0, 0.0), vec3(0.0, 1.0, 0.0), vec3(0.0, 0.0, 1.0))
   leans = List.filled_by(3, _ => samples.between(edit rng, -0.065, 0.065))
-  pose = samples.any_pose(edit rng)
-  a = pose.place(flat_face(edit rng, bottom, (x, 0.0), (y, 0.0)))
-  b = pose.place(flat_face(edit rng, front, (x, 0.0), (z, leans[0])))
-  c = pose.place(flat_face(edit rng, left, (y, leans[1]), (z, leans[2])))
-  frame = build([reference("A", bottom, a), reference("B", front, b), reference("C", left, c)], 0.0)
-  position = samples.any_vector(edit rng) * 100.0
-  expect (frame.locate(pose.turn.coordinates(position) + pose.shift) - position).length() < 1e-8
+  faces = [
+    (bottom, flat_face(edit rng, bottom, (x, 0.0), (y, 0.0))),
+    (front, flat_face(edit rng, front, (x, 0.0), (z, leans[0]))),
+    (left, flat_face(edit rng, left, (y, leans[1]), (z, leans[2]))),
+  ]
+
+  (pose, position) = (samples.any_pose(edit rng), samples.any_vector(edit rng) * 100.0)
+  for radius in [0.0, rng.float() * 10.0] {
+    [a, b, c] = faces.map(((datum, points)) => {
+      balls = points.map(point => Point { ..point, center: point.center + point.outward * radius })
+      reference("", datum, pose.place(balls))
+    }) else panic("three")
+
+    located = build([a, b, c], radius).locate(pose.turn.coordinates(position) + pose.shift)
+    expect (located - position).length() < 1e-8
+  }
 }
