@@ -34,7 +34,7 @@
     nanometer inside that pin.
 13. Repeating a row changes no length and no verdict.
 14. Perfectly flat reference faces that are probed to their highest points give the same frame, with
-    any pattern.
+    any pattern and any ball.
 
 A diameter's limits count as a tolerance, here and below.
 

@@ -85,8 +85,9 @@ A JSON file like [example/drawing.json](example/drawing.json), which names each 
   - The first has the direction of its face's least-squares plane, with distances taken square to
     the plane. The second is square to the first, and runs along the line where its face's own
     least-squares plane meets the first. The third is square to both.
-  - Each is moved out of the material until it touches its face's highest point, and is corrected
-    for the ball. `datum A set by:` lists the points that it touches, to a nanometer.
+  - Each is moved out of the material until it touches its face's highest point. The ball is
+    corrected for along the face's own least-squares normal. `datum A set by:` lists the points that
+    the plane touches, to a nanometer.
   - A face's own least-squares direction also serves for `square_to`, and to tell whether it's over
     5° out of square.
 - **Position** is twice the distance from the intended axis to the least-squares one. A circle is
@@ -155,6 +156,7 @@ The tests also try these:
 - Shapeless clouds of points and damaged files, since it isn't proved that a run never crashes.
 - Each limit for no verdict, just inside it and just outside.
 - A dense scan of a simulated housing whose errors are known, and a face with a million points.
+- That flat faces that lean give the drawing's frame, with any pattern and any ball.
 - That repeating rows or shuffling them changes no result, and that touching a spot again gives it
   no more say.
 - That the rows' order and the part's setup don't change whether points are bunched.

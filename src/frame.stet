@@ -51,10 +51,11 @@ fn check_square(reference: Reference, degrees_off: F64) {
   }
 }
 
-// The band's outer limit runs through the ball's center, so the surface is one radius below it.
+// The band's outer limit runs through the ball's center. The surface is one radius from there along
+// the face's own normal, which isn't the stop's if the face leans.
 fn Reference.stop(self, normal: Vector, probe_radius: F64) -> Stop {
   touched = band.around(Plane { ..@face.plane, basis: Basis.around(normal) }, @face.band.points)
-  height = @face.plane.origin.dot(normal) + touched.high - probe_radius
+  height = (@face.plane.origin - @face.normal() * probe_radius).dot(normal) + touched.high
   Stop { name: @name, datum: @datum, normal, height, lines: touched.contacts().high }
 }
 

@@ -97,8 +97,9 @@ test "each datum's plane has its least-squares direction, and touches its highes
 
   for i, stop in frame.stops {
     expect not stop.lines.is_empty()
+    to_ball = plane.fit(faces[i]).normal() * ball
     for point in faces[i] {
-      clearance = stop.height - (point.center.dot(stop.normal) - ball)
+      clearance = stop.height - (point.center - to_ball).dot(stop.normal)
       expect point.outward.dot(stop.normal) > 0.99 and clearance > -1e-9
       expect stop.lines.has(point.line) == (clearance <= 1e-6)
     }
@@ -107,9 +108,10 @@ test "each datum's plane has its least-squares direction, and touches its highes
 
 // Two rows of touches on the front, at z = 0 and z = 10.
 fn leaning_front(y_per_x: F64, y_per_z: F64) -> List<Point> {
+  outward = geometry.unit(vec3(y_per_x, -1.0, y_per_z))
   samples.numbered(List.filled_by(6, i => {
     (x, z) = (F64(i % 3) * 20.0, F64(i / 3) * 10.0)
-    (vec3(x, x * y_per_x + z * y_per_z - ball, z), vec3(0.0, -1.0, 0.0))
+    (vec3(x, x * y_per_x + z * y_per_z, z) + outward * ball, outward)
   }))
 }
 
