@@ -1487,3 +1487,72 @@ test "faces with 3° of draft give the same position with any ball" with scenari
     expect outcome.exit_code == 0
   })
 }
+
+test "a good bore that's too oval for its depth gets no position, and blocks a circle"
+    with scenarios {
+  with_tool(() => {
+    features = [
+      housing_faces,
+      drawn("bore", [`"shape": "cylinder"`], 60, 60, "0.05").replace("30]", "2.2]"),
+      `"seal": {"shape": "circle", "square_to": "bore", "roundness": 0.005}`,
+    ]
+
+    twelfths = List.filled_by(12, i => 30 * i)
+    bore = [0.5, 1.1, 1.7].map(z => wall("bore", vec3(60.0, 60.0, z), twelfths, degrees => {
+      oval_radius(20.0, 0.06, degrees) + if z == 0.5 and degrees == 0 { 0.01 } else { 0.0 }
+    }))
+
+    seal = wall("seal", vec3(60.0, 60.0, 3.7), twelfths, _ => 25.0)
+    outcome = check(features.join(","), flat_faces() + bore.join("") + seal)
+    expect outcome.stdout.ends_with("""
+      bore: 36 points, diameter 39.9891
+        NO VERDICT  position, tolerance 0.0500
+                    it's too far out of round for the depth that was probed
+
+      seal: 12 points
+        BLOCKED     roundness, tolerance 0.0050
+                    reference bore is unusable: it's too far out of round for the depth that was probed
+
+      Result: INCOMPLETE (0 passed, 0 failed, 1 without a verdict, 1 blocked)
+
+      """)
+    expect outcome.exit_code == 3
+  })
+}
+
+test "a 40 mm bore that's 0.03 oval is judged over 2.2 mm, but not over 2.18" with scenarios {
+  with_tool(() => {
+    fields = `"shape": "cylinder", "diameter": {"min": 39.96, "max": 40.04}, "cylindricity": 0.04`
+    var features: List<Text> = [housing_faces], rows = flat_faces()
+    for (name, x, top) in [("shallow", 30, 3.18), ("deeper", 80, 3.2)] {
+      features.push(drawn(name, [fields], x, 60, "0.05").replace("30]", "5]"))
+      for z in [1.0, top] {
+        center = vec3(F64(x) + 0.002, 60.001, z)
+        rows.add(wall(name, center, eighths, degrees => oval_radius(20.0, 0.03, degrees)))
+      }
+    }
+
+    outcome = check(features.join(","), rows)
+    expect outcome.stdout.contains("""
+      shallow: 16 points, diameter 40.0000
+        NO VERDICT  diameter, limits 39.9600 to 40.0400
+                    it's too far out of round for the depth that was probed
+        PASS        cylindricity 0.0300, tolerance 0.0400
+                    farthest from the axis: lines 20, 24, 28, 32
+                    nearest to the axis: lines 22, 26, 30, 34
+        NO VERDICT  position, tolerance 0.0500
+                    it's too far out of round for the depth that was probed
+
+      deeper: 16 points, diameter 40.0000
+        PASS        diameter 39.9700 to 40.0300, limits 39.9600 to 40.0400
+                    smallest: lines 38, 42, 46, 50
+                    largest: lines 36, 40, 44, 48
+        PASS        cylindricity 0.0300, tolerance 0.0400
+                    farthest from the axis: lines 36, 40, 44, 48
+                    nearest to the axis: lines 38, 42, 46, 50
+        PASS        position 0.0045, tolerance 0.0500
+                    the "from" end is off by x +0.0020, y +0.0010, z 0.0000
+      """)
+    expect outcome.exit_code == 3
+  })
+}
