@@ -384,3 +384,45 @@ test "touching spots again, a few microns away, gives them no more say" (seed: u
   again = touched_again(edit rng, part, farthest: 0.003)
   expect_alike(inspect_in(pose, part), inspect_in(pose, again), nanometers: 20)
 }
+
+// The housing, with a bore whose position is drawn over this depth, and a seat that's square to it.
+fn seat_on_bore(depth: F64) -> Text {
+  housing_drawing
+    .replace(`"square_to": "A"`, `"square_to": "bore"`)
+    .replace("[100, 60, 0]", "[100, 60, 4]")
+    .replace("[100, 60, 30]", "[100, 60, {4.0 + depth}]")
+}
+
+// This is about the harm, and not the rule. The bore is in position and has one dent. It may be
+// shallow, or have most of its points in the middle ring.
+test "a good oval bore isn't rejected, and nor is a true circle that's square to it" (seed: u32) {
+  var rng = random.new(seed), touches = List<(F64, F64, F64)>()
+  (radius, oval) = (between(edit rng, 10.0, 50.0), between(edit rng, 0.04, 0.1))
+  middle_count = if rng.chance(0.25) { 200 } else { 8 }
+
+  // Below about 1, leaning the axis to hide the oval costs less than it gains.
+  steadiness = (2.0).pow(between(edit rng, -2.0, 4.5))
+  depth = (steadiness * oval * radius * F64(16 + middle_count) / 16.0).sqrt()
+  other_ball = between(edit rng, 0.5, 3.0)
+  for i, count in [8, middle_count, 8] {
+    for (degrees, _, height) in samples.ring(count, radius, 4.0 + depth * F64(i) / 2.0) {
+      wall = radius + oval / 2.0 * (2.0 * degrees).to_radians().cos()
+      touches.push((degrees, wall + ball - other_ball, height))
+    }
+  }
+
+  touches[rng.below(8)].1 += between(edit rng, -0.01, 0.01)
+  bore = samples.in_hole(touches)
+    .map(point => Point { ..point, center: point.center + vec3(100.0, 60.0, 0.0) })
+  var part = smooth_housing(edit rng, bore)
+  part["seat"] = ringed_hole(2, 14.0)[..8]
+  for name, edit points in part {
+    if name == "bore" { continue }
+    for edit point in points { point.center += point.outward * (other_ball - ball) }
+  }
+
+  findings = inspect_in(samples.any_pose(edit rng), part, other_ball, seat_on_bore(depth))
+  (position, roundness) = (findings[3].checks[2].verdict(), findings[4].checks[1].verdict())
+  expect (position, roundness) is (:passed, :passed) | (:no_verdict, :blocked)
+  if steadiness > 12.0 { expect position == :passed }
+}
