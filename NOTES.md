@@ -48,7 +48,8 @@ A diameter's limits count as a tolerance, here and below.
 - A cylinder's halves are taken along its least-squares axis, for bunching as for gaps. In a wide,
   shallow bore that's out of round, that axis can lean until a half takes in points of the other
   ring. So a 114 mm bore with three lobes, and rings of eight and four points 2 mm apart, can be
-  judged though one ring is bunched.
+  judged though one ring is bunched. That's only its cylindricity, since it's too far out of round
+  for its depth.
 - One full ring in the middle of a bore is enough, since it counts in both halves, even if both ends
   are barely probed. But there's no verdict if the other points all lie within 10° of one plane
   through the axis, such as a line down the wall, since that axis could lean to either side. The
@@ -99,6 +100,9 @@ A diameter's limits count as a tolerance, here and below.
   its points as well, to 0.0001 mm. That happens in a shallow, oval bore. Its cylindricity is still
   judged. A circle that's square to it is blocked and shows no diameter, whatever tolerances the
   cylinder has.
+- The same goes for a cylinder that's too far out of round for its depth, as README.md defines it.
+  Its cylindricity is compared to the nanometer, before it's rounded up, and one that's on the limit
+  is judged.
 - If a cylinder's ends are equally far off, to the nanometer, the report names the `from` end.
 - If a check's reference and its own feature are both unusable, it's reported as blocked.
 - A circle's points are seen along its axis, whatever their depths, so a taper adds to its roundness

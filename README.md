@@ -59,7 +59,8 @@ A JSON file like [example/drawing.json](example/drawing.json), which names each 
 - `datum` says where the face is on the drawing. `{"facing": "-z", "at": 5}` is the plane z = 5,
   with the material above it. `at` is 0 if it's left out.
 - `square_to` names the plane or the cylinder that gives the direction of a circle's axis. The
-  circle is blocked if that can't be fitted, or is a cylinder that fits two axes equally well.
+  circle is blocked if that can't be fitted, or is a cylinder that fits two axes equally well or is
+  too far out of round for its depth.
 - `side` is `hole`, the default, or `boss`.
 - `diameter` has both limits, as in `{"min": 20, "max": 20.021}`.
 - `position` has the `tolerance`, which is a diameter, three `datums` in order of precedence, and
@@ -114,10 +115,16 @@ A JSON file like [example/drawing.json](example/drawing.json), which names each 
   would pass it.
 - A circle's position says nothing of how the hole leans. If a pin has to pass all the way, list the
   hole as a cylinder.
-- Probe a cylinder over at least a fortieth of its diameter. With less, an oval may look rounder than
-  it is, or get no verdict and block a circle that's square to it. In such a shallow bore, the axis
-  can also lean until one half takes in points of the other ring, and the bore is then judged though
-  one ring is bunched. So give each ring seven places or more.
+- **Probe a cylinder deep enough for its form.** Its diameter and position get no verdict, and a
+  circle that's square to it is blocked, if the variance of its points' depths is under its
+  least-squares diameter times its cylindricity, toleranced or not. The reason is `it's too far out
+  of round for the depth that was probed`, and any other reason comes first.
+  - The variance is the mean squared distance from the mean depth, along the least-squares axis and
+    weighted as in the fit. For two equal rings, that's the square of half the distance between them.
+  - So a 40 mm bore with a cylindricity of 0.03 needs 40 × 0.03 = 1.2. Two rings 2.2 mm apart give
+    1.21 and are judged, but 2.18 mm gives 1.19. More points in the middle lower the variance.
+  - Its cylindricity is still judged. That band may lean, and so be narrower than the oval, and may
+    rest on a ring that's bunched. So give each ring seven places or more.
 - Directions that are about 40° off can cost a slim hole with two rings its verdict. A third ring
   settles it.
 - Don't scan at a spacing of just 0.1 mm. The slightest change then decides which touches share a
@@ -128,8 +135,9 @@ A JSON file like [example/drawing.json](example/drawing.json), which names each 
 ## What's proved, and what's only tested
 The proofs cover how measurements are judged, in runs that give a report. All of them leave these
 jobs to tests:
-- **Measuring.** That's weighing the touches, fitting each plane and axis, finding a second axis, building the frame,
-  correcting for the ball, and taking each distance and angle. So it isn't proved that a good part
+- **Measuring.** That's weighing the touches, fitting each plane and axis, finding a second axis, finding
+  a cylinder too far out of round for its depth, building the frame, correcting for the ball, and
+  taking each distance and angle. So it isn't proved that a good part
   passes, or even gets a verdict, or that a bad one fails.
 - **Writing each line of the report,** including its PASS or FAIL, its figures and its line numbers.
 - **Reading the drawing.**
@@ -143,9 +151,10 @@ jobs to tests:
 | Nothing is passed or failed on fewer than 6 points, or 10 for a cylinder. | That close touches count as one, as a circle's do at any depth. |
 | No circle or cylinder is passed or failed with a gap of over 90°, to the nearest degree, around its fitted axis. | The gaps in each half of a cylinder. |
 | No circle is passed or failed on points that are bunched around its fitted axis, and no cylinder with a bunched half. | Which points are in each half, and that other reasons come first. |
-| A check is blocked if its `square_to` or one of its own datums can't be fitted, or if a second axis was found for its `square_to`. Otherwise it's blocked only if its second or third datum was found over 5° out of square. | That a datum that's out of square does block it, and which reference and reason are named. |
+| A check is blocked if its `square_to` or one of its own datums can't be fitted, or if its `square_to` was found to have a second axis or too little depth. Otherwise it's blocked only if its second or third datum was found over 5° out of square. | That a datum that's out of square does block it, and which reference and reason are named. |
 | Each tolerance gets exactly one check, and so does each diameter. A form or a position passes exactly when it has a deviation that, in whole nanometers, is within the tolerance and any bonus. Rounding up to 0.0001 mm never lowers a deviation. | |
-| A diameter is judged unless its feature can't be fitted, or a second axis was found. It passes exactly when the diameter at every point, in whole nanometers, is within the limits. The smallest is rounded down and the largest up, by less than 0.0001 mm. | |
+| A position isn't judged if its cylinder was found to have a second axis or too little depth. | That other reasons come first. |
+| A diameter is judged unless its feature can't be fitted, or was found to have a second axis or too little depth. It passes exactly when the diameter at every point, in whole nanometers, is within the limits. The smallest is rounded down and the largest up, by less than 0.0001 mm. | |
 | Only a position with `material` gets a bonus. It's the one in the table above, from its own feature's rounded diameters, and is from 0 to max − min. | Telling a hole from a boss. |
 | If a hole passes its diameter and its position at maximum material, its smallest diameter less its position's deviation is at least the size of its gauge pin. That size is `min` less the stated tolerance. | That a cylinder's points then clear that pin between `from` and `to`. It's tested with shifted, leaning, tapered, lobed and dented bores. |
 | For `--decimals 3`, a four-decimal figure is rounded to the nearest 0.001, with halves away from zero. A check keeps four decimals just when three would make a figure that's beyond its limit look within it. | That each figure is printed with the decimals that were chosen for it. |
@@ -157,6 +166,8 @@ The tests also try these:
 - Each limit for no verdict, just inside it and just outside.
 - A dense scan of a simulated housing whose errors are known, and a face with a million points.
 - That flat faces that lean give the drawing's frame, with any pattern and any ball.
+- That a dented, oval bore that's in position passes or gets no verdict, and so does a true circle
+  that's square to it, with any depth, ball and setup.
 - That repeating rows or shuffling them changes no result, and that touching a spot again gives it
   no more say.
 - That the rows' order and the part's setup don't change whether points are bunched.
@@ -166,11 +177,6 @@ The tests also try these:
 - That results don't depend on the ball's size, on how the part sits, or on a touch landing a few
   microns to one side. The simulated housings have rough, gridded faces and evenly spaced rings.
   A bore that has one full ring and only a few other points may still get slightly different figures.
-
-**Those tests miss some oval bores.** If one is shallow, or most of its points are in one ring, it can
-wrongly fail its position, and a true circle that's square to it can fail its roundness. Those
-verdicts can also change with the ball's size, or with how the part sits. Probing over a fortieth of
-the diameter doesn't prevent this. [REVIEWS.md](REVIEWS.md) has the cases.
 
 Checked at run time: coordinates, tolerances and the probe's radius are in range as they're read,
 and a distance or an angle that isn't finite stops the program before it can be judged.

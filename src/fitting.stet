@@ -48,14 +48,14 @@ pub spec fn rests_on_bunches(attempt: Attempt<Fit>, feature: Feature, points: [P
   }
 }
 
-spec fn has_two_axes(attempt: Attempt<Fit>) -> Bool {
-  attempt is :done(:round(bore)) and bore.axis.has_rival(bore.touches)
+spec fn has_doubtful_axis(attempt: Attempt<Fit>) -> Bool {
+  attempt is :done(:round(bore)) and bore.has_doubtful_axis()
 }
 
 pub spec fn is_square_to_unusable(feature: Feature, fits: Fits) -> Bool {
   feature is :circle(circle)
     and fits.get(circle.square_to) is some(base)
-    and (base is :refused(_) or has_two_axes(base))
+    and (base is :refused(_) or has_doubtful_axis(base))
 }
 
 pub fn fit_all(drawing: Drawing, readings: [Reading], probe_radius: F64) -> Fits {
@@ -129,7 +129,7 @@ pub fn fit_all(drawing: Drawing, readings: [Reading], probe_radius: F64) -> Fits
       fits.get(other) is some(entry)
         and direction_of(other, entry) returns _
         and identical(axis, direction_of(other, entry))
-        and is_blocked(axis) == (entry is :refused(_) or has_two_axes(entry))
+        and is_blocked(axis) == (entry is :refused(_) or has_doubtful_axis(entry))
     }
 
     :circle(circle) = feature else continue
@@ -157,13 +157,13 @@ fn given_axis(feature: Feature, fits: Fits) -> Attempt<Vector>? {
   direction_of(circle.square_to, attempt_of(fits, circle.square_to))
 }
 
-// Seen along the wrong one of a cylinder's two axes, a true circle could fail.
+// Seen along an axis that leans the wrong way, a true circle could fail.
 fn direction_of(name: Str, attempt: Attempt<Fit>) -> Attempt<Vector> {
-  claim is_blocked(result) == (attempt is :refused(_) or has_two_axes(attempt))
+  claim is_blocked(result) == (attempt is :refused(_) or has_doubtful_axis(attempt))
 
   fit = usable(name, attempt) catch refusal { return :refused(refusal) }
-  if fit is :round(bore) and bore.axis.has_rival(bore.touches) {
-    return :refused(:blocked(name, :two_axes))
+  if fit is :round(bore) and bore.axis_problem() is some(problem) {
+    return :refused(:blocked(name, problem))
   }
 
   :done(fit.direction())

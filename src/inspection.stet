@@ -236,10 +236,13 @@ fn checks_of(
 }
 
 fn diameters_of(feature: Feature, fit: Attempt<Fit>, probe_radius: F64) -> Attempt<Diameters> {
-  // It's refused for the same reason as the form, or else only for a second axis.
+  // It's refused for the same reason as the form, or else only for a second axis or too little
+  // depth.
   claim match fit {
     :done(:round(hole)) => if hole.axis.has_rival(hole.touches) {
       result is :refused(:no_verdict(:two_axes))
+    } else if hole.has_doubtful_axis() {
+      result is :refused(:no_verdict(:too_shallow))
     } else {
       result is :done(found) and found == diameter.measure(hole, feature.side(), probe_radius)
     }
@@ -253,7 +256,7 @@ fn diameters_of(feature: Feature, fit: Attempt<Fit>, probe_radius: F64) -> Attem
     :refused(refusal) => return :refused(refusal)
   }
 
-  if hole.axis.has_rival(hole.touches) { return :refused(:no_verdict(:two_axes)) }
+  if hole.axis_problem() is some(problem) { return :refused(:no_verdict(problem)) }
 
   :done(diameter.measure(hole, feature.side(), probe_radius))
 }
@@ -295,6 +298,9 @@ fn position_deviation(
 ) -> Attempt<Deviation> {
   claim is_blocked(result) == (is_blocked(fit) or has_bad_datum(wanted, result, fits))
 
+  // No position is measured from an axis that's in doubt.
+  claim if fit is :done(:round(fitted)) and fitted.has_doubtful_axis() { result is :refused(_) }
+
   // Every point is named as responsible, and the deviation is twice the offset that's reported.
   claim if result is :done(found) {
     fit is :done(:round(fitted))
@@ -328,7 +334,7 @@ fn position_deviation(
     return :refused(:no_verdict(problem))
   }
 
-  if hole.axis.has_rival(hole.touches) { return :refused(:no_verdict(:two_axes)) }
+  if hole.axis_problem() is some(problem) { return :refused(:no_verdict(problem)) }
 
   lines = hole.band.points.map(point => point.line)
   :done(Deviation {

@@ -255,7 +255,7 @@ test "a shallow, oval bore gets the same results, however it sits" (seed: u32) {
 
 // Two rings fit an upright axis best until they're depth² / radius out of round. Past that, they
 // fit two axes that lean to opposite sides, which part slowly at first.
-test "a shallow, oval bore that's in position passes, unless it has two axes" (
+test "a shallow, oval bore that's in position passes, unless it has two axes or is too shallow" (
   seed: u32,
   has_two: Bool,
 ) {
@@ -280,6 +280,8 @@ test "a shallow, oval bore that's in position passes, unless it has two axes" (
   expect size.refusal() == position.refusal()
   if has_two {
     expect position.refusal() is some(:no_verdict(:two_axes))
+  } else if length.is_under(depth * depth / 4.0 / (2.0 * (radius + ball)), oval) {
+    expect position.refusal() is some(:no_verdict(:too_shallow))
   } else {
     expect position.verdict() == :passed
   }

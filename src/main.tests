@@ -1098,9 +1098,22 @@ test "a bore with two axes blocks a circle, whatever its own tolerances" with sc
   })
 }
 
-test "a shallow, oval bore with one axis doesn't block a circle" with scenarios {
+test "a shallow, oval bore with one axis blocks a circle only if it's too oval" with scenarios {
   with_tool(() => {
-    outcome = check_seal(wide_limits, oval: 0.005)
+    too_oval = check_seal(wide_limits, oval: 0.005)
+    expect too_oval.stdout.contains("""
+      bore: 16 points, diameter 200.0000
+        NO VERDICT  diameter, limits 199.9000 to 200.1000
+                    it's too far out of round for the depth that was probed
+
+      seal: 8 points
+        BLOCKED     diameter, limits 203.0000 to 203.0460
+                    reference bore is unusable: it's too far out of round for the depth that was probed
+      """)
+    expect too_oval.stdout.ends_with("(0 passed, 0 failed, 1 without a verdict, 3 blocked)\n")
+    expect too_oval.exit_code == 3
+
+    outcome = check_seal(wide_limits, oval: 0.001)
     expect outcome.stdout.contains("""
       seal: 8 points, diameter 203.0100
         PASS        diameter 203.0080 to 203.0120, limits 203.0000 to 203.0460

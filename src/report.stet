@@ -229,6 +229,7 @@ fn describe_problem(problem: Problem) -> Text {
     :bunched_in_one_half =>
       "its points in one half of the depth are bunched at four places around it"
     :two_axes => "its points fit two different axes equally well"
+    :too_shallow => "it's too far out of round for the depth that was probed"
     :ball_too_large => "correcting for the ball leaves no material, so check the probe's radius"
     :out_of_square(degrees) => "it's turned {degrees}° from the drawing, given the datums before it"
     :leaning(degrees) => "its axis is {degrees}° from the drawing's"

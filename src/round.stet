@@ -57,6 +57,26 @@ pub fn fit_cylinder(points: [Point], side: Side, probe_radius: F64) -> Round {
   cylinder
 }
 
+pub spec fn Round.has_doubtful_axis(self) -> Bool { @axis.has_rival(@touches) or @is_too_shallow() }
+
+// Why nothing may be measured from a cylinder's least-squares axis. Its band has an axis of its
+// own, and still stands. This is slow, so it's only asked where the axis is needed.
+pub fn Round.axis_problem(self) -> Problem? {
+  claim (result is not none) == @has_doubtful_axis()
+
+  if @axis.has_rival(@touches) { return :two_axes }
+  if @is_too_shallow() { :too_shallow } else { none }
+}
+
+// Leaning an axis hides an error of form, and only the spread of the depths resists that.
+fn Round.is_too_shallow(self) -> Bool {
+  if @axis.is_circle() { return false }
+
+  // The axis's origin is at the mean depth.
+  variance = weighing.mean(@touches, touch => @axis.locate(touch.center).z.powi(2))
+  length.is_under(variance / @diameter, @band.width())
+}
+
 fn check_gap(around: Axis, points: [Point]) {
   claim succeeds == has_no_gap_over(bearings_from(around, points), 90)
 

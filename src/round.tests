@@ -602,3 +602,24 @@ test "the halves follow the least-squares axis, even where it leans in a shallow
   expect bore(rings) fails :bunched_in_one_half
   expect bore(lobed) succeeds
 }
+
+// Rings of eight at these heights, in a 40 mm bore that's this far out of round.
+fn oval_bore(oval: F64, heights: [F64]) -> List<(F64, F64, F64)> {
+  heights.flat_map(height => {
+    List.filled_by(8, i => (F64(i * 45), 19.0 + oval * [0.5, 0.0, -0.5, 0.0][i % 4], height))
+  })
+}
+
+test "the depths' variance has to reach the diameter times the cylindricity" (seed: u32) {
+  var rng = random.new(seed)
+  pose = samples.any_pose(edit rng)
+  (on_limit, over) = (oval_bore(0.025, [0.0, 2.0]), oval_bore(0.025001, [0.0, 2.0]))
+  expect fit_cylinder(pose.place(in_hole(on_limit)), :hole, 1.0).axis_problem() is none
+  expect fit_cylinder(pose.place(in_hole(over)), :hole, 1.0).axis_problem() == :too_shallow
+}
+
+// The three rings have a variance of 1.5. A fourth in the middle would bring it down to 1.125.
+test "the depths' variance is weighted as the fit is" {
+  expect bore(oval_bore(0.03, [0.0, 1.5, 1.51, 3.0])).axis_problem() is none
+  expect bore(oval_bore(0.03, [0.0, 1.4, 1.6, 3.0])).axis_problem() == :too_shallow
+}

@@ -15,6 +15,7 @@ pub type Problem =
   | bunched
   | bunched_in_one_half
   | two_axes
+  | too_shallow
   | wrong_direction(lines: List<Int>)
   | ball_too_large
   | out_of_square(degrees: Int)
