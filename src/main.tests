@@ -1569,3 +1569,107 @@ test "a 40 mm bore that's 0.03 oval is judged over 2.2 mm, but not over 2.18" wi
     expect outcome.exit_code == 3
   })
 }
+
+// A true 20 mm hole that runs along y, through face B.
+fn side_hole(name: Str, x: F64) -> Text {
+  eighths
+    .map(degrees => {
+      away = vec3(F64(degrees).to_radians().cos(), 0.0, F64(degrees).to_radians().sin())
+      touch(name, vec3(x, 15.0, 60.0) + away * 10.0, -away)
+    })
+    .join("")
+}
+
+fn turned(name: Str, degrees: Int) -> Text {
+  "reference {name} is unusable: it's turned {degrees}° from the drawing, given the datums before it"
+}
+
+test "a face that's found out of square blocks every circle that's square to it" with scenarios {
+  with_tool(() => {
+    features = [
+      housing_faces,
+      `"port": {"shape": "circle", "square_to": "B", "roundness": 0.01}`,
+      `"hole": {"shape": "circle", "square_to": "B", "diameter": {"min": 19.99, "max": 20.01}`,
+      `"roundness": 0.01, "position": {"tolerance": 0.1, "datums": ["A", "B", "C"]`,
+      `"from": [60, 0, 60], "to": [60, 30, 60]}}`,
+      `"dowel": {"shape": "circle", "square_to": "A", "roundness": 0.01}`,
+    ]
+
+    dowel =
+      wall("dowel", vec3(60.0, 60.0, 5.0), eighths, degrees => oval_radius(4.0, 0.004, degrees))
+    rows = flat_faces(lean_b: 8.0) + side_hole("port", 30.0) + side_hole("hole", 60.0) + dowel
+    outcome = check(features.join(","), rows)
+    expect outcome.stdout.ends_with("""
+      B: 6 points
+
+      C: 6 points
+
+      port: 8 points
+        BLOCKED     roundness, tolerance 0.0100
+                    {turned("B", 8)}
+
+      hole: 8 points
+        BLOCKED     diameter, limits 19.9900 to 20.0100
+                    {turned("B", 8)}
+        BLOCKED     roundness, tolerance 0.0100
+                    {turned("B", 8)}
+        BLOCKED     position, tolerance 0.1000
+                    {turned("B", 8)}
+
+      dowel: 8 points, diameter 8.0000
+        PASS        roundness 0.0040, tolerance 0.0100
+                    farthest from the axis: lines 36, 40
+                    nearest to the axis: lines 38, 42
+
+      Result: INCOMPLETE (1 passed, 0 failed, 0 without a verdict, 4 blocked)
+
+      """)
+    expect outcome.exit_code == 3
+  })
+}
+
+// A circle that's square to `base`, and whose position has these datums.
+fn located(name: Str, base: Str, datums: Str) -> Text {
+  fields = `"shape": "circle", "square_to": ` + "\"{base}\""
+  drawn(name, [fields], 60, 60, "0.05").replace(`"A", "B", "C"`, datums)
+}
+
+fn reason_under(name: Str, report: Str) -> Text {
+  (report.cut_text("\n{name}: ").1 else panic("it's on the drawing")).lines()[2].trim()
+}
+
+// B leans 8° from A, and is 9° off once E has swung the frame by 4°. But it's square to D and C.
+test "it blocks every position that lists it, with the first reason unless it has its own"
+    with scenarios {
+  with_tool(() => {
+    features = [
+      housing_faces,
+      `"D": {"shape": "plane", "datum": {"facing": "-z"}}`,
+      `"E": {"shape": "plane", "datum": {"facing": "-x"}}`,
+      `"missing": {"shape": "plane"}`,
+      `"oval": {"shape": "cylinder"}`,
+      located("early", "D", `"B", "D", "C"`),
+      located("first", "A", `"A", "B", "C"`),
+      located("second", "A", `"E", "A", "B"`),
+      located("late", "D", `"D", "B", "C"`),
+      located("on_missing", "missing", `"D", "B", "C"`),
+      located("on_oval", "oval", `"D", "B", "C"`),
+    ]
+
+    tilt = (8.0).to_radians()
+    leaning = grid_spots.map(((u, v)) => {
+      touch("D", vec3(u, v, -v * tilt.tan()), vec3(0.0, -tilt.sin(), -tilt.cos()))
+    })
+
+    swung = grid_spots.map(((u, v)) => touch("E", vec3(u * 0.07, u, v), vec3(-1.0, 0.0, 0.0)))
+    oval = oval_rows("oval", (60.0, 60.0), [4.0, 6.0], (18.52, 18.48))
+    rows = flat_faces(lean_b: 8.0) + (leaning + swung).join("") + oval
+    report = check(features.join(","), rows).stdout
+    for name in ["early", "first", "late", "on_oval"] {
+      expect reason_under(name, report) == turned("B", 8)
+    }
+
+    expect reason_under("second", report) == turned("B", 9)
+    expect reason_under("on_missing", report).starts_with("reference missing is unusable")
+  })
+}
