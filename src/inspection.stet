@@ -48,6 +48,22 @@ spec fn lacks_frame(check: Check, feature: Feature, fits: Fits) -> Bool {
     and has_bad_datum(wanted, zone.outcome, fits)
 }
 
+// Whether the report calls this reference unusable, under this check.
+spec fn Check.blames(self, name: Str) -> Bool {
+  match self {
+    :diameter(check) => check.outcome is :refused(:blocked(culprit, _)) and culprit == name
+    :zone(check) => check.outcome is :refused(:blocked(culprit, _)) and culprit == name
+  }
+}
+
+spec fn Check.depends_on(self, name: Str, feature: Feature) -> Bool {
+  (feature is :circle(circle) and circle.square_to == name)
+    or (self is :zone(zone)
+      and zone.characteristic == :position
+      and feature.position() is some(wanted)
+      and any datum in wanted.datums { datum == name })
+}
+
 pub fn inspect(drawing: Drawing, readings: [Reading], probe_radius: F64) -> List<Findings> {
   spec fitted = fitting.fit_all(drawing, readings, probe_radius)
 
@@ -93,6 +109,19 @@ pub fn inspect(drawing: Drawing, readings: [Reading], probe_radius: F64) -> List
     drawing.features.get(each.name) is some(feature) and every check in each.checks {
       (check.verdict() == :blocked)
         == (fitting.is_square_to_unusable(feature, fitted) or lacks_frame(check, feature, fitted))
+    }
+  }
+
+  // If any check calls a reference unusable, whatever depends on that reference is blocked.
+  claim every name, _ in drawing.features {
+    if any other in result {
+      any check in other.checks { check.blames(name) }
+    } {
+      every each in result {
+        drawing.features.get(each.name) is some(feature) and every check in each.checks {
+          if check.depends_on(name, feature) { check.verdict() == :blocked }
+        }
+      }
     }
   }
 
