@@ -13,7 +13,7 @@
 2. A check passes only if its deviation is within the tolerance and any bonus, and rounding never
    hides an excess.
 3. Too few points, or points that cover too little of a circle, give no verdict.
-4. An unusable reference face blocks every check that depends on it, and no other.
+4. A reference that the report calls unusable blocks every check that depends on it, and no other.
 5. A part passes only if every tolerance on its drawing was judged and passed.
 6. A good part isn't rejected for how it was measured: bands are as narrow as the points allow, and
    the ball's size changes no result.
@@ -93,7 +93,13 @@ A diameter's limits count as a tolerance, here and below.
   or if correcting a boss for the ball leaves no diameter.
 - A reference face needs the same points as any plane, even as the second or third datum.
 - A second or third datum that's over 5° from where the earlier ones put it blocks that position.
-  So does a part that mirrors the drawing.
+  So does a part that mirrors the drawing. That face then also blocks every circle that's square to
+  it, and every position that lists it. Its own flatness is still judged.
+- A position looks no further than its first bad datum, and a datum that can't be fitted comes
+  first. So it finds one face out of square at most, and none if one of its datums can't be fitted.
+- A position gives its own datums' reason first, then its `square_to`'s, and then that of its first
+  datum that another position found out of square. A `square_to` that's only too far out of round
+  comes last. A face's angle is the one from the first position on the drawing that finds it.
 - A position gets no verdict if its axis is over 45° from the drawing's, or if the middle of its
   points isn't between `from` and `to`.
 - A cylinder's diameter and position get no verdict if a second axis, 0.001 mm or more away, fits

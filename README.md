@@ -59,8 +59,8 @@ A JSON file like [example/drawing.json](example/drawing.json), which names each 
 - `datum` says where the face is on the drawing. `{"facing": "-z", "at": 5}` is the plane z = 5,
   with the material above it. `at` is 0 if it's left out.
 - `square_to` names the plane or the cylinder that gives the direction of a circle's axis. The
-  circle is blocked if that can't be fitted, or is a cylinder that fits two axes equally well or is
-  too far out of round for its depth.
+  circle is blocked if that can't be fitted, is a face that a position finds out of square, or is a
+  cylinder that fits two axes equally well or is too far out of round for its depth.
 - `side` is `hole`, the default, or `boss`.
 - `diameter` has both limits, as in `{"min": 20, "max": 20.021}`.
 - `position` has the `tolerance`, which is a diameter, three `datums` in order of precedence, and
@@ -90,7 +90,8 @@ A JSON file like [example/drawing.json](example/drawing.json), which names each 
     corrected for along the face's own least-squares normal. `datum A set by:` lists the points that
     the plane touches, to a nanometer.
   - A face's own least-squares direction also serves for `square_to`, and to tell whether it's over
-    5° out of square.
+    5° out of square. Once any position finds that it is, every position that lists the face is
+    blocked, and so is every circle that's square to it.
 - **Position** is twice the distance from the intended axis to the least-squares one. A circle is
   judged at its center. A cylinder's axis is extended to `from` and `to`, and the worse end counts.
 - **The bonus** comes from the smallest and largest diameters to four decimals, even if the diameter
@@ -145,13 +146,14 @@ jobs to tests:
 | Proved | Also left to tests |
 |-|-|
 | Every row of the points file becomes one point, with that row's feature, line and coordinates, or else there's no report. | Splitting the file into rows and numbers without missing any, and refusing quotes that would hide a row. |
-| Each feature's band is made from all of its own points. Its fit depends on no other feature, except that a circle is given the direction of its `square_to`. | That every touch has its weight in the least-squares fit. |
+| Each feature's band is made from all of its own points. Its fit depends on no other feature, except that a circle is given the direction of its `square_to`, or is blocked for it. | That every touch has its weight in the least-squares fit. |
 | Each band encloses all of its feature's points, and has one on each limit. A form deviation is its width, in whole nanometers. | That the band is the narrowest. |
 | The points responsible for a form deviation are just those within a nanometer of the band's limits. A position lists all of its feature's points, and is twice its offset. | Which points set a datum, and which end of a cylinder is worse. |
 | Nothing is passed or failed on fewer than 6 points, or 10 for a cylinder. | That close touches count as one, as a circle's do at any depth. |
 | No circle or cylinder is passed or failed with a gap of over 90°, to the nearest degree, around its fitted axis. | The gaps in each half of a cylinder. |
 | No circle is passed or failed on points that are bunched around its fitted axis, and no cylinder with a bunched half. | Which points are in each half, and that other reasons come first. |
-| A check is blocked if its `square_to` or one of its own datums can't be fitted, or if its `square_to` was found to have a second axis or too little depth. Otherwise it's blocked only if its second or third datum was found over 5° out of square. | That a datum that's out of square does block it, and which reference and reason are named. |
+| A check is blocked exactly when its `square_to` or one of its own datums can't be fitted or was found out of square by any position, or its `square_to` was found to have a second axis or too little depth. A fitted face is only found out of square if it's over 5° off as a second or third datum. | That a datum that's over 5° off is found, and which reference and reason are named. |
+| If any check calls a reference unusable, every circle that's square to it and every position that lists it is blocked. | |
 | Each tolerance gets exactly one check, and so does each diameter. A form or a position passes exactly when it has a deviation that, in whole nanometers, is within the tolerance and any bonus. Rounding up to 0.0001 mm never lowers a deviation. | |
 | A position isn't judged if its cylinder was found to have a second axis or too little depth. | That other reasons come first. |
 | A diameter is judged unless its feature can't be fitted, or was found to have a second axis or too little depth. It passes exactly when the diameter at every point, in whole nanometers, is within the limits. The smallest is rounded down and the largest up, by less than 0.0001 mm. | |

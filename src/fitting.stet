@@ -52,10 +52,16 @@ spec fn has_doubtful_axis(attempt: Attempt<Fit>) -> Bool {
   attempt is :done(:round(bore)) and bore.has_doubtful_axis()
 }
 
+pub spec fn gives_no_direction(fits: Fits, name: Str) -> Bool {
+  fits.get(name) is some(base) and (base is :refused(_) or has_doubtful_axis(base))
+}
+
 pub spec fn is_square_to_unusable(feature: Feature, fits: Fits) -> Bool {
-  feature is :circle(circle)
-    and fits.get(circle.square_to) is some(base)
-    and (base is :refused(_) or has_doubtful_axis(base))
+  feature is :circle(circle) and gives_no_direction(fits, circle.square_to)
+}
+
+pub spec fn blames<T>(attempt: Attempt<T>, name: Str) -> Bool {
+  attempt is :refused(:blocked(culprit, _)) and culprit == name
 }
 
 pub fn fit_all(drawing: Drawing, readings: [Reading], probe_radius: F64) -> Fits {
@@ -71,6 +77,12 @@ pub fn fit_all(drawing: Drawing, readings: [Reading], probe_radius: F64) -> Fits
   claim every name, attempt in result {
     drawing.features.get(name) is some(feature)
       and not rests_on_bunches(attempt, feature, probe.points_of(name, readings))
+  }
+
+  claim every name, attempt in result {
+    if attempt is :refused(:blocked(culprit, _)) {
+      drawing.features.get(name) is some(:circle(circle)) and circle.square_to == culprit
+    }
   }
 
   // Every feature has an entry. It depends on nothing but its own points and its `square_to`.
@@ -206,8 +218,7 @@ fn attempt_of(fits: Fits, name: Str) -> read Attempt<Fit> {
 fn usable(name: Str, attempt: Attempt<Fit>) -> read Fit {
   match attempt {
     :done(fit) => fit
-    :refused(:no_verdict(problem)) => fail Refusal.blocked(name, problem)
-    :refused(:blocked(other, problem)) => fail Refusal.blocked(other, problem)
+    :refused(:no_verdict(problem) | :blocked(_, problem)) => fail Refusal.blocked(name, problem)
   }
 }
 

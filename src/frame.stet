@@ -1,13 +1,13 @@
 // Builds the drawing's coordinates from three reference faces. Least squares gives each datum's
 // plane its direction, and the face's highest point gives its place.
 import ./band
-import ./drawing { Datum }
-import ./fitting { Refusal }
+import ./drawing { Datum, Drawing }
+import ./fitting { Fits, Refusal }
 import ./geometry { Basis, Vector }
 import ./plane { Flat, Plane }
 import ./sampling
 
-pub data Reference { name: Text, datum: Datum, face: Flat }
+pub data Reference { name: Text, datum: Datum, face: read Flat }
 
 // A plane that touches a reference face from outside.
 pub data Stop {
@@ -20,8 +20,83 @@ pub data Stop {
 
 pub data Frame { stops: [Stop; 3] }
 
+// The faces that some position finds out of square, and by how many degrees the first one does.
+pub type Askew = Map<Text, Int>
+
+// If these datums give no frame, one of them can't be fitted or is known to be out of square.
+pub spec fn is_explained(names: [Text; 3], part: Drawing, fits: Fits, askew: Askew) -> Bool {
+  if refusal_of(names, part, fits) is some(:blocked(name, :out_of_square(_))) {
+    fitting.is_unusable(fits, name) or askew.has(name)
+  }
+}
+
+pub fn find_askew(part: Drawing, fits: Fits) -> Askew {
+  claim every _, feature in part.features {
+    if feature.position() is some(wanted) { is_explained(wanted.datums, part, fits, result) }
+  }
+
+  // A fitted face is only listed if it's over 5° off as some position's second or third datum.
+  claim every name, degrees in result {
+    fitting.is_unusable(fits, name) or any _, feature in part.features {
+      feature.position() is some(wanted)
+        and (name == wanted.datums[1] or name == wanted.datums[2])
+        and refusal_of(wanted.datums, part, fits) is some(:blocked(culprit, :out_of_square(found)))
+        and culprit == name
+        and found == degrees
+        and degrees > 5
+    }
+  }
+
+  var askew = Map<Text, Int>()
+  for _, feature in part.features {
+    wanted = feature.position() else continue
+    if refusal_of(wanted.datums, part, fits) is some(:blocked(name, :out_of_square(degrees))) {
+      if not askew.has(name) { askew[name] = degrees }
+    }
+  }
+
+  askew
+}
+
+// Why these datums give no frame. This doesn't go through their points, as building it does.
+fn refusal_of(names: [Text; 3], part: Drawing, fits: Fits) -> Refusal? {
+  _ = normals(references_to(names, part, fits)) catch refusal { return refusal }
+  none
+}
+
+// Fails with a `Refusal`.
+pub fn of(names: [Text; 3], part: Drawing, fits: Fits, probe_radius: F64) -> Frame {
+  build(references_to(names, part, fits), probe_radius)
+}
+
+fn references_to(names: [Text; 3], part: Drawing, fits: Fits) -> [Reference; 3] {
+  [
+    reference_to(names[0], part, fits),
+    reference_to(names[1], part, fits),
+    reference_to(names[2], part, fits),
+  ]
+}
+
+fn reference_to(name: Str, part: Drawing, fits: Fits) -> Reference {
+  (some(datum), :flat(face)) = (part.datum(name), fitting.reference(fits, name))
+    else panic("the drawing's datums were checked")
+  Reference { name, datum, face }
+}
+
+fn build(references: [Reference; 3], probe_radius: F64) -> Frame {
+  [primary, secondary, tertiary] = references
+  [first, second, third] = normals(references)
+  Frame {
+    stops: [
+      primary.stop(first, probe_radius),
+      secondary.stop(second, probe_radius),
+      tertiary.stop(third, probe_radius),
+    ],
+  }
+}
+
 // The three datums have to face along different axes. Fails with a `Refusal`.
-pub fn build(references: [Reference; 3], probe_radius: F64) -> Frame {
+fn normals(references: [Reference; 3]) -> [Vector; 3] {
   [primary, secondary, tertiary] = references
   first = primary.face.normal()
 
@@ -35,13 +110,7 @@ pub fn build(references: [Reference; 3], probe_radius: F64) -> Frame {
   third = first.cross(second) * handedness
   check_square(tertiary, geometry.degrees_between(third, tertiary.face.normal()))
 
-  Frame {
-    stops: [
-      primary.stop(first, probe_radius),
-      secondary.stop(second, probe_radius),
-      tertiary.stop(third, probe_radius),
-    ],
-  }
+  [first, second, third]
 }
 
 fn check_square(reference: Reference, degrees_off: F64) {

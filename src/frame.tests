@@ -20,8 +20,17 @@ fn touches(datum: Datum, heights: [F64; 9] = [0.0; 9]) -> List<Point> {
   })
 }
 
-fn reference(name: Str, datum: Datum, points: [Point]) -> Reference {
-  Reference { name, datum, face: plane.fit(points) }
+// The faces are named A, B and C.
+fn frame_on(datums: [Datum], faces: [List<Point>], radius: F64 = ball) -> Frame {
+  fits = faces.map(plane.fit)
+  build(
+    [
+      Reference { name: "A", datum: datums[0], face: fits[0] },
+      Reference { name: "B", datum: datums[1], face: fits[1] },
+      Reference { name: "C", datum: datums[2], face: fits[2] },
+    ],
+    radius,
+  )
 }
 
 test "a true part gives back the drawing's coordinates, however it sits" (seed: u32) {
@@ -30,10 +39,9 @@ test "a true part gives back the drawing's coordinates, however it sits" (seed: 
   datums =
     axes.map(axis => Datum { facing: Facing.all[2 * axis + rng.below(2)], at: rng.normal() * 50.0 })
   pose = samples.any_pose(edit rng)
-  [a, b, c] =
-    datums.map(datum => reference("", datum, pose.place(touches(datum)))) else panic("three")
+  frame = frame_on(datums, datums.map(datum => pose.place(touches(datum))))
   position = samples.any_vector(edit rng) * 100.0
-  located = build([a, b, c], ball).locate(pose.turn.coordinates(position) + pose.shift)
+  located = frame.locate(pose.turn.coordinates(position) + pose.shift)
   expect (located - position).length() < 1e-8
 }
 
@@ -42,7 +50,7 @@ const front = Datum { facing: :minus_y }
 const left = Datum { facing: :minus_x }
 
 fn corner(a: [Point], b: [Point], c: [Point]) -> Frame {
-  build([reference("A", bottom, a), reference("B", front, b), reference("C", left, c)], ball)
+  frame_on([bottom, front, left], [a, b, c])
 }
 
 test "the part rests on its high points" {
@@ -210,19 +218,19 @@ test "flat faces that lean give the drawing's frame, with any pattern and any ba
   (x, y, z) = (vec3(1.0, 0.0, 0.0), vec3(0.0, 1.0, 0.0), vec3(0.0, 0.0, 1.0))
   leans = List.filled_by(3, _ => samples.between(edit rng, -0.065, 0.065))
   faces = [
-    (bottom, flat_face(edit rng, bottom, (x, 0.0), (y, 0.0))),
-    (front, flat_face(edit rng, front, (x, 0.0), (z, leans[0]))),
-    (left, flat_face(edit rng, left, (y, leans[1]), (z, leans[2]))),
+    flat_face(edit rng, bottom, (x, 0.0), (y, 0.0)),
+    flat_face(edit rng, front, (x, 0.0), (z, leans[0])),
+    flat_face(edit rng, left, (y, leans[1]), (z, leans[2])),
   ]
 
   (pose, position) = (samples.any_pose(edit rng), samples.any_vector(edit rng) * 100.0)
   for radius in [0.0, rng.float() * 10.0] {
-    [a, b, c] = faces.map(((datum, points)) => {
-      balls = points.map(point => Point { ..point, center: point.center + point.outward * radius })
-      reference("", datum, pose.place(balls))
-    }) else panic("three")
+    balls = faces.map(points => {
+      points.map(point => Point { ..point, center: point.center + point.outward * radius })
+    })
 
-    located = build([a, b, c], radius).locate(pose.turn.coordinates(position) + pose.shift)
+    frame = frame_on([bottom, front, left], balls.map(points => pose.place(points)), radius)
+    located = frame.locate(pose.turn.coordinates(position) + pose.shift)
     expect (located - position).length() < 1e-8
   }
 }

@@ -4,7 +4,7 @@ import ./bearings { has_no_gap_over }
 import ./diameter { Diameters }
 import ./drawing { Characteristic, Drawing, Feature, Limits, Material, Position }
 import ./fitting { Attempt, Fit, Fits, Refusal, is_blocked }
-import ./frame { Frame, Reference }
+import ./frame { Askew, Frame }
 import ./length { Millimeters, Tolerance }
 import ./position { Displacement }
 import ./probe { Reading }
@@ -33,26 +33,23 @@ pub data ZoneCheck {
 
 pub data Findings { name: Text, point_count: Int, fit: Attempt<Fit>, checks: List<Check> }
 
-// Whether one of a position's own datums can't be fitted, or was found over 5° out of square.
-spec fn has_bad_datum(wanted: Position, outcome: Attempt<Deviation>, fits: Fits) -> Bool {
-  (any name in wanted.datums { fitting.is_unusable(fits, name) })
-    or (outcome is :refused(:blocked(culprit, :out_of_square(degrees)))
-      and degrees > 5
-      and (culprit == wanted.datums[1] or culprit == wanted.datums[2]))
+// Whether one of a position's own datums can't be fitted, or was found out of square.
+spec fn has_bad_datum(wanted: Position, fits: Fits, askew: Askew) -> Bool {
+  any name in wanted.datums { fitting.is_unusable(fits, name) or askew.has(name) }
 }
 
-spec fn lacks_frame(check: Check, feature: Feature, fits: Fits) -> Bool {
+spec fn lacks_frame(check: Check, feature: Feature, fits: Fits, askew: Askew) -> Bool {
   check is :zone(zone)
     and zone.characteristic == :position
     and feature.position() is some(wanted)
-    and has_bad_datum(wanted, zone.outcome, fits)
+    and has_bad_datum(wanted, fits, askew)
 }
 
 // Whether the report calls this reference unusable, under this check.
 spec fn Check.blames(self, name: Str) -> Bool {
   match self {
-    :diameter(check) => check.outcome is :refused(:blocked(culprit, _)) and culprit == name
-    :zone(check) => check.outcome is :refused(:blocked(culprit, _)) and culprit == name
+    :diameter(check) => fitting.blames(check.outcome, name)
+    :zone(check) => fitting.blames(check.outcome, name)
   }
 }
 
@@ -66,14 +63,18 @@ spec fn Check.depends_on(self, name: Str, feature: Feature) -> Bool {
 
 pub fn inspect(drawing: Drawing, readings: [Reading], probe_radius: F64) -> List<Findings> {
   spec fitted = fitting.fit_all(drawing, readings, probe_radius)
+  spec found_askew = frame.find_askew(drawing, fitted)
 
   // Every feature is reported once, in the drawing's order, with its own fit and that fit's checks.
   claim result.map(each => each.name) == drawing.features.keys()
   claim every each in result {
     drawing.features.get(each.name) is some(feature)
       and fitted.get(each.name) is some(fit)
-      and identical(each.fit, fit)
-      and identical(each.checks, checks_of(feature, fit, drawing, fitted, probe_radius))
+      and identical(each.fit, unless_askew(fit, feature, found_askew))
+      and identical(
+        each.checks,
+        checks_of(feature, each.fit, drawing, fitted, found_askew, probe_radius),
+      )
       and each.point_count == probe.points_of(each.name, readings).size
   }
 
@@ -108,11 +109,35 @@ pub fn inspect(drawing: Drawing, readings: [Reading], probe_radius: F64) -> List
   claim every each in result {
     drawing.features.get(each.name) is some(feature) and every check in each.checks {
       (check.verdict() == :blocked)
-        == (fitting.is_square_to_unusable(feature, fitted) or lacks_frame(check, feature, fitted))
+        == (fitting.is_square_to_unusable(feature, fitted)
+          or (feature is :circle(circle) and found_askew.has(circle.square_to))
+          or lacks_frame(check, feature, fitted, found_askew))
     }
   }
 
-  // If any check calls a reference unusable, whatever depends on that reference is blocked.
+  // No reference is blamed unless it's unusable, and an unusable one is never used.
+  claim every each in result {
+    every check in each.checks {
+      every name: Text {
+        if check.blames(name) {
+          fitting.gives_no_direction(fitted, name) or found_askew.has(name)
+        }
+      }
+    }
+  }
+
+  claim every each in result {
+    drawing.features.get(each.name) is some(feature) and every check in each.checks {
+      every name: Text {
+        if check.depends_on(name, feature)
+            and (fitting.gives_no_direction(fitted, name) or found_askew.has(name)) {
+          check.verdict() == :blocked
+        }
+      }
+    }
+  }
+
+  // So if any check calls a reference unusable, whatever depends on that reference is blocked.
   claim every name, _ in drawing.features {
     if any other in result {
       any check in other.checks { check.blames(name) }
@@ -126,15 +151,26 @@ pub fn inspect(drawing: Drawing, readings: [Reading], probe_radius: F64) -> List
   }
 
   fits = fitting.fit_all(drawing, readings, probe_radius)
+  askew = frame.find_askew(drawing, fits)
   var findings = List<Findings>()
   for name, feature in drawing.features {
-    fit = fits.get(name) else panic("every feature has been tried")
+    own = fits.get(name) else panic("every feature has been tried")
+    fit = unless_askew(own, feature, askew)
     point_count = readings.count(reading => reading.feature == name)
-    checks = checks_of(feature, fit, drawing, fits, probe_radius)
+    checks = checks_of(feature, fit, drawing, fits, askew, probe_radius)
     findings.push(Findings { name, point_count, fit, checks })
   }
 
   findings
+}
+
+// A circle that's square to a face that's out of square was seen along the wrong direction.
+fn unless_askew(fit: Attempt<Fit>, feature: Feature, askew: Askew) -> Attempt<Fit> {
+  if feature is :circle(circle) and askew.get(circle.square_to) is some(degrees) {
+    return :refused(:blocked(circle.square_to, :out_of_square(degrees)))
+  }
+
+  fit
 }
 
 spec type Stated = diameter(Limits) | zone(Characteristic, Millimeters, Material?)
@@ -180,8 +216,13 @@ fn checks_of(
   fit: Attempt<Fit>,
   part: Drawing,
   fits: Fits,
+  askew: Askew,
   probe_radius: F64,
 ) -> List<Check> {
+  proved require if feature.position() is some(wanted) {
+    frame.is_explained(wanted.datums, part, fits, askew)
+  }
+
   // Each tolerance gets one check, which holds the measurement that it limits.
   claim result.map(check => check.stated()) == tolerances_on(feature)
   claim every check in result {
@@ -191,7 +232,7 @@ fn checks_of(
         feature.position() is some(wanted)
           and identical(
             zone.outcome,
-            position_deviation(wanted, feature, fit, part, fits, probe_radius),
+            position_deviation(wanted, feature, fit, part, fits, askew, probe_radius),
           )
       } else {
         identical(zone.outcome, form_deviation(fit))
@@ -205,7 +246,26 @@ fn checks_of(
   }
 
   claim every check in result {
-    (check.verdict() == :blocked) == (is_blocked(fit) or lacks_frame(check, feature, fits))
+    (check.verdict() == :blocked) == (is_blocked(fit) or lacks_frame(check, feature, fits, askew))
+  }
+
+  // Only an unusable reference is blamed, and it blocks each position that lists it.
+  claim every check in result {
+    every name: Text {
+      if check.blames(name) {
+        fitting.blames(fit, name) or fitting.is_unusable(fits, name) or askew.has(name)
+      }
+    }
+  }
+
+  claim every check in result {
+    if check is :zone(zone)
+        and zone.characteristic == :position
+        and feature.position() is some(wanted) {
+      if any name in wanted.datums { fitting.gives_no_direction(fits, name) } {
+        check.verdict() == :blocked
+      }
+    }
   }
 
   // A diameter passes exactly when every point's is within the limits.
@@ -252,7 +312,7 @@ fn checks_of(
   }
 
   if feature.position() is some(wanted) {
-    outcome = position_deviation(wanted, feature, fit, part, fits, probe_radius)
+    outcome = position_deviation(wanted, feature, fit, part, fits, askew, probe_radius)
     checks.push(:zone(ZoneCheck {
       characteristic: :position,
       tolerance: wanted.tolerance,
@@ -323,9 +383,18 @@ fn position_deviation(
   fit: Attempt<Fit>,
   part: Drawing,
   fits: Fits,
+  askew: Askew,
   probe_radius: F64,
 ) -> Attempt<Deviation> {
-  claim is_blocked(result) == (is_blocked(fit) or has_bad_datum(wanted, result, fits))
+  proved require frame.is_explained(wanted.datums, part, fits, askew)
+  claim is_blocked(result) == (is_blocked(fit) or has_bad_datum(wanted, fits, askew))
+  claim if result is :refused(:blocked(name, _)) {
+    fitting.blames(fit, name) or fitting.is_unusable(fits, name) or askew.has(name)
+  }
+
+  claim if any name in wanted.datums { fitting.gives_no_direction(fits, name) } {
+    is_blocked(result)
+  }
 
   // No position is measured from an axis that's in doubt.
   claim if fit is :done(:round(fitted)) and fitted.has_doubtful_axis() { result is :refused(_) }
@@ -349,8 +418,18 @@ fn position_deviation(
     }
   }
 
-  datums = frame_of(wanted.datums, part, fits, probe_radius) catch refusal {
+  datums = frame.of(wanted.datums, part, fits, probe_radius) catch refusal {
     return :refused(refusal)
+  }
+
+  // Another position may have found one of these datums out of square. That comes after a
+  // `square_to` that's unusable, unless it's only too shallow, which is always the last reason.
+  if not (fit is :refused(:blocked(_, problem)) and problem != :too_shallow) {
+    for name in wanted.datums {
+      if askew.get(name) is some(degrees) {
+        return :refused(:blocked(name, :out_of_square(degrees)))
+      }
+    }
   }
 
   hole = match fit {
@@ -377,19 +456,6 @@ fn bonus_of(wanted: Position, feature: Feature, hole: Round, probe_radius: F64) 
   material = wanted.material else return 0
   limits = feature.diameter() else panic("the drawing's positions were checked")
   diameter.measure(hole, feature.side(), probe_radius).bonus(limits, material, feature.side())
-}
-
-fn frame_of(names: [Text; 3], part: Drawing, fits: Fits, probe_radius: F64) -> Frame {
-  primary = reference(names[0], part, fits)
-  secondary = reference(names[1], part, fits)
-  tertiary = reference(names[2], part, fits)
-  frame.build([primary, secondary, tertiary], probe_radius)
-}
-
-fn reference(name: Str, part: Drawing, fits: Fits) -> Reference {
-  (some(datum), :flat(face)) = (part.datum(name), fitting.reference(fits, name))
-    else panic("the drawing's datums were checked")
-  Reference { name, datum, face }
 }
 
 pub fn Check.verdict(self) -> Verdict {

@@ -355,7 +355,7 @@ test "rings that are 1 mm apart get a verdict, at any height" with scenarios {
   })
 }
 
-test "a face that's out of square blocks only the positions that it locates" with scenarios {
+test "a face that's out of square blocks no check that doesn't depend on it" with scenarios {
   with_tool(() => {
     leaning = List.filled_by(6, i => "D,{51 + i / 3},{i % 3 * 8},{i / 3 * 8},1,0,0\n").join("")
     rows = block.map(each => if each.0 == "D" { leaning } else { each.1 }).join("")
@@ -1639,7 +1639,7 @@ fn reason_under(name: Str, report: Str) -> Text {
 }
 
 // B leans 8° from A, and is 9° off once E has swung the frame by 4°. But it's square to D and C.
-test "it blocks every position that lists it, with the first reason unless it has its own"
+test "a face that's found out of square blocks every position that lists it, for the first reason"
     with scenarios {
   with_tool(() => {
     features = [
