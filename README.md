@@ -166,7 +166,8 @@ jobs to tests:
 The tests also try these:
 - Shapeless clouds of points and damaged files, since it isn't proved that a run never crashes.
 - Each limit for no verdict, just inside it and just outside.
-- A dense scan of a simulated housing whose errors are known, and a face with a million points.
+- A dense scan of a simulated housing whose errors are known, and a face with a million points,
+  both far apart and close together.
 - That flat faces that lean give the drawing's frame, with any pattern and any ball.
 - That a dented, oval bore that's in position passes or gets no verdict, and so does a true circle
   that's square to it, with any depth, ball and setup.

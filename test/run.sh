@@ -90,3 +90,9 @@ expect_exit 1 "$PROGRAM" plate.json plate.csv --probe-radius 1.5
 expect_text out 'top: 1,000,001 points'
 expect_text out 'FAIL        flatness 0.0300'
 expect_text out 'highest: line 1000002'
+
+# The same face, scanned so densely that each touch is close to about 300 others.
+awk -F, -v OFS=, 'NR > 1 { $2 /= 100; $3 /= 100 } { print }' plate.csv > dense.csv
+expect_exit 1 "$PROGRAM" plate.json dense.csv --probe-radius 1.5
+expect_text out 'FAIL        flatness 0.0300'
+expect_text out 'highest: line 1000002'
