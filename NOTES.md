@@ -86,9 +86,10 @@ A diameter's limits count as a tolerance, here and below.
 - A row repeats another of its feature if `x,y,z` and the direction are the same. The two are one
   touch before a weight is shared, even among other close touches, since rule 13 needs that.
 - A plane gets no verdict if its points' least breadth is under 1 mm, or under 1% of their length.
-- A cylinder gets no verdict if its points span less than 1 mm of depth. That's enough however
-  wide it is. Its band may lean, so a 100 mm bore that's 0.05 oval, probed over 1.5 mm, can have a
-  cylindricity of 0.036, or get no verdict for a gap in one half that only shows from a leaning axis.
+- A cylinder gets no verdict if its points span less than 1 mm of depth. That's enough for its
+  cylindricity, however wide it is. Its band may lean, so a 100 mm bore that's 0.05 oval, probed over
+  1.5 mm, can have a cylindricity of 0.036, or get no verdict for a gap in one half that only shows
+  from a leaning axis.
 - A feature gets no verdict if any point's direction is over 60° from the least-squares surface's,
   or if correcting a boss for the ball leaves no diameter.
 - A reference face needs the same points as any plane, even as the second or third datum.

@@ -1,4 +1,6 @@
 # Reviews
+Bugs 1 to 6 have been fixed, and the owner has left the other questions as they were. Each review
+describes the program at its own commit.
 
 ## 2027-01-08, at b41b43a
 Three bugs, all in oval bores that were probed as README.md advises: over a fortieth of the diameter
