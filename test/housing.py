@@ -34,12 +34,16 @@ def touch(name, surface, outward):
 
 
 def face(name, axis, flatness):
-    """The corners are on the datum plane, and the middle is sunk by the whole flatness."""
+    """The corners are on the datum plane, and the middle is sunk by the whole flatness.
+
+    The other spots are mirrored, so that the least-squares plane is parallel to the datum plane.
+    """
     features[name] = {"shape": "plane", "flatness": 0.02, "datum": {"facing": "-" + "xyz"[axis]}}
     expected[name, "flatness"] = (flatness, 0.02)
     spots = [(0, 0, 0), (200, 0, 0), (0, 200, 0), (200, 200, 0), (100, 100, flatness)]
-    for _ in range(20_000):
-        spots.append((rng.uniform(0, 200), rng.uniform(0, 200), rng.uniform(0, flatness)))
+    for _ in range(5_000):
+        a, b, sunk = rng.uniform(0, 200), rng.uniform(0, 200), rng.uniform(0, flatness)
+        spots += [(a, b, sunk), (200 - a, b, sunk), (a, 200 - b, sunk), (200 - a, 200 - b, sunk)]
     for a, b, sunk in spots:
         surface, outward = [a, b], [0, 0]
         surface.insert(axis, sunk)
