@@ -8,7 +8,8 @@ Build it with `stet build`, and try it on the example:
     tmp/main example/drawing.json example/points.csv --probe-radius 1.5
 
 The report gives each deviation, its verdict, and the points responsible, by their lines in the
-points file. It ends like this:
+points file. A feature's own line gives its least-squares diameter, which isn't judged. The report
+ends like this:
 
     seal: 6 points
       NO VERDICT  roundness, tolerance 0.0100
