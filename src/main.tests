@@ -1651,6 +1651,7 @@ test "a face that's found out of square blocks every position that lists it, for
       located("early", "D", `"B", "D", "C"`),
       located("first", "A", `"A", "B", "C"`),
       located("second", "A", `"E", "A", "B"`),
+      located("second_on_missing", "missing", `"E", "A", "B"`),
       located("late", "D", `"D", "B", "C"`),
       located("on_missing", "missing", `"D", "B", "C"`),
       located("on_oval", "oval", `"D", "B", "C"`),
@@ -1670,6 +1671,7 @@ test "a face that's found out of square blocks every position that lists it, for
     }
 
     expect reason_under("second", report) == turned("B", 9)
+    expect reason_under("second_on_missing", report) == turned("B", 9)
     expect reason_under("on_missing", report).starts_with("reference missing is unusable")
   })
 }
