@@ -6,8 +6,8 @@ import ./samples { in_hole, ring }
 const up = vec3(0.0, 0.0, 1.0)
 
 fn fit_as(feature: Feature, points: [Point]) -> Attempt<Fit> {
-  top: Attempt<Fit> = :done(:flat(plane.fit(samples.grid([0.0; 9]))))
-  fit_feature(feature, points, given_axis(feature, Map.of_pairs([("top", top)])), 1.0)
+  axis = if feature is :circle(_) { some(Attempt.done(up)) } else { none }
+  fit_feature(feature, points, axis, 1.0)
 }
 
 const shapes: List<Feature> = [

@@ -1,13 +1,12 @@
 // Builds the drawing's coordinates from three reference faces. Least squares gives each datum's
 // plane its direction, and the face's highest point gives its place.
 import ./band
-import ./drawing { Datum, Drawing }
-import ./fitting { Fits, Refusal }
+import ./drawing { Datum }
 import ./geometry { Basis, Vector }
 import ./plane { Flat, Plane }
 import ./sampling
 
-pub data Reference { name: Text, datum: Datum, face: read Flat }
+pub data DatumFace { name: Text, datum: Datum, face: read Flat }
 
 // A plane that touches a reference face from outside.
 pub data Stop {
@@ -20,72 +19,32 @@ pub data Stop {
 
 pub data Frame { stops: [Stop; 3] }
 
-// The faces that some position finds out of square, and by how many degrees the first one does.
-pub type Askew = Map<Text, Int>
+// A face that's out of square, and how far it is from where the datums before it put it.
+pub data Skew { name: Text, degrees: Int }
 
-// If these datums give no frame, one of them can't be fitted or is known to be out of square.
-pub spec fn is_explained(names: [Text; 3], part: Drawing, fits: Fits, askew: Askew) -> Bool {
-  if refusal_of(names, part, fits) is some(:blocked(name, :out_of_square(_))) {
-    fitting.is_unusable(fits, name) or askew.has(name)
-  }
-}
-
-pub fn find_askew(part: Drawing, fits: Fits) -> Askew {
-  claim every _, feature in part.features {
-    if feature.position() is some(wanted) { is_explained(wanted.datums, part, fits, result) }
+// The first face that's out of square. This doesn't go through their points, as `build` does.
+pub fn find_skew(faces: [DatumFace; 3]) -> Skew? {
+  claim if result is some(skew) {
+    skew.degrees > 5 and (skew.name == faces[1].name or skew.name == faces[2].name)
   }
 
-  // A fitted face is only listed if it's over 5° off as some position's second or third datum.
-  claim every name, degrees in result {
-    fitting.is_unusable(fits, name) or any _, feature in part.features {
-      feature.position() is some(wanted)
-        and (name == wanted.datums[1] or name == wanted.datums[2])
-        and refusal_of(wanted.datums, part, fits) is some(:blocked(culprit, :out_of_square(found)))
-        and culprit == name
-        and found == degrees
-        and degrees > 5
-    }
-  }
+  [primary, secondary, tertiary] = faces
+  angle = geometry.degrees_between(primary.face.normal(), secondary.face.normal())
+  if secondary.skew((angle - 90.0).abs()) is some(skew) { return skew }
 
-  var askew = Map<Text, Int>()
-  for _, feature in part.features {
-    wanted = feature.position() else continue
-    if refusal_of(wanted.datums, part, fits) is some(:blocked(name, :out_of_square(degrees))) {
-      if not askew.has(name) { askew[name] = degrees }
-    }
-  }
-
-  askew
+  // If the third face points the other way, the part mirrors the drawing.
+  tertiary.skew(geometry.degrees_between(normals(faces)[2], tertiary.face.normal()))
 }
 
-// Why these datums give no frame. This doesn't go through their points, as building it does.
-fn refusal_of(names: [Text; 3], part: Drawing, fits: Fits) -> Refusal? {
-  _ = normals(references_to(names, part, fits)) catch refusal { return refusal }
-  none
+fn DatumFace.skew(self, degrees_off: F64) -> Skew? {
+  degrees = geometry.whole_degrees(degrees_off)
+  if degrees > sampling.max_out_of_square_degrees { Skew { name: @name, degrees } } else { none }
 }
 
-// Fails with a `Refusal`.
-pub fn of(names: [Text; 3], part: Drawing, fits: Fits, probe_radius: F64) -> Frame {
-  build(references_to(names, part, fits), probe_radius)
-}
-
-fn references_to(names: [Text; 3], part: Drawing, fits: Fits) -> [Reference; 3] {
-  [
-    reference_to(names[0], part, fits),
-    reference_to(names[1], part, fits),
-    reference_to(names[2], part, fits),
-  ]
-}
-
-fn reference_to(name: Str, part: Drawing, fits: Fits) -> Reference {
-  (some(datum), :flat(face)) = (part.datum(name), fitting.reference(fits, name))
-    else panic("the drawing's datums were checked")
-  Reference { name, datum, face }
-}
-
-fn build(references: [Reference; 3], probe_radius: F64) -> Frame {
-  [primary, secondary, tertiary] = references
-  [first, second, third] = normals(references)
+// None of the faces may be out of square.
+pub fn build(faces: [DatumFace; 3], probe_radius: F64) -> Frame {
+  [primary, secondary, tertiary] = faces
+  [first, second, third] = normals(faces)
   Frame {
     stops: [
       primary.stop(first, probe_radius),
@@ -95,34 +54,22 @@ fn build(references: [Reference; 3], probe_radius: F64) -> Frame {
   }
 }
 
-// The three datums have to face along different axes. Fails with a `Refusal`.
-fn normals(references: [Reference; 3]) -> [Vector; 3] {
-  [primary, secondary, tertiary] = references
+// The three datums have to face along different axes, and the second has to be near square.
+fn normals(faces: [DatumFace; 3]) -> [Vector; 3] {
+  [primary, secondary, tertiary] = faces
   first = primary.face.normal()
 
   // The second plane is square to the first, along the line where its face's own plane meets that.
-  measured = secondary.face.normal()
-  check_square(secondary, (geometry.degrees_between(first, measured) - 90.0).abs())
-  second = Basis.of(first, measured).w
+  second = Basis.of(first, secondary.face.normal()).w
 
-  // The third is square to both. If its face points the other way, the part mirrors the drawing.
+  // The third is square to both, and faces the way that the drawing says.
   handedness = primary.datum.normal().cross(secondary.datum.normal()).dot(tertiary.datum.normal())
-  third = first.cross(second) * handedness
-  check_square(tertiary, geometry.degrees_between(third, tertiary.face.normal()))
-
-  [first, second, third]
-}
-
-fn check_square(reference: Reference, degrees_off: F64) {
-  degrees = geometry.whole_degrees(degrees_off)
-  if degrees > sampling.max_out_of_square_degrees {
-    fail Refusal.blocked(reference.name, :out_of_square(degrees))
-  }
+  [first, second, first.cross(second) * handedness]
 }
 
 // The band's outer limit runs through the ball's center. The surface is one radius from there along
 // the face's own normal, which isn't the stop's if the face leans.
-fn Reference.stop(self, normal: Vector, probe_radius: F64) -> Stop {
+fn DatumFace.stop(self, normal: Vector, probe_radius: F64) -> Stop {
   touched = band.around(Plane { ..@face.plane, basis: Basis.around(normal) }, @face.band.points)
   height = (@face.plane.origin - @face.normal() * probe_radius).dot(normal) + touched.high
   Stop { name: @name, datum: @datum, normal, height, lines: touched.contacts().high }

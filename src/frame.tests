@@ -20,17 +20,17 @@ fn touches(datum: Datum, heights: [F64; 9] = [0.0; 9]) -> List<Point> {
   })
 }
 
-// The faces are named A, B and C.
-fn frame_on(datums: [Datum], faces: [List<Point>], radius: F64 = ball) -> Frame {
-  fits = faces.map(plane.fit)
-  build(
-    [
-      Reference { name: "A", datum: datums[0], face: fits[0] },
-      Reference { name: "B", datum: datums[1], face: fits[1] },
-      Reference { name: "C", datum: datums[2], face: fits[2] },
-    ],
-    radius,
-  )
+// The faces are named A, B and C. Fails with a `Skew` if one is out of square.
+fn frame_on(datums: [Datum], points: [List<Point>], radius: F64 = ball) -> Frame {
+  fits = points.map(plane.fit)
+  faces = [
+    DatumFace { name: "A", datum: datums[0], face: fits[0] },
+    DatumFace { name: "B", datum: datums[1], face: fits[1] },
+    DatumFace { name: "C", datum: datums[2], face: fits[2] },
+  ]
+
+  if find_skew(faces) is some(skew) { fail skew }
+  build(faces, radius)
 }
 
 test "a true part gives back the drawing's coordinates, however it sits" (seed: u32) {
@@ -133,18 +133,20 @@ test "the second face can swing the frame, but can't tip it" {
 test "faces that aren't square, or that mirror the drawing, give no frame" {
   right = Datum { facing: :plus_x }
   expect corner(touches(bottom), leaning_front(0.0, 0.087), touches(left)) succeeds
-  expect corner(touches(bottom), leaning_front(0.0, 0.1), touches(left)) fails :blocked(
-    "B",
-    :out_of_square(6),
-  )
-  expect corner(touches(bottom), touches(bottom), touches(left)) fails :blocked(
-    "B",
-    :out_of_square(90),
-  )
-  expect corner(touches(bottom), touches(front), touches(right)) fails :blocked(
-    "C",
-    :out_of_square(180),
-  )
+  expect corner(touches(bottom), leaning_front(0.0, 0.1), touches(left)) fails Skew {
+    name: "B",
+    degrees: 6,
+  }
+
+  expect corner(touches(bottom), touches(bottom), touches(left)) fails Skew {
+    name: "B",
+    degrees: 90,
+  }
+
+  expect corner(touches(bottom), touches(front), touches(right)) fails Skew {
+    name: "C",
+    degrees: 180,
+  }
 }
 
 // Turns a face about `hinge`.
@@ -160,11 +162,11 @@ test "the second and third faces may be 5° out of square, to the nearest degree
   (a, b, c) = (touches(bottom), touches(front), touches(left))
   (sign, x) = (each(1.0, -1.0), left.normal())
   expect corner(a, turned(front, x, 5.49 * sign), c) succeeds
-  expect corner(a, turned(front, x, 5.51 * sign), c) fails :blocked("B", :out_of_square(6))
+  expect corner(a, turned(front, x, 5.51 * sign), c) fails Skew { name: "B", degrees: 6 }
 
   hinge = each(bottom, front).normal()
   expect corner(a, b, turned(left, hinge, 5.49 * sign)) succeeds
-  expect corner(a, b, turned(left, hinge, 5.51 * sign)) fails :blocked("C", :out_of_square(6))
+  expect corner(a, b, turned(left, hinge, 5.51 * sign)) fails Skew { name: "C", degrees: 6 }
 }
 
 // The front is probed in a strip that's 100 mm tall, and leans by this angle.

@@ -3,11 +3,12 @@ import ./band { Contacts }
 import ./bearings { has_no_gap_over }
 import ./diameter { Diameters }
 import ./drawing { Characteristic, Drawing, Feature, Limits, Material, Position }
-import ./fitting { Attempt, Fit, Fits, Refusal, is_blocked }
-import ./frame { Askew, Frame }
+import ./fitting { Attempt, Fit, Refusal, is_blocked }
+import ./frame { Frame }
 import ./length { Millimeters, Tolerance }
 import ./position { Displacement }
 import ./probe { Reading }
+import ./references { References, has_datum, is_square_to }
 import ./round { Round }
 import ./verdict { Overall, Verdict }
 
@@ -33,18 +34,6 @@ pub data ZoneCheck {
 
 pub data Findings { name: Text, point_count: Int, fit: Attempt<Fit>, checks: List<Check> }
 
-// Whether one of a position's own datums can't be fitted, or was found out of square.
-spec fn has_bad_datum(wanted: Position, fits: Fits, askew: Askew) -> Bool {
-  any name in wanted.datums { fitting.is_unusable(fits, name) or askew.has(name) }
-}
-
-spec fn lacks_frame(check: Check, feature: Feature, fits: Fits, askew: Askew) -> Bool {
-  check is :zone(zone)
-    and zone.characteristic == :position
-    and feature.position() is some(wanted)
-    and has_bad_datum(wanted, fits, askew)
-}
-
 // Whether the report calls this reference unusable, under this check.
 spec fn Check.blames(self, name: Str) -> Bool {
   match self {
@@ -54,30 +43,39 @@ spec fn Check.blames(self, name: Str) -> Bool {
 }
 
 spec fn Check.depends_on(self, name: Str, feature: Feature) -> Bool {
-  (feature is :circle(circle) and circle.square_to == name)
-    or (self is :zone(zone)
-      and zone.characteristic == :position
-      and feature.position() is some(wanted)
-      and any datum in wanted.datums { datum == name })
+  is_square_to(feature, name)
+    or (self is :zone(zone) and zone.characteristic == :position and has_datum(feature, name))
+}
+
+// A check is blocked exactly when it depends on an unusable reference, and then it names one of
+// those. `references.survey` claims which references are unusable.
+spec fn Check.follows_blocking_rule(self, feature: Feature, surveyed: References) -> Bool {
+  if @verdict() == :blocked {
+    any name, _ in surveyed.unusable { @depends_on(name, feature) and @blames(name) }
+  } else {
+    every name, _ in surveyed.unusable { not @depends_on(name, feature) }
+  }
 }
 
 pub fn inspect(drawing: Drawing, readings: [Reading], probe_radius: F64) -> List<Findings> {
-  spec fitted = fitting.fit_all(drawing, readings, probe_radius)
-  spec found_askew = frame.find_askew(drawing, fitted)
+  spec known =
+    references.survey(drawing, fitting.fit_planes_and_cylinders(drawing, readings, probe_radius))
 
   // Every feature is reported once, in the drawing's order, with its own fit and that fit's checks.
+  // A fit depends on nothing but the feature's own points and its `square_to`.
   claim result.map(each => each.name) == drawing.features.keys()
   claim every each in result {
+    points = probe.points_of(each.name, readings)
     drawing.features.get(each.name) is some(feature)
-      and fitted.get(each.name) is some(fit)
-      and identical(each.fit, unless_askew(fit, feature, found_askew))
       and identical(
-        each.checks,
-        checks_of(feature, each.fit, drawing, fitted, found_askew, probe_radius),
+        each.fit,
+        fitting.fit_feature(feature, points, known.axis_for(feature), probe_radius),
       )
-      and each.point_count == probe.points_of(each.name, readings).size
+      and identical(each.checks, checks_of(feature, each.fit, drawing, known, probe_radius))
+      and each.point_count == points.size
   }
 
+  // No point is dropped: a feature's band is made from all of its readings.
   claim every each in result {
     fitting.has_all(each.fit, probe.points_of(each.name, readings))
   }
@@ -105,39 +103,13 @@ pub fn inspect(drawing: Drawing, readings: [Reading], probe_radius: F64) -> List
       and not fitting.rests_on_bunches(each.fit, feature, probe.points_of(each.name, readings))
   }
 
-  // An unusable reference blocks every check that depends on it, and no other.
+  // The rule: an unusable reference blocks every check that depends on it, and no other.
   claim every each in result {
-    drawing.features.get(each.name) is some(feature) and every check in each.checks {
-      (check.verdict() == :blocked)
-        == (fitting.is_square_to_unusable(feature, fitted)
-          or (feature is :circle(circle) and found_askew.has(circle.square_to))
-          or lacks_frame(check, feature, fitted, found_askew))
-    }
+    drawing.features.get(each.name) is some(feature)
+      and every check in each.checks { check.follows_blocking_rule(feature, known) }
   }
 
-  // No reference is blamed unless it's unusable, and an unusable one is never used.
-  claim every each in result {
-    every check in each.checks {
-      every name: Text {
-        if check.blames(name) {
-          fitting.gives_no_direction(fitted, name) or found_askew.has(name)
-        }
-      }
-    }
-  }
-
-  claim every each in result {
-    drawing.features.get(each.name) is some(feature) and every check in each.checks {
-      every name: Text {
-        if check.depends_on(name, feature)
-            and (fitting.gives_no_direction(fitted, name) or found_askew.has(name)) {
-          check.verdict() == :blocked
-        }
-      }
-    }
-  }
-
-  // So if any check calls a reference unusable, whatever depends on that reference is blocked.
+  // The harm, seen from the report alone: nothing is judged on a reference that any check blames.
   claim every name, _ in drawing.features {
     if any other in result {
       any check in other.checks { check.blames(name) }
@@ -150,27 +122,30 @@ pub fn inspect(drawing: Drawing, readings: [Reading], probe_radius: F64) -> List
     }
   }
 
-  fits = fitting.fit_all(drawing, readings, probe_radius)
-  askew = frame.find_askew(drawing, fits)
+  fits = fitting.fit_planes_and_cylinders(drawing, readings, probe_radius)
+  surveyed = references.survey(drawing, fits)
   var findings = List<Findings>()
   for name, feature in drawing.features {
-    own = fits.get(name) else panic("every feature has been tried")
-    fit = unless_askew(own, feature, askew)
+    invariant every each in findings {
+      drawing.features.get(each.name) is some(drawn)
+        and fitting.is_sound(each.fit, drawn, probe.points_of(each.name, readings))
+        and every check in each.checks { check.follows_blocking_rule(drawn, surveyed) }
+    }
+
+    fit = if feature is :circle(_) {
+      points = probe.points_of(name, readings)
+      fitting.fit_feature(feature, points, surveyed.axis_for(feature), probe_radius)
+    } else {
+      surveyed.fits.get(name) else panic("every plane and cylinder has been tried")
+    }
+
+    prove is_blocked_by_square_to(fit, feature, surveyed)
     point_count = readings.count(reading => reading.feature == name)
-    checks = checks_of(feature, fit, drawing, fits, askew, probe_radius)
+    checks = checks_of(feature, fit, drawing, surveyed, probe_radius)
     findings.push(Findings { name, point_count, fit, checks })
   }
 
   findings
-}
-
-// A circle that's square to a face that's out of square was seen along the wrong direction.
-fn unless_askew(fit: Attempt<Fit>, feature: Feature, askew: Askew) -> Attempt<Fit> {
-  if feature is :circle(circle) and askew.get(circle.square_to) is some(degrees) {
-    return :refused(:blocked(circle.square_to, :out_of_square(degrees)))
-  }
-
-  fit
 }
 
 spec type Stated = diameter(Limits) | zone(Characteristic, Millimeters, Material?)
@@ -211,18 +186,22 @@ spec fn listed_position(given: Position?) -> [Stated] {
   }
 }
 
+// Whether a fit is blocked just when the feature's `square_to` is unusable, and names that.
+spec fn is_blocked_by_square_to(fit: Attempt<Fit>, feature: Feature, surveyed: References) -> Bool {
+  if feature is :circle(circle) and surveyed.unusable.has(circle.square_to) {
+    fitting.blames(fit, circle.square_to)
+  } else {
+    not is_blocked(fit)
+  }
+}
+
 fn checks_of(
   feature: Feature,
   fit: Attempt<Fit>,
   part: Drawing,
-  fits: Fits,
-  askew: Askew,
+  surveyed: References,
   probe_radius: F64,
 ) -> List<Check> {
-  proved require if feature.position() is some(wanted) {
-    frame.is_explained(wanted.datums, part, fits, askew)
-  }
-
   // Each tolerance gets one check, which holds the measurement that it limits.
   claim result.map(check => check.stated()) == tolerances_on(feature)
   claim every check in result {
@@ -232,7 +211,7 @@ fn checks_of(
         feature.position() is some(wanted)
           and identical(
             zone.outcome,
-            position_deviation(wanted, feature, fit, part, fits, askew, probe_radius),
+            position_deviation(wanted, feature, fit, part, surveyed, probe_radius),
           )
       } else {
         identical(zone.outcome, form_deviation(fit))
@@ -245,27 +224,8 @@ fn checks_of(
     every check in result { check.verdict() is :no_verdict | :blocked }
   }
 
-  claim every check in result {
-    (check.verdict() == :blocked) == (is_blocked(fit) or lacks_frame(check, feature, fits, askew))
-  }
-
-  // Only an unusable reference is blamed, and it blocks each position that lists it.
-  claim every check in result {
-    every name: Text {
-      if check.blames(name) {
-        fitting.blames(fit, name) or fitting.is_unusable(fits, name) or askew.has(name)
-      }
-    }
-  }
-
-  claim every check in result {
-    if check is :zone(zone)
-        and zone.characteristic == :position
-        and feature.position() is some(wanted) {
-      if any name in wanted.datums { fitting.gives_no_direction(fits, name) } {
-        check.verdict() == :blocked
-      }
-    }
+  claim if is_blocked_by_square_to(fit, feature, surveyed) {
+    every check in result { check.follows_blocking_rule(feature, surveyed) }
   }
 
   // A diameter passes exactly when every point's is within the limits.
@@ -312,7 +272,7 @@ fn checks_of(
   }
 
   if feature.position() is some(wanted) {
-    outcome = position_deviation(wanted, feature, fit, part, fits, askew, probe_radius)
+    outcome = position_deviation(wanted, feature, fit, part, surveyed, probe_radius)
     checks.push(:zone(ZoneCheck {
       characteristic: :position,
       tolerance: wanted.tolerance,
@@ -376,24 +336,20 @@ fn form_deviation(fit: Attempt<Fit>) -> Attempt<Deviation> {
   }
 }
 
-// The datums come first, so an unusable one is named even if the hole can't be fitted either.
+// The references come first, so an unusable one is named even if the hole can't be fitted either.
 fn position_deviation(
   wanted: Position,
   feature: Feature,
   fit: Attempt<Fit>,
   part: Drawing,
-  fits: Fits,
-  askew: Askew,
+  surveyed: References,
   probe_radius: F64,
 ) -> Attempt<Deviation> {
-  proved require frame.is_explained(wanted.datums, part, fits, askew)
-  claim is_blocked(result) == (is_blocked(fit) or has_bad_datum(wanted, fits, askew))
-  claim if result is :refused(:blocked(name, _)) {
-    fitting.blames(fit, name) or fitting.is_unusable(fits, name) or askew.has(name)
-  }
-
-  claim if any name in wanted.datums { fitting.gives_no_direction(fits, name) } {
-    is_blocked(result)
+  // It's blocked for the same reason as its frame, or else as its fit.
+  claim if surveyed.frame_for(wanted, feature, part, probe_radius) is :refused(refusal) {
+    result is :refused(given) and given == refusal
+  } else {
+    is_blocked(result) == is_blocked(fit)
   }
 
   // No position is measured from an axis that's in doubt.
@@ -418,18 +374,9 @@ fn position_deviation(
     }
   }
 
-  datums = frame.of(wanted.datums, part, fits, probe_radius) catch refusal {
-    return :refused(refusal)
-  }
-
-  // Another position may have found one of these datums out of square. That comes after a
-  // `square_to` that's unusable, unless it's only too shallow, which is always the last reason.
-  if not (fit is :refused(:blocked(_, problem)) and problem != :too_shallow) {
-    for name in wanted.datums {
-      if askew.get(name) is some(degrees) {
-        return :refused(:blocked(name, :out_of_square(degrees)))
-      }
-    }
+  datums = match surveyed.frame_for(wanted, feature, part, probe_radius) {
+    :done(built) => built
+    :refused(refusal) => return :refused(refusal)
   }
 
   hole = match fit {
