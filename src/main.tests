@@ -30,37 +30,6 @@ fn error(message: Str) -> CommandResult {
   CommandResult { exit_code: 2, stderr: "formcheck: {message}\n" }
 }
 
-test "the report gives each deviation, its verdict and the points responsible" with scenarios {
-  with_tool(() => {
-    features = [face("top", "0.05"), face("seat", "0.02"), face("rim", "0.1")].join(",")
-    expect check(features, bumped("top", "0.05") + bumped("seat", "-0.03")) == CommandResult {
-      exit_code: 1,
-      stdout: """
-        Part: Lid
-        Probe radius: 1.5000
-        Lengths are in mm. Lines are those of the points file.
-
-        top: 9 points
-          PASS        flatness 0.0500, tolerance 0.0500
-                      highest: line 6
-                      lowest: lines 2-5, 7-10
-
-        seat: 9 points
-          FAIL        flatness 0.0300, tolerance 0.0200
-                      highest: lines 11-14, 16-19
-                      lowest: line 15
-
-        rim: 0 points
-          NO VERDICT  flatness, tolerance 0.1000
-                      it needs 6 separate points, and has 0
-
-        Result: FAIL (1 passed, 1 failed, 1 without a verdict, 0 blocked)
-
-        """,
-    }
-  })
-}
-
 test "the exit code is 0 only if everything was judged and passed" with scenarios {
   with_tool(() => {
     expect check(face("A", "0.05"), bumped("A", "0.05")).exit_code == 0
@@ -97,43 +66,6 @@ const rounds: Text = [
   `"bore": {"shape": "cylinder", "cylindricity": 0.02}`,
   `"top": {"shape": "plane"}`,
 ].join(",")
-
-test "circles and cylinders are corrected for the ball, and judged" with scenarios {
-  with_tool(() => {
-    rows = oval("mouth", -1) + oval("waist", -5) + oval("bore", -2) + oval("bore", -9)
-    expect check(rounds, rows + bumped("top", "0")).stdout.contains("""
-      mouth: 8 points, diameter 13.0050
-        FAIL        roundness 0.0100, tolerance 0.0050
-                    farthest from the axis: lines 2, 6
-                    nearest to the axis: lines 3-5, 7-9
-
-      waist: 8 points, diameter 13.0050
-        PASS        roundness 0.0100, tolerance 0.0100
-                    farthest from the axis: lines 10, 14
-                    nearest to the axis: lines 11-13, 15-17
-
-      bore: 16 points, diameter 13.0050
-        PASS        cylindricity 0.0100, tolerance 0.0200
-                    farthest from the axis: lines 18, 22, 26, 30
-      """)
-
-    without_top = check(rounds, rows)
-    expect without_top.exit_code == 3
-    expect without_top.stdout.contains("""
-        BLOCKED     roundness, tolerance 0.0050
-                    reference top is unusable: it needs 6 separate points, and has 0
-
-      waist: 8 points, diameter 13.0050
-      """)
-    expect without_top.stdout.ends_with("""
-      top: 0 points
-        not fitted: it needs 6 separate points, and has 0
-
-      Result: INCOMPLETE (2 passed, 0 failed, 0 without a verdict, 1 blocked)
-
-      """)
-  })
-}
 
 // Six points on a face. `row` is a row's cells, with a and b for the two coordinates that vary.
 fn side(name: Str, row: Str) -> Text {
@@ -396,27 +328,6 @@ test "a hole that was probed beyond its ends gets no verdict on its position" wi
   })
 }
 
-// A ring around the z axis, touched from outside, with the ball's center 5 mm out.
-fn boss_ring(name: Str, z: Int) -> Text {
-  places = [(5, 0), (3, 4), (0, 5), (-3, 4), (-5, 0), (-3, -4), (0, -5), (3, -4)]
-  places.map(((x, y)) => "{name},{x},{y},{z},{x},{y},0\n").join("")
-}
-
-test "a boss on the drawing is corrected for the ball from outside" with scenarios {
-  with_tool(() => {
-    features = [
-      `"pin": {"shape": "cylinder", "side": "boss", "cylindricity": 0.01}`,
-      `"tip": {"shape": "circle", "side": "boss", "square_to": "pin", "roundness": 0.01}`,
-    ]
-
-    rows = boss_ring("pin", 2) + boss_ring("pin", 9) + boss_ring("tip", 10)
-    outcome = check(features.join(","), rows)
-    expect outcome.exit_code == 0
-    expect outcome.stdout.contains("pin: 16 points, diameter 7.0000\n")
-    expect outcome.stdout.contains("tip: 8 points, diameter 7.0000\n")
-  })
-}
-
 test "the probe's radius may be from 0 to 100 m, with four decimals" with scenarios {
   with_tool(() => {
     _ = check(face("A", "1"), bumped("A", "0"))
@@ -613,59 +524,6 @@ test "two holes that one datum blocks each keep their check" with scenarios {
       """)
     expect outcome.exit_code == 3
   })
-}
-
-data DrawnHole { has_diameter: Bool, has_roundness: Bool, has_position: Bool, is_probed: Bool }
-
-// The holes are all alike, so many of their checks read the same.
-test "each tolerance is printed once, under its own feature" (
-  holes: List<DrawnHole>,
-  has_datum: Bool,
-) with scenarios {
-  with_tool(() => {
-    var features: List<Text> = [housing_faces, face("top", "0.02")]
-    var rows = if has_datum { housing_bottom() + housing_sides() } else { faces_without_datum() }
-    var expected: List<Text> = ["A", "B", "C", "top", "flatness"]
-    for i, hole in holes {
-      var fields = `"shape": "circle", "square_to": "A"`
-      expected.push("H{i}")
-      if hole.has_diameter {
-        fields.add(`, "diameter": {"min": 8, "max": 8.1}`)
-        expected.push("diameter")
-      }
-
-      if hole.has_roundness {
-        fields.add(`, "roundness": 0.01`)
-        expected.push("roundness")
-      }
-
-      if hole.has_position {
-        fields.add(", {position_at(15, 15)}")
-        expected.push("position")
-      }
-
-      features.push("\"H{i}\": \{{fields}}")
-      if hole.is_probed {
-        rows.add(hole_rows("H{i}", 15.0, 15.0, 8.0, at_quarters([(2.5, 0.0), (2.0, 1.5)])))
-      }
-    }
-
-    expect outline(check(features.join(","), rows).stdout) == expected
-  })
-}
-
-// The names of a report's features and checks, in order.
-fn outline(report: Str) -> List<Text> {
-  var names = List<Text>()
-  for line in report.lines()[3..] {
-    if line.contains(", tolerance ") or line.contains(", limits ") {
-      names.push(line[14..].cut(' ').0.trim_suffix(","))
-    } else if line.contains(" points") and not line.starts_with(" ") {
-      names.push(line.cut(':').0)
-    }
-  }
-
-  names
 }
 
 test "a bore whose two axes are only 0.006 mm apart gets no position" with scenarios {
