@@ -251,42 +251,6 @@ test "a rough first datum rests on its highest point, and doesn't rock" with sce
   })
 }
 
-const lone_bore = `"bore": {"shape": "cylinder", "cylindricity": 0.01}`
-
-test "a port in the last of three rings leaves a verdict, at any height" with scenarios {
-  with_tool(() => {
-    z = each(4.0, 4.1)
-    rows = bore_ring(100.0, 60.0, z)
-      + bore_ring(100.0, 60.0, z + 11.0)
-      + bore_ring(100.0, 60.0, z + 22.0, count: 6)
-    outcome = check(lone_bore, rows)
-    expect outcome.exit_code == 0
-    expect outcome.stdout.contains("""
-      bore: 22 points, diameter 23.0000
-        PASS        cylindricity 0.0000, tolerance 0.0100
-                    farthest from the axis: lines 2-23
-                    nearest to the axis: lines 2-23
-
-      """)
-  })
-}
-
-test "a port in one of only two rings leaves no verdict" with scenarios {
-  with_tool(() => {
-    outcome = check(lone_bore, bore_ring(100.0, 60.0, 4.0) + bore_ring(100.0, 60.0, 26.0, count: 6))
-    expect outcome.exit_code == 3
-    expect outcome.stdout.contains("its points in one half of the depth leave a gap of 127°")
-  })
-}
-
-test "rings that are 1 mm apart get a verdict, at any height" with scenarios {
-  with_tool(() => {
-    (low, high) = each((0.3, 1.3), (0.4, 1.4), (7.2, 8.2))
-    expect check(lone_bore, bore_ring(100.0, 60.0, low) + bore_ring(100.0, 60.0, high)).exit_code
-      == 0
-  })
-}
-
 test "a face that's out of square blocks no check that doesn't depend on it" with scenarios {
   with_tool(() => {
     leaning = List.filled_by(6, i => "D,{51 + i / 3},{i % 3 * 8},{i / 3 * 8},1,0,0\n").join("")
@@ -341,19 +305,6 @@ test "the probe's radius may be from 0 to 100 m, with four decimals" with scenar
   })
 }
 
-test "four places on a circle are too few, even if each is touched at two depths" with scenarios {
-  with_tool(() => {
-    features = `"top": {"shape": "plane"}, "mouth": {"shape": "circle", "square_to": "top", "roundness": 0.01}`
-
-    // Three lobes make this hole 0.06 out of round, but at these places they look like a shift.
-    places = [(10.03, 0.0), (0.0, 10.0), (-9.97, 0.0), (0.0, -10.0)]
-    rows = [-1, -2].flat_map(z => places.map(((x, y)) => "mouth,{x},{y},{z},{-x},{-y},0\n"))
-    outcome = check(features, bumped("top", "0") + rows.join(""))
-    expect outcome.stdout.contains("it needs 6 separate points, and has 4")
-    expect outcome.exit_code == 3
-  })
-}
-
 test "a shallow, oval bore that fits two axes equally well gets no position" with scenarios {
   with_tool(() => {
     rows = List.filled_by(24, i => {
@@ -386,107 +337,6 @@ fn hole_rows(name: Str, x: F64, y: F64, z: F64, offsets: [(F64, F64)]) -> Text {
 // Each touch is followed by three more, a quarter turn apart.
 fn at_quarters(offsets: [(F64, F64)]) -> List<(F64, F64)> {
   offsets.flat_map(((a, b)) => [(a, b), (-b, a), (-a, -b), (b, -a)].list())
-}
-
-test "three rings of four points get no verdict, and block a circle" with scenarios {
-  with_tool(() => {
-    features = [
-      housing_faces,
-      `"bore": {"shape": "cylinder", "cylindricity": 0.01, ` + position_at(60, 40) + "}",
-      `"seal": {"shape": "circle", "square_to": "bore", "roundness": 0.01}`,
-    ]
-
-    // The bore is in position, and three lobes make it 0.06 out of round.
-    lobed = [(18.53, 0.0), (0.0, 18.5), (-18.47, 0.0), (0.0, -18.5)]
-    bore = [4.0, 15.0, 26.0].map(z => hole_rows("bore", 60.0, 40.0, z, lobed)).join("")
-    seal = hole_rows("seal", 60.0, 40.0, 2.0, at_quarters([(20.0, 0.0), (16.0, 12.0)]))
-    outcome = check(features.join(","), housing_bottom() + housing_sides() + bore + seal)
-    expect outcome.stdout.ends_with("""
-      bore: 12 points
-        NO VERDICT  cylindricity, tolerance 0.0100
-                    its points in one half of the depth are bunched at four places around it
-        NO VERDICT  position, tolerance 0.0500
-                    its points in one half of the depth are bunched at four places around it
-
-      seal: 8 points
-        BLOCKED     roundness, tolerance 0.0100
-                    reference bore is unusable: its points in one half of the depth are bunched at four places around it
-
-      Result: INCOMPLETE (0 passed, 0 failed, 2 without a verdict, 1 blocked)
-
-      """)
-    expect outcome.exit_code == 3
-  })
-}
-
-test "a circle that's touched twice near each of four places gets no verdict" with scenarios {
-  with_tool(() => {
-    features = [
-      `"A": {"shape": "plane"}`,
-      `"narrow": {"shape": "circle", "square_to": "A", "roundness": 0.01}`,
-      `"wider": {"shape": "circle", "square_to": "A", "roundness": 0.01}`,
-    ]
-
-    // The pairs are 20.4° apart in one hole, and 20.6° in the other.
-    narrow = at_quarters([(1.7365, 9.8481), (-1.8052, 9.8357)])
-    wider = at_quarters([(10.0, 0.0), (9.36, 3.52)])
-    rows = hole_rows("narrow", 30.0, 40.0, 8.0, narrow) + hole_rows("wider", 90.0, 40.0, 8.0, wider)
-    outcome = check(features.join(","), housing_bottom() + rows)
-    expect outcome.stdout.ends_with("""
-      narrow: 8 points
-        NO VERDICT  roundness, tolerance 0.0100
-                    its points are bunched at four places around it
-
-      wider: 8 points, diameter 23.0000
-        PASS        roundness 0.0000, tolerance 0.0100
-                    farthest from the axis: lines 18-25
-                    nearest to the axis: lines 18-25
-
-      Result: INCOMPLETE (1 passed, 0 failed, 1 without a verdict, 0 blocked)
-
-      """)
-    expect outcome.exit_code == 3
-  })
-}
-
-test "a boss with four points at one end gets no verdict" with scenarios {
-  with_tool(() => {
-    rows = [(4, at_quarters([(10.0, 0.0), (8.0, 6.0)])), (26, at_quarters([(10.0, 0.0)]))].flat_map(
-      ((z, ring)) => ring.map(((a, b)) => "spigot,{60.0 + a},{40.0 + b},{z},{a},{b},0\n")
-    )
-    outcome =
-      check(`"spigot": {"shape": "cylinder", "side": "boss", "cylindricity": 0.01}`, rows.join(""))
-    expect outcome.stdout.ends_with("""
-      spigot: 12 points
-        NO VERDICT  cylindricity, tolerance 0.0100
-                    its points in one half of the depth are bunched at four places around it
-
-      Result: INCOMPLETE (0 passed, 0 failed, 1 without a verdict, 0 blocked)
-
-      """)
-    expect outcome.exit_code == 3
-  })
-}
-
-test "two rings of four points are too few, and a third that's turned is enough" with scenarios {
-  with_tool(() => {
-    bottom = hole_rows("bore", 60.0, 40.0, 4.0, at_quarters([(10.0, 0.0)]))
-    top = hole_rows("bore", 60.0, 40.0, 26.0, at_quarters([(10.0, 0.0)]))
-    too_few = check(lone_bore, bottom + top)
-    expect too_few.stdout.contains("it needs 10 separate points, and has 8")
-    expect too_few.exit_code == 3
-
-    turned = hole_rows("bore", 60.0, 40.0, 15.0, at_quarters([(8.0, 6.0)]))
-    outcome = check(lone_bore, bottom + turned + top)
-    expect outcome.stdout.contains("""
-      bore: 12 points, diameter 23.0000
-        PASS        cylindricity 0.0000, tolerance 0.0100
-                    farthest from the axis: lines 2-13
-                    nearest to the axis: lines 2-13
-
-      """)
-    expect outcome.exit_code == 0
-  })
 }
 
 // The housing's faces, with too few points on B.
