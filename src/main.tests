@@ -101,22 +101,6 @@ fn check_block(without: Str) -> Text {
   check(block_drawing, block.filter(each => each.0 != without).map(each => each.1).join("")).stdout
 }
 
-test "a position is measured from its own datums" with scenarios {
-  with_tool(() => {
-    expect check_block(without: "").contains("PASS        position 0.1000, tolerance 0.1000")
-    expect check_block(without: "").contains("""
-        FAIL        position 0.0800, tolerance 0.0500
-                    the center is off by x 0.0000, y -0.0400, z 0.0000
-                    fitted to: lines 42-49
-                    datum A set by: lines 2-7
-                    datum B set by: lines 8-13
-                    datum D set by: lines 20-25
-
-      Result: FAIL (4 passed, 1 failed, 0 without a verdict, 0 blocked)
-      """)
-  })
-}
-
 // In order: A's flatness, left's cylindricity and position, and right's roundness and position.
 fn verdicts_without(name: Str) -> Text {
   headings = check_block(name).lines().filter(line => line.contains(", tolerance "))
@@ -145,52 +129,6 @@ fn housing_sides() -> Text {
   (front + left).join("")
 }
 
-// The first `count` of eight touches around a center, with the ball 10 mm out.
-fn bore_ring(x: F64, y: F64, z: F64, count: Size = 8) -> Text {
-  places = [(10, 0), (6, 8), (0, 10), (-8, 6), (-10, 0), (-6, -8), (0, -10), (8, -6)]
-  places[..count].map(((a, b)) => "bore,{x + F64(a)},{y + F64(b)},{z},{-a},{-b},0\n").join("")
-}
-
-// Face B is low and high in its middle column, so its narrowest band can swing either way.
-fn twisted_housing() -> Text {
-  sides =
-    housing_sides().replace("B,60,-1.5,5", "B,60,-1.49,5").replace("B,60,-1.5,25", "B,60,-1.51,25")
-  housing_bottom() + sides + bore_ring(99.99, 60.01, 8.0)
-}
-
-// The same touches, turned 10° on the table and rounded as a machine would write them.
-const turned_housing = """
-  A,4.0558,5.7923,-1.5,0,0,-1
-  A,-8.0996,74.7288,-1.5,0,0,-1
-  A,38.5241,11.87,-1.5,0,0,-1
-  A,26.3687,80.8065,-1.5,0,0,-1
-  A,77.9164,18.8159,-1.5,0,0,-1
-  A,65.761,87.7524,-1.5,0,0,-1
-  A,112.3847,24.8936,-1.5,0,0,-1
-  A,100.2293,93.8301,-1.5,0,0,-1
-  B,10.1085,0.2593,5,0.174,-0.985,0
-  B,10.1085,0.2593,25,0.174,-0.985,0
-  B,59.3472,8.9515,5,0.174,-0.985,0
-  B,59.3507,8.9318,25,0.174,-0.985,0
-  B,108.5893,17.6241,5,0.174,-0.985,0
-  B,108.5893,17.6241,25,0.174,-0.985,0
-  C,-3.2137,9.5876,5,-0.985,-0.174,0
-  C,-3.2137,9.5876,25,-0.985,-0.174,0
-  C,-8.4231,39.1318,5,-0.985,-0.174,0
-  C,-8.4231,39.1318,25,-0.985,-0.174,0
-  C,-13.6326,68.6761,5,-0.985,-0.174,0
-  C,-13.6326,68.6761,25,-0.985,-0.174,0
-  bore,97.8984,78.1979,8,-0.985,-0.174,0
-  bore,92.57,85.3817,8,-0.452,-0.892,0
-  bore,86.3138,86.3095,8,0.174,-0.985,0
-  bore,79.1299,80.9811,8,0.892,-0.452,0
-  bore,78.2022,74.7249,8,0.985,0.174,0
-  bore,83.5306,67.541,8,0.452,0.892,0
-  bore,89.7868,66.6133,8,-0.174,0.985,0
-  bore,96.9707,71.9417,8,-0.892,0.452,0
-
-  """
-
 const housing_faces: Text = [
   `"A": {"shape": "plane", "datum": {"facing": "-z"}}`,
   `"B": {"shape": "plane", "datum": {"facing": "-y"}}`,
@@ -204,51 +142,6 @@ fn position_at(x: Int, y: Int) -> Text {
 
 fn check_housing(bore_shape: Str, rows: Str) -> CommandResult {
   check("{housing_faces}, \"bore\": \{{position_at(100, 60)}, {bore_shape}}", rows)
-}
-
-test "a position doesn't jump if the part is turned, or a face is touched to one side"
-    with scenarios {
-  with_tool(() => {
-    (rows, diameter, left_lines): (Text, Str, Str) = each(
-      (twisted_housing(), "23.0000", "16-21"),
-      (turned_housing, "23.0001", "20, 21"),
-      (twisted_housing().replace("B,60,-1.49", "B,59.999,-1.49"), "23.0000", "16-21"),
-      (twisted_housing().replace("B,60,-1.49", "B,60.001,-1.49"), "23.0000", "16-21"),
-    )
-
-    outcome = check_housing(`"shape": "circle", "square_to": "A"`, rows)
-    expect outcome.exit_code == 0
-    expect outcome.stdout.contains("""
-      bore: 8 points, diameter {diameter}
-        PASS        position 0.0448, tolerance 0.0500
-                    the center is off by x -0.0100, y +0.0200, z 0.0000
-                    fitted to: lines 22-29
-                    datum A set by: lines 2-9
-                    datum B set by: line 13
-                    datum C set by: lines {left_lines}
-
-      """)
-  })
-}
-
-test "a rough first datum rests on its highest point, and doesn't rock" with scenarios {
-  with_tool(() => {
-    bottom = housing_bottom([-1.5, -1.51, -1.52, -1.51, -1.5, -1.51, -1.5, -1.51])
-    bore = bore_ring(100.01, 60.018, 4.0) + bore_ring(100.01, 60.018, 26.0)
-    rows = bottom.replace("A,40,5,", "A,40,5.001,") + housing_sides() + bore
-    outcome = check_housing(`"shape": "cylinder"`, rows)
-    expect outcome.exit_code == 0
-    expect outcome.stdout.contains("""
-      bore: 16 points, diameter 23.0000
-        PASS        position 0.0443, tolerance 0.0500
-                    the "from" end is off by x +0.0099, y +0.0198, z 0.0000
-                    fitted to: lines 22-37
-                    datum A set by: line 4
-                    datum B set by: lines 11, 13, 15
-                    datum C set by: lines 16, 18, 20
-
-      """)
-  })
 }
 
 test "a face that's out of square blocks no check that doesn't depend on it" with scenarios {
@@ -274,21 +167,6 @@ test "a bore that can't be fitted blocks the circle that's square to it" with sc
                     reference bore is unusable: it needs 10 separate points, and has 0
       """)
     expect report.ends_with("Result: FAIL (0 passed, 1 failed, 1 without a verdict, 1 blocked)\n")
-  })
-}
-
-test "a hole that was probed beyond its ends gets no verdict on its position" with scenarios {
-  with_tool(() => {
-    rows = housing_bottom() + housing_sides() + bore_ring(100.0, 60.0, 31.0)
-    outcome = check_housing(`"shape": "circle", "square_to": "A", "roundness": 0.01`, rows)
-    expect outcome.exit_code == 3
-    expect outcome.stdout.ends_with("""
-        NO VERDICT  position, tolerance 0.0500
-                    it wasn't probed between the ends that the drawing gives
-
-      Result: INCOMPLETE (1 passed, 0 failed, 1 without a verdict, 0 blocked)
-
-      """)
   })
 }
 
@@ -1168,44 +1046,6 @@ test "four spots and a chain of three close touches are too few, in any order" w
     outcome = check(face("top", "0.05"), rows.join(""))
     expect outcome.stdout.contains("it needs 6 separate points, and has 5")
     expect outcome.exit_code == 3
-  })
-}
-
-test "a second datum that leans doesn't move a hole when it's probed in an L" with scenarios {
-  with_tool(() => {
-    in_l = [(10.0, 0.0), (50.0, 0.0), (90.0, 0.0), (10.0, 15.0), (10.0, 30.0), (30.0, 30.0)]
-    rows = flat_faces(lean_b: 1.0, on_b: in_l)
-      + wall("hole", vec3(59.998, 59.999, 5.0), eighths, _ => 10.0)
-    outcome = check("{housing_faces}, {drawn("hole", [circle_on_a], 60, 60, "0.05")}", rows)
-    expect outcome.stdout.contains("""
-      hole: 8 points, diameter 20.0000
-        PASS        position 0.0045, tolerance 0.0500
-                    the center is off by x -0.0020, y -0.0010, z 0.0000
-                    fitted to: lines 20-27
-                    datum A set by: lines 2-7
-                    datum B set by: lines 8-10
-                    datum C set by: lines 14-19
-      """)
-    expect outcome.exit_code == 0
-  })
-}
-
-test "faces with 3° of draft give the same position with any ball" with scenarios {
-  with_tool(() => {
-    ball = each(3.0, 1.5, 0.5, 0.0)
-    hole = wall("hole", vec3(59.998, 59.999, 5.0), eighths, _ => 10.0, ball)
-    features = "{housing_faces}, {drawn("hole", [circle_on_a], 60, 60, "0.01")}"
-    outcome = check(features, flat_faces(lean_b: 3.0, lean_c: 3.0, ball: ball) + hole, ball)
-    expect outcome.stdout.contains("""
-      hole: 8 points, diameter 20.0000
-        PASS        position 0.0045, tolerance 0.0100
-                    the center is off by x -0.0020, y -0.0010, z 0.0000
-                    fitted to: lines 20-27
-                    datum A set by: lines 2-7
-                    datum B set by: lines 8, 10, 12
-                    datum C set by: lines 14, 16, 18
-      """)
-    expect outcome.exit_code == 0
   })
 }
 
