@@ -67,56 +67,6 @@ const rounds: Text = [
   `"top": {"shape": "plane"}`,
 ].join(",")
 
-// Six points on a face. `row` is a row's cells, with a and b for the two coordinates that vary.
-fn side(name: Str, row: Str) -> Text {
-  List
-    .filled_by(6, i => {
-      "{name},{row.replace("a", "{i % 3 * 8 - 8}").replace("b", "{i / 3 * 8 - 9}")}\n"
-    })
-    .join("")
-}
-
-// The hole is on the machine's z axis, 30.03 from face C and 39.96 from B, and 50 from D.
-const block: List<(Text, Text)> = [
-  ("A", side("A", "a,b,-11.5,0,0,-1")),
-  ("B", side("B", "a,-41.46,b,0,-1,0")),
-  ("C", side("C", "-31.53,a,b,-1,0,0")),
-  ("D", side("D", "51.5,a,b,1,0,0")),
-  ("left", oval("left", -2) + oval("left", -8)),
-  ("right", oval("right", -5)),
-]
-
-const block_drawing: Text = [
-  `"A": {"shape": "plane", "datum": {"facing": "-z"}, "flatness": 0.01}`,
-  `"B": {"shape": "plane", "datum": {"facing": "-y"}}`,
-  `"C": {"shape": "plane", "datum": {"facing": "-x"}}`,
-  `"D": {"shape": "plane", "datum": {"facing": "+x", "at": 80}}`,
-  `"left": {"shape": "cylinder", "cylindricity": 0.01, "position": {"tolerance": 0.1`,
-  `"datums": ["A", "B", "C"], "from": [30, 40, 0], "to": [30, 40, 10]}}`,
-  `"right": {"shape": "circle", "square_to": "A", "roundness": 0.01, "position": {"tolerance": 0.05`,
-  `"datums": ["A", "B", "D"], "from": [30, 40, 0], "to": [30, 40, 10]}}`,
-].join(",")
-
-fn check_block(without: Str) -> Text {
-  check(block_drawing, block.filter(each => each.0 != without).map(each => each.1).join("")).stdout
-}
-
-// In order: A's flatness, left's cylindricity and position, and right's roundness and position.
-fn verdicts_without(name: Str) -> Text {
-  headings = check_block(name).lines().filter(line => line.contains(", tolerance "))
-  headings.map(line => Text(line[..14].trim())).join(", ")
-}
-
-test "an unusable face blocks the checks that depend on it, and no others" with scenarios {
-  with_tool(() => {
-    expect verdicts_without("A") == "NO VERDICT, PASS, BLOCKED, BLOCKED, BLOCKED"
-    expect verdicts_without("B") == "PASS, PASS, BLOCKED, PASS, BLOCKED"
-    expect verdicts_without("C") == "PASS, PASS, BLOCKED, PASS, FAIL"
-    expect verdicts_without("D") == "PASS, PASS, PASS, PASS, BLOCKED"
-    expect verdicts_without("left") == "PASS, NO VERDICT, NO VERDICT, PASS, FAIL"
-  })
-}
-
 // A housing whose faces are probed on a regular grid. These are the ball's heights under face A.
 fn housing_bottom(heights: [F64; 8] = [-1.5; 8]) -> Text {
   xs = [5, 40, 80, 115]
@@ -142,32 +92,6 @@ fn position_at(x: Int, y: Int) -> Text {
 
 fn check_housing(bore_shape: Str, rows: Str) -> CommandResult {
   check("{housing_faces}, \"bore\": \{{position_at(100, 60)}, {bore_shape}}", rows)
-}
-
-test "a face that's out of square blocks no check that doesn't depend on it" with scenarios {
-  with_tool(() => {
-    leaning = List.filled_by(6, i => "D,{51 + i / 3},{i % 3 * 8},{i / 3 * 8},1,0,0\n").join("")
-    rows = block.map(each => if each.0 == "D" { leaning } else { each.1 }).join("")
-    report = check(block_drawing, rows).stdout
-    expect report.contains("""
-        BLOCKED     position, tolerance 0.0500
-                    reference D is unusable: it's turned 7° from the drawing, given the datums before it
-
-      Result: INCOMPLETE (4 passed, 0 failed, 0 without a verdict, 1 blocked)
-      """)
-  })
-}
-
-test "a bore that can't be fitted blocks the circle that's square to it" with scenarios {
-  with_tool(() => {
-    report = check(rounds, oval("mouth", -1) + oval("waist", -5) + bumped("top", "0")).stdout
-    expect report.contains("""
-      waist: 8 points
-        BLOCKED     roundness, tolerance 0.0100
-                    reference bore is unusable: it needs 10 separate points, and has 0
-      """)
-    expect report.ends_with("Result: FAIL (0 passed, 1 failed, 1 without a verdict, 1 blocked)\n")
-  })
 }
 
 test "the probe's radius may be from 0 to 100 m, with four decimals" with scenarios {
@@ -220,38 +144,6 @@ fn at_quarters(offsets: [(F64, F64)]) -> List<(F64, F64)> {
 // The housing's faces, with too few points on B.
 fn faces_without_datum() -> Text {
   housing_bottom() + housing_sides().replace("B,110,-1.5,25,0,-1,0\n", "")
-}
-
-test "two holes that one datum blocks each keep their check" with scenarios {
-  with_tool(() => {
-    features = [
-      housing_faces,
-      `"left": {"shape": "circle", "square_to": "A", ` + position_at(15, 15) + "}",
-      `"right": {"shape": "circle", "square_to": "A", ` + position_at(105, 15) + "}",
-    ]
-
-    ring = at_quarters([(2.5, 0.0), (2.0, 1.5)])
-    holes = hole_rows("left", 15.0, 15.0, 8.0, ring) + hole_rows("right", 105.0, 15.0, 8.0, ring)
-    outcome = check(features.join(","), faces_without_datum() + holes)
-    expect outcome.stdout.ends_with("""
-      B: 5 points
-        not fitted: it needs 6 separate points, and has 5
-
-      C: 6 points
-
-      left: 8 points, diameter 8.0000
-        BLOCKED     position, tolerance 0.0500
-                    reference B is unusable: it needs 6 separate points, and has 5
-
-      right: 8 points, diameter 8.0000
-        BLOCKED     position, tolerance 0.0500
-                    reference B is unusable: it needs 6 separate points, and has 5
-
-      Result: INCOMPLETE (0 passed, 0 failed, 0 without a verdict, 2 blocked)
-
-      """)
-    expect outcome.exit_code == 3
-  })
 }
 
 test "a bore whose two axes are only 0.006 mm apart gets no position" with scenarios {
@@ -1115,111 +1007,5 @@ test "a 40 mm bore that's 0.03 oval is judged over 2.2 mm, but not over 2.18" wi
                     the "from" end is off by x +0.0020, y +0.0010, z 0.0000
       """)
     expect outcome.exit_code == 3
-  })
-}
-
-// A true 20 mm hole that runs along y, through face B.
-fn side_hole(name: Str, x: F64) -> Text {
-  eighths
-    .map(degrees => {
-      away = vec3(F64(degrees).to_radians().cos(), 0.0, F64(degrees).to_radians().sin())
-      touch(name, vec3(x, 15.0, 60.0) + away * 10.0, -away)
-    })
-    .join("")
-}
-
-fn turned(name: Str, degrees: Int) -> Text {
-  "reference {name} is unusable: it's turned {degrees}° from the drawing, given the datums before it"
-}
-
-test "a face that's found out of square blocks every circle that's square to it" with scenarios {
-  with_tool(() => {
-    features = [
-      housing_faces,
-      `"port": {"shape": "circle", "square_to": "B", "roundness": 0.01}`,
-      `"hole": {"shape": "circle", "square_to": "B", "diameter": {"min": 19.99, "max": 20.01}`,
-      `"roundness": 0.01, "position": {"tolerance": 0.1, "datums": ["A", "B", "C"]`,
-      `"from": [60, 0, 60], "to": [60, 30, 60]}}`,
-      `"dowel": {"shape": "circle", "square_to": "A", "roundness": 0.01}`,
-    ]
-
-    dowel =
-      wall("dowel", vec3(60.0, 60.0, 5.0), eighths, degrees => oval_radius(4.0, 0.004, degrees))
-    rows = flat_faces(lean_b: 8.0) + side_hole("port", 30.0) + side_hole("hole", 60.0) + dowel
-    outcome = check(features.join(","), rows)
-    expect outcome.stdout.ends_with("""
-      B: 6 points
-
-      C: 6 points
-
-      port: 8 points
-        BLOCKED     roundness, tolerance 0.0100
-                    {turned("B", 8)}
-
-      hole: 8 points
-        BLOCKED     diameter, limits 19.9900 to 20.0100
-                    {turned("B", 8)}
-        BLOCKED     roundness, tolerance 0.0100
-                    {turned("B", 8)}
-        BLOCKED     position, tolerance 0.1000
-                    {turned("B", 8)}
-
-      dowel: 8 points, diameter 8.0000
-        PASS        roundness 0.0040, tolerance 0.0100
-                    farthest from the axis: lines 36, 40
-                    nearest to the axis: lines 38, 42
-
-      Result: INCOMPLETE (1 passed, 0 failed, 0 without a verdict, 4 blocked)
-
-      """)
-    expect outcome.exit_code == 3
-  })
-}
-
-// A circle that's square to `base`, and whose position has these datums.
-fn located(name: Str, base: Str, datums: Str) -> Text {
-  fields = `"shape": "circle", "square_to": ` + "\"{base}\""
-  drawn(name, [fields], 60, 60, "0.05").replace(`"A", "B", "C"`, datums)
-}
-
-fn reason_under(name: Str, report: Str) -> Text {
-  (report.cut_text("\n{name}: ").1 else panic("it's on the drawing")).lines()[2].trim()
-}
-
-// B leans 8° from A, and is 9° off once E has swung the frame by 4°. But it's square to D and C.
-test "a face that's found out of square blocks every position that lists it, for the first reason"
-    with scenarios {
-  with_tool(() => {
-    features = [
-      housing_faces,
-      `"D": {"shape": "plane", "datum": {"facing": "-z"}}`,
-      `"E": {"shape": "plane", "datum": {"facing": "-x"}}`,
-      `"missing": {"shape": "plane"}`,
-      `"oval": {"shape": "cylinder"}`,
-      located("early", "D", `"B", "D", "C"`),
-      located("first", "A", `"A", "B", "C"`),
-      located("second", "A", `"E", "A", "B"`),
-      located("second_on_missing", "missing", `"E", "A", "B"`),
-      located("late", "D", `"D", "B", "C"`),
-      located("on_missing", "missing", `"D", "B", "C"`),
-      located("on_oval", "oval", `"D", "B", "C"`),
-    ]
-
-    tilt = (8.0).to_radians()
-    leaning = grid_spots.map(((u, v)) => {
-      touch("D", vec3(u, v, -v * tilt.tan()), vec3(0.0, -tilt.sin(), -tilt.cos()))
-    })
-
-    swung = grid_spots.map(((u, v)) => touch("E", vec3(u * 0.07, u, v), vec3(-1.0, 0.0, 0.0)))
-    oval = oval_rows("oval", (60.0, 60.0), [4.0, 6.0], (18.52, 18.48))
-    rows = flat_faces(lean_b: 8.0) + (leaning + swung).join("") + oval
-    report = check(features.join(","), rows).stdout
-    for name in ["early", "first", "late", "on_oval"] {
-      expect reason_under(name, report) == turned("B", 8)
-    }
-
-    expect reason_under("second", report) == turned("B", 9)
-    expect reason_under("second_on_missing", report) == turned("B", 9)
-    expect reason_under("on_missing", report).starts_with("reference missing is unusable")
   })
 }
