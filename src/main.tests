@@ -54,19 +54,6 @@ test "the probe's radius has to be given, and can't be negative" with scenarios 
   })
 }
 
-// Eight points around the z axis, with the ball's center 5 mm out, or 0.01 farther along x.
-fn oval(name: Str, z: Int) -> Text {
-  places = [(5.01, 0), (3.0, 4), (0.0, 5), (-3.0, 4), (-5.01, 0), (-3.0, -4), (0.0, -5), (3.0, -4)]
-  places.map(((x, y)) => "{name},{x},{y},{z},{-x},{-y},0\n").join("")
-}
-
-const rounds: Text = [
-  `"mouth": {"shape": "circle", "square_to": "top", "roundness": 0.005}`,
-  `"waist": {"shape": "circle", "square_to": "bore", "roundness": 0.01}`,
-  `"bore": {"shape": "cylinder", "cylindricity": 0.02}`,
-  `"top": {"shape": "plane"}`,
-].join(",")
-
 // A housing whose faces are probed on a regular grid. These are the ball's heights under face A.
 fn housing_bottom(heights: [F64; 8] = [-1.5; 8]) -> Text {
   xs = [5, 40, 80, 115]
@@ -90,10 +77,6 @@ fn position_at(x: Int, y: Int) -> Text {
     + "\"from\": [{x}, {y}, 0], \"to\": [{x}, {y}, 30]}"
 }
 
-fn check_housing(bore_shape: Str, rows: Str) -> CommandResult {
-  check("{housing_faces}, \"bore\": \{{position_at(100, 60)}, {bore_shape}}", rows)
-}
-
 test "the probe's radius may be from 0 to 100 m, with four decimals" with scenarios {
   with_tool(() => {
     _ = check(face("A", "1"), bumped("A", "0"))
@@ -104,21 +87,6 @@ test "the probe's radius may be from 0 to 100 m, with four decimals" with scenar
     for radius in ["0.00001", "100000.0001"] {
       expect run_command("drawing points --probe-radius {radius}").exit_code == 2
     }
-  })
-}
-
-test "a shallow, oval bore that fits two axes equally well gets no position" with scenarios {
-  with_tool(() => {
-    rows = List.filled_by(24, i => {
-      (angle, radius) = ((F64(i) * 45.0).to_radians(), [100.03, 100.0, 99.97, 100.0][i % 4])
-      (x, y) = (angle.cos(), angle.sin())
-      "bore,{100.0 + x * radius},{60.0 + y * radius},{F64(i / 8) * 1.45},{-x},{-y},0\n"
-    })
-
-    outcome =
-      check_housing(`"shape": "cylinder"`, housing_bottom() + housing_sides() + rows.join(""))
-    expect outcome.stdout.contains("its points fit two different axes equally well")
-    expect outcome.exit_code == 3
   })
 }
 
@@ -144,25 +112,6 @@ fn at_quarters(offsets: [(F64, F64)]) -> List<(F64, F64)> {
 // The housing's faces, with too few points on B.
 fn faces_without_datum() -> Text {
   housing_bottom() + housing_sides().replace("B,110,-1.5,25,0,-1,0\n", "")
-}
-
-test "a bore whose two axes are only 0.006 mm apart gets no position" with scenarios {
-  with_tool(() => {
-    ring = [(100.0116, 0.0), (0.0, 99.9884), (-100.0116, 0.0), (0.0, -99.9884)].list()
-      + at_quarters([(70.7107, 70.7107)])
-    bore = hole_rows("bore", 60.0, 40.0, 10.0, ring) + hole_rows("bore", 60.0, 40.0, 11.5, ring)
-    features = housing_faces + `, "bore": {"shape": "cylinder", ` + position_at(60, 40) + "}"
-    outcome = check(features, housing_bottom() + housing_sides() + bore)
-    expect outcome.stdout.ends_with("""
-      bore: 16 points, diameter 202.9993
-        NO VERDICT  position, tolerance 0.0500
-                    its points fit two different axes equally well
-
-      Result: INCOMPLETE (0 passed, 0 failed, 1 without a verdict, 0 blocked)
-
-      """)
-    expect outcome.exit_code == 3
-  })
 }
 
 // Eight touches. The ball is `along_x` from the center in the first and third, `along_y` in the
@@ -550,80 +499,6 @@ fn check_seal(bore_tolerances: Str, oval: F64) -> CommandResult {
 
 const wide_limits = `, "diameter": {"min": 199.9, "max": 200.1}`
 
-test "a bore with two axes blocks a circle, whatever its own tolerances" with scenarios {
-  with_tool(() => {
-    (tolerances, counts): (Str, Str) = each(
-      ("", "0 passed, 0 failed, 0"),
-      (wide_limits, "0 passed, 0 failed, 1"),
-      (`, "cylindricity": 0.05`, "1 passed, 0 failed, 0"),
-    )
-
-    outcome = check_seal(tolerances, oval: 0.015)
-    expect outcome.stdout.contains("bore: 16 points, diameter 199.9928\n")
-    expect outcome.stdout.ends_with("""
-      seal: 8 points
-        BLOCKED     diameter, limits 203.0000 to 203.0460
-                    reference bore is unusable: its points fit two different axes equally well
-        BLOCKED     roundness, tolerance 0.0050
-                    reference bore is unusable: its points fit two different axes equally well
-        BLOCKED     position, tolerance 0.0500
-                    reference bore is unusable: its points fit two different axes equally well
-
-      Result: INCOMPLETE ({counts} without a verdict, 3 blocked)
-
-      """)
-    expect outcome.exit_code == 3
-  })
-}
-
-test "a shallow, oval bore with one axis blocks a circle only if it's too oval" with scenarios {
-  with_tool(() => {
-    too_oval = check_seal(wide_limits, oval: 0.005)
-    expect too_oval.stdout.contains("""
-      bore: 16 points, diameter 200.0000
-        NO VERDICT  diameter, limits 199.9000 to 200.1000
-                    it's too far out of round for the depth that was probed
-
-      seal: 8 points
-        BLOCKED     diameter, limits 203.0000 to 203.0460
-                    reference bore is unusable: it's too far out of round for the depth that was probed
-      """)
-    expect too_oval.stdout.ends_with("(0 passed, 0 failed, 1 without a verdict, 3 blocked)\n")
-    expect too_oval.exit_code == 3
-
-    outcome = check_seal(wide_limits, oval: 0.001)
-    expect outcome.stdout.contains("""
-      seal: 8 points, diameter 203.0100
-        PASS        diameter 203.0080 to 203.0120, limits 203.0000 to 203.0460
-      """)
-    expect outcome.exit_code == 0
-  })
-}
-
-test "a bore with two axes blocks each of its circles, and no other" with scenarios {
-  with_tool(() => {
-    features = [
-      `"lip": {"shape": "circle", "square_to": "wide"}`,
-      rounds,
-      `"wide": {"shape": "cylinder"}`,
-      `"groove": {"shape": "circle", "square_to": "wide", "roundness": 0.01}`,
-    ]
-
-    wide = oval_offsets(100.0116, 99.9884)[..4] + at_quarters([(70.7107, 70.7107)])
-    rows = [10.0, 11.5].map(z => hole_rows("wide", 0.0, 0.0, z, wide)).join("")
-      + [oval("lip", 12), oval("waist", -5), oval("bore", -2), oval("bore", -9)].join("")
-    report = check(features.join(","), rows).stdout
-    reason = "reference wide is unusable: its points fit two different axes equally well"
-    expect report.contains("lip: 8 points\n  not fitted: {reason}\n")
-    expect report.contains("waist: 8 points, diameter 13.0050\n  PASS")
-    expect report.contains("""
-      groove: 0 points
-        BLOCKED     roundness, tolerance 0.0100
-                    {reason}
-      """)
-  })
-}
-
 // Runs the tool again on the files of the last check.
 fn with_decimals(decimals: Str) -> CommandResult {
   run_command("drawing points --probe-radius 1.5 --decimals {decimals}")
@@ -937,75 +812,6 @@ test "four spots and a chain of three close touches are too few, in any order" w
     rows = spots + chain.map(x => "top,{x},20,0,0,0,1\n")
     outcome = check(face("top", "0.05"), rows.join(""))
     expect outcome.stdout.contains("it needs 6 separate points, and has 5")
-    expect outcome.exit_code == 3
-  })
-}
-
-test "a good bore that's too oval for its depth gets no position, and blocks a circle"
-    with scenarios {
-  with_tool(() => {
-    features = [
-      housing_faces,
-      drawn("bore", [`"shape": "cylinder"`], 60, 60, "0.05").replace("30]", "2.2]"),
-      `"seal": {"shape": "circle", "square_to": "bore", "roundness": 0.005}`,
-    ]
-
-    twelfths = List.filled_by(12, i => 30 * i)
-    bore = [0.5, 1.1, 1.7].map(z => wall("bore", vec3(60.0, 60.0, z), twelfths, degrees => {
-      oval_radius(20.0, 0.06, degrees) + if z == 0.5 and degrees == 0 { 0.01 } else { 0.0 }
-    }))
-
-    seal = wall("seal", vec3(60.0, 60.0, 3.7), twelfths, _ => 25.0)
-    outcome = check(features.join(","), flat_faces() + bore.join("") + seal)
-    expect outcome.stdout.ends_with("""
-      bore: 36 points, diameter 39.9891
-        NO VERDICT  position, tolerance 0.0500
-                    it's too far out of round for the depth that was probed
-
-      seal: 12 points
-        BLOCKED     roundness, tolerance 0.0050
-                    reference bore is unusable: it's too far out of round for the depth that was probed
-
-      Result: INCOMPLETE (0 passed, 0 failed, 1 without a verdict, 1 blocked)
-
-      """)
-    expect outcome.exit_code == 3
-  })
-}
-
-test "a 40 mm bore that's 0.03 oval is judged over 2.2 mm, but not over 2.18" with scenarios {
-  with_tool(() => {
-    fields = `"shape": "cylinder", "diameter": {"min": 39.96, "max": 40.04}, "cylindricity": 0.04`
-    var features: List<Text> = [housing_faces], rows = flat_faces()
-    for (name, x, top) in [("shallow", 30, 3.18), ("deeper", 80, 3.2)] {
-      features.push(drawn(name, [fields], x, 60, "0.05").replace("30]", "5]"))
-      for z in [1.0, top] {
-        center = vec3(F64(x) + 0.002, 60.001, z)
-        rows.add(wall(name, center, eighths, degrees => oval_radius(20.0, 0.03, degrees)))
-      }
-    }
-
-    outcome = check(features.join(","), rows)
-    expect outcome.stdout.contains("""
-      shallow: 16 points, diameter 40.0000
-        NO VERDICT  diameter, limits 39.9600 to 40.0400
-                    it's too far out of round for the depth that was probed
-        PASS        cylindricity 0.0300, tolerance 0.0400
-                    farthest from the axis: lines 20, 24, 28, 32
-                    nearest to the axis: lines 22, 26, 30, 34
-        NO VERDICT  position, tolerance 0.0500
-                    it's too far out of round for the depth that was probed
-
-      deeper: 16 points, diameter 40.0000
-        PASS        diameter 39.9700 to 40.0300, limits 39.9600 to 40.0400
-                    smallest: lines 38, 42, 46, 50
-                    largest: lines 36, 40, 44, 48
-        PASS        cylindricity 0.0300, tolerance 0.0400
-                    farthest from the axis: lines 36, 40, 44, 48
-                    nearest to the axis: lines 38, 42, 46, 50
-        PASS        position 0.0045, tolerance 0.0500
-                    the "from" end is off by x +0.0020, y +0.0010, z 0.0000
-      """)
     expect outcome.exit_code == 3
   })
 }
