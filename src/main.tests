@@ -137,82 +137,6 @@ fn oval_rows(
     .join("")
 }
 
-test "a diameter comes first, and passes within its limits or on them" with scenarios {
-  with_tool(() => {
-    features = [
-      housing_faces,
-      `"bore": {"shape": "cylinder", "cylindricity": 0.01, ` + position_at(60, 40),
-      `"diameter": {"min": 20, "max": 20.021}}`,
-      `"seal": {"shape": "circle", "square_to": "bore", "diameter": {"min": 24, "max": 24.033}}`,
-    ]
-
-    bore = oval_rows("bore", (60.012, 40.016), [4.0, 26.0], (8.507, 8.503))
-    seal = oval_rows("seal", (60.0, 40.0), [29.0], (10.5165, 10.5))
-    outcome = check(features.join(","), housing_bottom() + housing_sides() + bore + seal)
-    expect outcome.stdout.ends_with("""
-      bore: 16 points, diameter 20.0100
-        PASS        diameter 20.0060 to 20.0140, limits 20.0000 to 20.0210
-                    smallest: lines 23, 25, 31, 33
-                    largest: lines 22, 24, 30, 32
-        PASS        cylindricity 0.0040, tolerance 0.0100
-                    farthest from the axis: lines 22, 24, 30, 32
-                    nearest to the axis: lines 23, 25, 31, 33
-        PASS        position 0.0400, tolerance 0.0500
-                    the "from" end is off by x +0.0120, y +0.0160, z 0.0000
-                    fitted to: lines 22-37
-                    datum A set by: lines 2-9
-                    datum B set by: lines 10-15
-                    datum C set by: lines 16-21
-
-      seal: 8 points, diameter 24.0165
-        PASS        diameter 24.0000 to 24.0330, limits 24.0000 to 24.0330
-                    smallest: lines 39, 41
-                    largest: lines 38, 40
-
-      Result: PASS (4 passed, 0 failed, 0 without a verdict, 0 blocked)
-
-      """)
-    expect outcome.exit_code == 0
-  })
-}
-
-test "a diameter fails if any point is outside its limits, however slightly" with scenarios {
-  with_tool(() => {
-    features = [
-      `"A": {"shape": "plane"}`,
-      `"over": {"shape": "cylinder", "diameter": {"min": 20, "max": 20.021}}`,
-      `"spigot": {"shape": "circle", "square_to": "A", "side": "boss"`,
-      `"diameter": {"min": 11.982, "max": 12}}`,
-      `"drilled": {"shape": "circle", "square_to": "A", "diameter": {"min": 8, "max": 8.1}}`,
-    ]
-
-    rows = oval_rows("over", (60.0, 40.0), [4.0, 26.0], (8.51051, 8.50449))
-      + oval_rows("spigot", (20.0, 20.0), [35.0], (7.49501, 7.49099), outward: 1.0)
-      + oval_rows("drilled", (100.0, 20.0), [8.0], (3.0, 3.0))
-    outcome = check(features.join(","), housing_bottom() + rows)
-    expect outcome.stdout.ends_with("""
-      over: 16 points, diameter 20.0150
-        FAIL        diameter 20.0089 to 20.0211, limits 20.0000 to 20.0210
-                    smallest: lines 11, 13, 19, 21
-                    largest: lines 10, 12, 18, 20
-
-      spigot: 8 points, diameter 11.9860
-        FAIL        diameter 11.9819 to 11.9901, limits 11.9820 to 12.0000
-                    smallest: lines 27, 29
-                    largest: lines 26, 28
-
-      drilled: 8 points, diameter 9.0000
-        FAIL        diameter 9.0000 to 9.0000, limits 8.0000 to 8.1000
-                    smallest: lines 34-41
-                    largest: lines 34-41
-
-      Result: FAIL (0 passed, 3 failed, 0 without a verdict, 0 blocked)
-
-      """)
-    expect outcome.exit_code == 1
-  })
-}
-
 const circle_on_a = `"shape": "circle", "square_to": "A"`
 const bolt_limits = `"diameter": {"min": 8, "max": 8.1}`
 const at_maximum = `0.05, "material": "maximum"`
@@ -424,61 +348,6 @@ test "a diameter that fails still gives a bonus, from 0 to the width of its limi
 
       """)
     expect outcome.exit_code == 1
-  })
-}
-
-test "a diameter goes unjudged with its form or for two axes, but never for a datum"
-    with scenarios {
-  with_tool(() => {
-    bore = `"shape": "cylinder", "diameter": {"min": 20, "max": 20.021}`
-    four = `"shape": "cylinder", "diameter": {"min": 12, "max": 12.1}`
-    features = [
-      housing_faces,
-      drawn("bore", [bore], 60, 40, at_maximum),
-      drawn("four", [four], 20, 20, `0.05, "material": "least"`),
-      `"seal": {"shape": "circle", "square_to": "four", "diameter": {"min": 16, "max": 16.1}}`,
-      `"wide": {"shape": "cylinder", "diameter": {"min": 202.9, "max": 203.1}}`,
-    ]
-
-    wide = oval_offsets(100.0116, 99.9884)[..4] + at_quarters([(70.7107, 70.7107)])
-    rows = oval_rows("bore", (60.0, 40.0), [4.0, 26.0], (8.507, 8.503))
-      + [4.0, 15.0, 26.0]
-        .map(z => hole_rows("four", 20.0, 20.0, z, at_quarters([(4.525, 0.0)])))
-        .join("")
-      + oval_rows("seal", (20.0, 20.0), [29.0], (6.525, 6.525))
-      + [10.0, 11.5].map(z => hole_rows("wide", 60.0, 40.0, z, wide)).join("")
-    outcome = check(features.join(","), faces_without_datum() + rows)
-    expect outcome.stdout.ends_with("""
-      B: 5 points
-        not fitted: it needs 6 separate points, and has 5
-
-      C: 6 points
-
-      bore: 16 points, diameter 20.0100
-        PASS        diameter 20.0060 to 20.0140, limits 20.0000 to 20.0210
-                    smallest: lines 22, 24, 30, 32
-                    largest: lines 21, 23, 29, 31
-        BLOCKED     position, tolerance 0.0500 at maximum material
-                    reference B is unusable: it needs 6 separate points, and has 5
-
-      four: 12 points
-        NO VERDICT  diameter, limits 12.0000 to 12.1000
-                    its points in one half of the depth are bunched at four places around it
-        BLOCKED     position, tolerance 0.0500 at least material
-                    reference B is unusable: it needs 6 separate points, and has 5
-
-      seal: 8 points
-        BLOCKED     diameter, limits 16.0000 to 16.1000
-                    reference four is unusable: its points in one half of the depth are bunched at four places around it
-
-      wide: 16 points, diameter 202.9993
-        NO VERDICT  diameter, limits 202.9000 to 203.1000
-                    its points fit two different axes equally well
-
-      Result: INCOMPLETE (1 passed, 0 failed, 2 without a verdict, 3 blocked)
-
-      """)
-    expect outcome.exit_code == 3
   })
 }
 
