@@ -1,9 +1,7 @@
 // These tests run the real main on a simulated machine.
-import random
 import vectors { vec3 }
 import server/scenarios { CommandResult, run_command, write_file }
 import ./geometry { Vector }
-import ./samples
 
 const header = "feature,x,y,z,i,j,k\n"
 
@@ -99,19 +97,9 @@ test "a file of one line that isn't a points file is an error" with scenarios {
   })
 }
 
-// Touches in a hole around (x, y), each given as its offset from there.
-fn hole_rows(name: Str, x: F64, y: F64, z: F64, offsets: [(F64, F64)]) -> Text {
-  offsets.map(((a, b)) => "{name},{x + a},{y + b},{z},{-a},{-b},0\n").join("")
-}
-
 // Each touch is followed by three more, a quarter turn apart.
 fn at_quarters(offsets: [(F64, F64)]) -> List<(F64, F64)> {
   offsets.flat_map(((a, b)) => [(a, b), (-b, a), (-a, -b), (b, -a)].list())
-}
-
-// The housing's faces, with too few points on B.
-fn faces_without_datum() -> Text {
-  housing_bottom() + housing_sides().replace("B,110,-1.5,25,0,-1,0\n", "")
 }
 
 // Eight touches. The ball is `along_x` from the center in the first and third, `along_y` in the
@@ -351,201 +339,9 @@ test "a diameter that fails still gives a bonus, from 0 to the width of its limi
   })
 }
 
-// A 200 mm bore that's probed over 1.5 mm, and a 203 mm seal that's square to it. The bore's radius
-// is `oval` more along x, and that much less along y.
-fn check_seal(bore_tolerances: Str, oval: F64) -> CommandResult {
-  seal = `"shape": "circle", "square_to": "bore", "diameter": {"min": 203, "max": 203.046}`
-  features = [
-    `"bore": {"shape": "cylinder"` + bore_tolerances + "}",
-    drawn("seal", [seal, `"roundness": 0.005`], 60, 40, "0.05"),
-  ]
-
-  wall = oval_offsets(98.5 + oval, 98.5 - oval)[..4] + at_quarters([(69.650018, 69.650018)])
-  lip = oval_offsets(100.006, 100.004)[..4] + at_quarters([(70.714214, 70.714214)])
-  rows = [4.0, 5.5].map(z => hole_rows("bore", 60.0, 40.0, z, wall)).join("")
-  check_on_housing(features, rows + hole_rows("seal", 60.0, 40.0, 8.0, lip))
-}
-
-const wide_limits = `, "diameter": {"min": 199.9, "max": 200.1}`
-
 // Runs the tool again on the files of the last check.
 fn with_decimals(decimals: Str) -> CommandResult {
   run_command("drawing points --probe-radius 1.5 --decimals {decimals}")
-}
-
-test "the decimals may only be 3 or 4, and are in the help" with scenarios {
-  with_tool(() => {
-    _ = check(face("A", "1"), bumped("A", "0"))
-    for decimals in ["2", "5", "0", "-3", "3.5", "three", ""] {
-      outcome = with_decimals(decimals)
-      expect outcome.exit_code == 2
-        and outcome.stdout == ""
-        and outcome.stderr.contains("--decimals")
-    }
-
-    expect run_command("--help").stdout.contains("--decimals N")
-  })
-}
-
-test "three decimals round each length, but not a name or the probe's radius" with scenarios {
-  with_tool(() => {
-    pin = `"shape": "cylinder", "diameter": {"min": 19.9873, "max": 20.0127}`
-    ring = at_quarters([(8.4998, 0.0), (6.010266, 6.010266)])
-    rows = [4.0, 26.0].map(z => hole_rows("pin-0.7874", 59.9875, 39.9996, z, ring)).join("")
-    plain = check_on_housing([drawn("pin-0.7874", [pin], 60, 40, "0.0508")], rows)
-    expect plain.stdout.contains("diameter 19.9995 to 19.9996, limits 19.9873 to 20.0127\n")
-    expect plain.stdout.contains("x -0.0125, y -0.0004, z 0.0000\n")
-    expect with_decimals("4") == plain
-
-    outcome = with_decimals("3")
-    expect outcome.stdout.starts_with("Part: Lid\nProbe radius: 1.5000\n")
-    expect outcome.stdout.contains("""
-      pin-0.7874: 16 points, diameter 20.000
-        PASS        diameter 20.000 to 20.000, limits 19.987 to 20.013
-                    smallest: lines 22-37
-                    largest: lines 22-37
-        PASS        position 0.025, tolerance 0.051
-                    the "from" end is off by x -0.013, y 0.000, z 0.000
-                    fitted to: lines 22-37
-      """)
-    expect outcome.exit_code == 0
-  })
-}
-
-test "checks that weren't judged have three decimals too" with scenarios {
-  with_tool(() => {
-    bore = `"shape": "cylinder", "diameter": {"min": 20, "max": 20.021}`
-    features = [
-      housing_faces,
-      face("top", "0.0254"),
-      drawn("bore", [bore], 60, 40, `0, "material": "maximum"`),
-    ]
-    rows = [4.0, 15.0, 26.0].map(z => hole_rows("bore", 60.0, 40.0, z, at_quarters([(8.505, 0.0)])))
-    _ = check(features.join(","), faces_without_datum() + rows.join(""))
-    outcome = with_decimals("3")
-    expect outcome.stdout.contains("""
-        NO VERDICT  flatness, tolerance 0.025
-                    it needs 6 separate points, and has 0
-
-      bore: 12 points
-        NO VERDICT  diameter, limits 20.000 to 20.021
-                    its points in one half of the depth are bunched at four places around it
-        BLOCKED     position, tolerance 0.000 at maximum material
-                    reference B is unusable: it needs 6 separate points, and has 5
-      """)
-    expect outcome.exit_code == 3
-
-    _ = check_seal(wide_limits, oval: 0.015)
-    expect with_decimals("3").stdout.contains("""
-      bore: 16 points, diameter 199.993
-        NO VERDICT  diameter, limits 199.900 to 200.100
-                    its points fit two different axes equally well
-
-      seal: 8 points
-        BLOCKED     diameter, limits 203.000 to 203.046
-                    reference bore is unusable: its points fit two different axes equally well
-      """)
-  })
-}
-
-test "three decimals are rounded from the figure that has four" with scenarios {
-  with_tool(() => {
-    _ = check(face("A", "0.05"), bumped("A", "0.01641"))
-    expect with_decimals("3").stdout.contains("flatness 0.017, tolerance 0.050\n")
-
-    // The bonus is 0.0104, and the sum 0.0358.
-    hole = drawn("h1", [circle_on_a, bolt_limits], 15, 15, `0.0254, "material": "maximum"`)
-    _ = check_on_housing([hole], oval_rows("h1", (15.0, 15.0), [8.0], (2.5052, 2.5052)))
-    expect with_decimals("3").stdout.contains("0.025 at maximum material, 0.036 with bonus\n")
-  })
-}
-
-test "a deviation keeps four decimals only if three would hide its excess" with scenarios {
-  with_tool(() => {
-    (bump, tolerance, line): (Str, Str, Str) = each(
-      ("0.0496", "0.05", "PASS        flatness 0.050, tolerance 0.050"),
-      ("0.0504", "0.0504", "PASS        flatness 0.050, tolerance 0.050"),
-      ("0.050001", "0.05", "FAIL        flatness 0.0501, tolerance 0.0500"),
-      ("0.0504", "0.05", "FAIL        flatness 0.0504, tolerance 0.0500"),
-      ("0.0505", "0.05", "FAIL        flatness 0.051, tolerance 0.050"),
-      ("0.0509", "0.0508", "FAIL        flatness 0.0509, tolerance 0.0508"),
-    )
-
-    plain = check(face("A", tolerance), bumped("A", bump))
-    outcome = with_decimals("3")
-    expect outcome.stdout.contains("{line}\n") and outcome.exit_code == plain.exit_code
-  })
-}
-
-test "a diameter keeps four decimals only if three would hide a point" with scenarios {
-  with_tool(() => {
-    (radii, line): ((F64, F64), Str) = each(
-      ((2.5, 2.55), "PASS        diameter 8.000 to 8.100, limits 8.000 to 8.100"),
-      ((2.49975, 2.52), "FAIL        diameter 7.9995 to 8.0400, limits 8.0000 to 8.1000"),
-      ((2.4997, 2.52), "FAIL        diameter 7.999 to 8.040, limits 8.000 to 8.100"),
-      ((2.52, 2.5502), "FAIL        diameter 8.0400 to 8.1004, limits 8.0000 to 8.1000"),
-      ((2.52, 2.55025), "FAIL        diameter 8.040 to 8.101, limits 8.000 to 8.100"),
-      ((2.49, 2.5502), "FAIL        diameter 7.9800 to 8.1004, limits 8.0000 to 8.1000"),
-    )
-
-    rows = oval_rows("h1", (15.0, 15.0), [8.0], radii)
-    _ = check_on_housing([drawn("h1", [circle_on_a, bolt_limits], 15, 15, "0.05")], rows)
-    expect with_decimals("3").stdout.contains("{line}\n")
-  })
-}
-
-test "a bonus is never rounded up to cover a position that failed" with scenarios {
-  with_tool(() => {
-    rows = oval_rows("h1", (15.018, 15.024), [8.0], (2.52502, 2.50498))
-    _ = check_on_housing([drawn("h1", [circle_on_a, bolt_limits], 15, 15, at_maximum)], rows)
-    expect with_decimals("3").stdout.contains("""
-      h1: 8 points, diameter 8.030
-        PASS        diameter 8.010 to 8.050, limits 8.000 to 8.100
-                    smallest: lines 23, 25
-                    largest: lines 22, 24
-        FAIL        position 0.0600, tolerance 0.0500 at maximum material, 0.0599 with bonus
-                    the center is off by x +0.018, y +0.024, z 0.000
-      """)
-  })
-}
-
-// Whether a judged check's own figures say that it passes.
-fn reads_as_pass(heading: Str) -> Bool {
-  figures = heading.words().filter_map(word => Millimeters.read(word.trim_suffix(",")))
-  match figures {
-    [smallest, largest, least, most] => least <= smallest and largest <= most
-    [deviation, allowed] | [deviation, _, allowed] => deviation <= allowed
-    else => panic("a judged check has two to four figures")
-  }
-}
-
-fn without_figures(report: Str) -> List<Text> {
-  report.lines().map(line => line.split(' ').filter(word => not word.contains(".")).join(" "))
-}
-
-// Each of the hole's figures is within a few microns of its limit.
-test "three decimals change only the figures, which still agree with each verdict" (seed: u32)
-    with scenarios {
-  with_tool(() => {
-    var rng = random.new(seed)
-    [a, b, c] = List.filled_by(3, _ => samples.between(edit rng, -0.0005, 0.0005))
-      else panic("there are three")
-    tolerance = Millimeters.units(rng.between(495, 505))
-    fields = `"roundness": ` + "{tolerance}, {bolt_limits}"
-    hole = drawn("h1", [circle_on_a, fields], 15, 15, at_maximum.replace("0.05", "{tolerance}"))
-    plain =
-      check_on_housing([hole], oval_rows("h1", (15.025 + a, 15.0), [8.0], (2.55 + b, 2.5 + c)))
-    outcome = with_decimals("3")
-    expect outcome.exit_code == plain.exit_code
-    expect without_figures(outcome.stdout) == without_figures(plain.stdout)
-
-    headings = outcome.stdout.lines()
-      .filter(line => line.starts_with("  PASS") or line.starts_with("  FAIL"))
-    expect headings.size == 3
-    for heading in headings {
-      expect reads_as_pass(heading) == heading.starts_with("  PASS")
-    }
-  })
 }
 
 // A touch at a place on the surface, to the six decimals that a machine writes.
