@@ -1,10 +1,9 @@
 // The bonus that a position gets at maximum or least material.
 import server/scenarios
 import ../length { Millimeters }
-import ./decimals { with_decimals }
 import ../sample_drawings { boss, circle, cylinder, cylindricity, diameter, position, upright }
 import ./rows { eight, oval, ring }
-import ./tool { check_with_datums, error, with_tool }
+import ./tool { check_with_datums, error, with_decimals, with_tool }
 
 with scenarios
 

@@ -7,17 +7,10 @@ import ./shallow_bores { check_seal, wide_limits }
 import ../sample_drawings {
   circle, cylinder, diameter, flatness, plane, position, roundness, upright,
 }
-import ./rows {
-  Offset, at_quarters, bumped, eight, evenly, housing_with_bad_b, oval, ring, usual_ball,
-}
-import ./tool { check, check_with_datums, with_tool }
+import ./rows { Offset, at_quarters, bumped, eight, evenly, housing_with_bad_b, oval, ring }
+import ./tool { check, check_with_datums, with_decimals, with_tool }
 
 with scenarios
-
-// Runs the tool again on the files of the last check.
-pub fn with_decimals(decimals: Str) -> CommandResult {
-  run_command("drawing points --probe-radius {usual_ball} --decimals {decimals}")
-}
 
 // An 8 mm hole that should be at (15, 15), and has these other fields.
 fn check_bolt_hole(fields: [Text], center: (F64, F64), offsets: [Offset]) -> CommandResult {

@@ -18,6 +18,11 @@ pub fn check_with_datums(features: [Text], rows: Str, faces: Corner = housing) -
   check(corner + features, faces.rows() + rows)
 }
 
+// Runs the tool again on the files of the last check.
+pub fn with_decimals(decimals: Str) -> CommandResult {
+  run_command("drawing points --probe-radius {usual_ball} --decimals {decimals}")
+}
+
 pub fn error(message: Str) -> CommandResult {
   CommandResult { exit_code: 2, stderr: "formcheck: {message}\n" }
 }
