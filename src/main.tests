@@ -25,6 +25,45 @@ test "input that can't be used is an error, and gives no report" {
   })
 }
 
+test "one row for a feature that isn't on the drawing stops the whole report" {
+  with_tool(() => {
+    expect check(one_face, bumped("A", -0.01) + "cover,10,10,0.5,0,0,1\n")
+      == error(`points: line 11: the drawing has no feature "cover"`)
+  })
+}
+
+test "a points file may have its columns in any order, notes, blank lines and CR LF" {
+  with_tool(() => {
+    points = """
+      Z,Y,X,Feature,I,J,K,Note
+      0,0,0,lid,0,0,1,
+      0,0,20,lid,0,0,1,
+      0,0,40,lid,0,0,1,
+
+      0,20,0,lid,0,0,1,
+      -0.01,20,20,lid,0,0,1,"dent, near the middle"
+      0,20,40,lid,0,0,1,
+      0,40,0,lid,0,0,1,
+      0,40,20,lid,0,0,1,
+      0,40,40,lid,0,0,1,
+
+      """
+    _ = check([plane("lid", [flatness(0.02)])], "")
+    write_file("points", points.replace("\n", "\r\n"))
+    outcome = run_command("drawing points --probe-radius 1.5")
+    expect outcome.stdout.ends_with("""
+      lid: 9 points
+        PASS        flatness 0.0100, tolerance 0.0200
+                    highest: lines 2-4, 6, 8-11
+                    lowest: line 7
+
+      Result: PASS (1 passed, 0 failed, 0 without a verdict, 0 blocked)
+
+      """)
+    expect outcome.exit_code == 0
+  })
+}
+
 test "a file of one line that isn't a points file is an error" {
   with_tool(() => {
     _ = check(one_face, "")

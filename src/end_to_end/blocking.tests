@@ -182,6 +182,9 @@ test "a face that's found out of square blocks every position that lists it, for
 
     expect reason_under("second", report) == turned("B", 9)
     expect reason_under("second_on_missing", report) == turned("B", 9)
-    expect reason_under("on_missing", report).starts_with("reference missing is unusable")
+    expect reason_under("on_missing", report)
+      == "reference missing is unusable: it needs 6 separate points, and has 0"
+    expect report.contains("oval: 16 points, diameter 40.0000\n")
+    expect report.ends_with("INCOMPLETE (0 passed, 0 failed, 0 without a verdict, 7 blocked)\n")
   })
 }

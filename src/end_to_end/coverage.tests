@@ -1,9 +1,10 @@
-// Points that are too few, or cover too little of a hole, give no verdict.
+// Points that are too few, or cover too little of a feature, give no verdict.
+import vectors { vec3 }
 import server/scenarios
 import ../sample_drawings {
-  boss, circle, cylinder, cylindricity, plane, position, roundness, upright,
+  boss, circle, cylinder, cylindricity, flatness, plane, position, roundness, upright,
 }
-import ./rows { Offset, at_quarters, bumped, eight, face, housing, ring }
+import ./rows { FaceSpot, Offset, at_quarters, bumped, eight, face, grid, housing, ring, row }
 import ./tool { check, check_with_datums, with_tool }
 
 with scenarios
@@ -150,6 +151,72 @@ test "a boss with four points at one end gets no verdict" {
                     its points in one half of the depth are bunched at four places around it
 
       Result: INCOMPLETE (0 passed, 0 failed, 1 without a verdict, 0 blocked)
+
+      """)
+    expect outcome.exit_code == 3
+  })
+}
+
+test "each face that can't be fitted says why" {
+  with_tool(() => {
+    features = ["rail", "pad", "seat"].map(name => plane(name, [flatness(0.02)]))
+    zigzag = List.filled_by(6, i => FaceSpot { u: F64(i * 20), v: F64(i % 2) * 0.9 })
+    chain = [20.0, 20.06, 20.12, 20.12].map(u => FaceSpot { u, v: 20.0 })
+
+    // The pad's fifth point is touched from the side.
+    rows = face("rail", :plus_z, zigzag, ball: 0.0)
+      + face("pad", :plus_z, grid([0, 20, 40], [0]) + grid([0], [20]), ball: 0.0)
+      + row("pad", vec3(20.0, 20.0, 0.0), vec3(1.0, 0.0, 0.0))
+      + face("pad", :plus_z, grid([40], [20]), ball: 0.0)
+      + face("seat", :plus_z, grid([0, 40], [0, 40]) + chain, ball: 0.0)
+    outcome = check(features, rows)
+    expect outcome.stdout.ends_with("""
+      rail: 6 points
+        NO VERDICT  flatness, tolerance 0.0200
+                    its points lie too close to one line
+
+      pad: 6 points
+        NO VERDICT  flatness, tolerance 0.0200
+                    i, j and k don't point away from its surface at line 12
+
+      seat: 8 points
+        NO VERDICT  flatness, tolerance 0.0200
+                    it needs 6 separate points, and has 5
+
+      Result: INCOMPLETE (0 passed, 0 failed, 3 without a verdict, 0 blocked)
+
+      """)
+    expect outcome.exit_code == 3
+  })
+}
+
+test "each cylinder that can't be fitted says why" {
+  with_tool(() => {
+    features = [
+      cylinder("groove", [cylindricity(0.01)]),
+      cylinder("line", [cylindricity(0.01)]),
+      cylinder("pin", [boss, cylindricity(0.01)]),
+    ]
+
+    rows = ring("groove", (0.0, 0.0), [4.0, 4.9], eight(5.0))
+      + ring("line", (0.0, 0.0), [20.0], eight(5.0))
+      + ring("line", (0.0, 0.0), [0.0, 40.0], [(5.0, 0.0)])
+      + ring("pin", (0.0, 0.0), [2.0, 9.0], eight(1.4), :boss)
+    outcome = check(features, rows)
+    expect outcome.stdout.ends_with("""
+      groove: 16 points
+        NO VERDICT  cylindricity, tolerance 0.0100
+                    its points are all at one depth
+
+      line: 10 points
+        NO VERDICT  cylindricity, tolerance 0.0100
+                    apart from one ring, its points lie too close to one plane through its axis
+
+      pin: 16 points
+        NO VERDICT  cylindricity, tolerance 0.0100
+                    correcting for the ball leaves no material, so check the probe's radius
+
+      Result: INCOMPLETE (0 passed, 0 failed, 3 without a verdict, 0 blocked)
 
       """)
     expect outcome.exit_code == 3

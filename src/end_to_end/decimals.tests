@@ -7,7 +7,7 @@ import ./shallow_bores { check_seal, wide_limits }
 import ../sample_drawings {
   circle, cylinder, diameter, flatness, plane, position, roundness, upright,
 }
-import ./rows { Offset, at_quarters, bumped, eight, evenly, housing_with_bad_b, oval, ring }
+import ./rows { Offset, at_quarters, block, bumped, eight, evenly, housing_with_bad_b, oval, ring }
 import ./tool { check, check_with_datums, with_decimals, with_tool }
 
 with scenarios
@@ -148,6 +148,40 @@ test "a bonus is never rounded up to cover a position that failed" {
         FAIL        position 0.0600, tolerance 0.0500 at maximum material, 0.0599 with bonus
                     the center is off by x +0.018, y +0.024, z 0.000
       """)
+  })
+}
+
+test "each check that needs four decimals keeps them, and its other lines have three" {
+  with_tool(() => {
+    features = [
+      plane("lid", [flatness(0.05)]),
+      circle("hole", "A", [diameter(12.9, 12.9996), position(upright(60, 60, to: 20.0), 0.0096)]),
+    ]
+
+    rows = bumped("lid", 0.0504) + ring("hole", (60.003, 59.996), [5.0], eight(5.0))
+    _ = check_with_datums(features, rows, block)
+    outcome = with_decimals("3")
+    expect outcome.stdout.ends_with("""
+      lid: 9 points
+        FAIL        flatness 0.0504, tolerance 0.0500
+                    highest: line 24
+                    lowest: lines 20-23, 25-28
+
+      hole: 8 points, diameter 13.000
+        FAIL        diameter 13.0000 to 13.0000, limits 12.9000 to 12.9996
+                    smallest: lines 29-36
+                    largest: lines 29-36
+        FAIL        position 0.0100, tolerance 0.0096
+                    the center is off by x +0.003, y -0.004, z 0.000
+                    fitted to: lines 29-36
+                    datum A set by: lines 2-7
+                    datum B set by: lines 8-13
+                    datum C set by: lines 14-19
+
+      Result: FAIL (0 passed, 3 failed, 0 without a verdict, 0 blocked)
+
+      """)
+    expect outcome.exit_code == 1
   })
 }
 

@@ -1,4 +1,5 @@
 // The frame that three datums make, and a hole's position in it.
+import vectors { vec3 }
 import server/scenarios
 import ../sample_drawings {
   circle, corner, cylinder, cylindricity, datum, flatness, plane, position, roundness, upright,
@@ -196,5 +197,100 @@ test "a hole that was probed beyond its ends gets no verdict on its position" {
       Result: INCOMPLETE (1 passed, 0 failed, 1 without a verdict, 0 blocked)
 
       """)
+  })
+}
+
+// A 10 mm hole that's drawn at a slant. Its position is right on its tolerance, so these keep more
+// decimals than `ring` would.
+const oilway = """
+  oilway,238.8058986,-59.97,20.89120105,-0.8,0,0.6
+  oilway,237.6867392,-57.17,21.73232063,-0.48,-0.8,0.36
+  oilway,236.008,-56.47,22.994,0,-1,0
+  oilway,233.7696811,-57.87,24.67623916,0.64,-0.6,-0.48
+  oilway,233.2101014,-59.97,25.09679895,0.8,0,-0.6
+  oilway,234.3292608,-62.77,24.25567937,0.48,0.8,-0.36
+  oilway,236.008,-63.47,22.994,0,1,0
+  oilway,238.2463189,-62.07,21.31176084,-0.64,0.6,0.48
+  oilway,250.8218986,-59.97,36.87920105,-0.8,0,0.6
+  oilway,249.7027392,-57.17,37.72032063,-0.48,-0.8,0.36
+  oilway,248.024,-56.47,38.982,0,-1,0
+  oilway,245.7856811,-57.87,40.66423916,0.64,-0.6,-0.48
+  oilway,245.2261014,-59.97,41.08479895,0.8,0,-0.6
+  oilway,246.3452608,-62.77,40.24367937,0.48,0.8,-0.36
+  oilway,248.024,-63.47,38.982,0,1,0
+  oilway,250.2623189,-62.07,37.29976084,-0.64,0.6,0.48
+
+  """
+
+test "a slanted hole is located from datums that face any way, and lie off the origin" {
+  with_tool(() => {
+    ends = (vec3(30.0, 40.0, 0.0), vec3(54.0, 40.0, 32.0))
+    features = [
+      plane("top", [datum("+z", at: 40)]),
+      plane("back", [datum("+y", at: 90)]),
+      plane("end", [datum("-x", at: -10)]),
+      cylinder("oilway", [position(ends, 0.1, datums: ["back", "end", "top"])]),
+    ]
+
+    faces = face("top", :plus_z, grid([210, 250, 290], [-100, -10]), at: 55.0)
+      + face("back", :plus_y, grid([210, 250, 290], [15, 45]), at: -10.0)
+      + face("end", :minus_x, grid([-90, -50, -10], [15, 45]), at: 190.0)
+    outcome = check(features, faces + oilway)
+    expect outcome.stdout.ends_with("""
+      top: 6 points
+
+      back: 6 points
+
+      end: 6 points
+
+      oilway: 16 points, diameter 10.0000
+        PASS        position 0.1000, tolerance 0.1000
+                    the "to" end is off by x +0.0320, y +0.0300, z -0.0240
+                    fitted to: lines 20-35
+                    datum back set by: lines 8-13
+                    datum end set by: lines 14-19
+                    datum top set by: lines 2-7
+
+      Result: PASS (1 passed, 0 failed, 0 without a verdict, 0 blocked)
+
+      """)
+    expect outcome.exit_code == 0
+  })
+}
+
+test "a hole isn't located if it's too deep, runs across its axis, or is on a mirrored part" {
+  with_tool(() => {
+    drawn = upright(60, 60, to: 20.0)
+    features = [
+      plane("D", [datum("+x", at: 120)]),
+      circle("deep", "A", [position(drawn)]),
+      circle("across", "A", [position((vec3(20.0, 20.0, 5.0), vec3(50.0, 20.0, 5.0)))]),
+      circle("mirrored", "A", [position(drawn, datums: ["A", "B", "D"])]),
+    ]
+
+    rows = face("D", :minus_x, block.c, at: 120.0)
+      + ring("deep", (60.0, 60.0), [21.0], eight(5.0))
+      + ring("across", (30.0, 20.0), [5.0], eight(5.0))
+      + ring("mirrored", (60.0, 60.0), [5.0], eight(5.0))
+    outcome = check_with_datums(features, rows, block)
+    expect outcome.stdout.ends_with("""
+      D: 6 points
+
+      deep: 8 points, diameter 13.0000
+        NO VERDICT  position, tolerance 0.0500
+                    it wasn't probed between the ends that the drawing gives
+
+      across: 8 points, diameter 13.0000
+        NO VERDICT  position, tolerance 0.0500
+                    its axis is 90° from the drawing's
+
+      mirrored: 8 points, diameter 13.0000
+        BLOCKED     position, tolerance 0.0500
+                    reference D is unusable: it's turned 180° from the drawing, given the datums before it
+
+      Result: INCOMPLETE (0 passed, 0 failed, 2 without a verdict, 1 blocked)
+
+      """)
+    expect outcome.exit_code == 3
   })
 }
