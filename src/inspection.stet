@@ -288,7 +288,7 @@ fn diameters_of(feature: Feature, fit: Attempt<Fit>, probe_radius: F64) -> Attem
   // It's refused for the same reason as the form, or else only for a second axis or too little
   // depth.
   claim match fit {
-    :done(:round(hole)) => if hole.axis.has_rival(hole.touches) {
+    :done(:round(hole)) => if hole.has_second_axis() {
       result is :refused(:no_verdict(:two_axes))
     } else if hole.has_doubtful_axis() {
       result is :refused(:no_verdict(:too_shallow))

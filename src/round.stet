@@ -1,9 +1,14 @@
 // Fits holes and bosses.
+//
+// Points are a feature's rows, all of them. They show what was covered, make the band, and are
+// named in the report. Touches are the same rows with weights, and serve only least squares: the
+// axis, the diameter, and how firmly those are held.
 import ./axis { Axis }
 import ./band { Band }
 import ./bearings { Bearing, fit_four_sectors, has_no_gap_over }
 import ./drawing { Side }
 import ./geometry { Vector }
+import ./halves { Halves }
 import ./length
 import ./probe { Point }
 import ./sampling { Problem }
@@ -11,14 +16,22 @@ import ./weighing { Touch }
 
 // The size and the place come from least squares, since one stray point moves those very little.
 // The narrowest band has an axis of its own.
-pub data Round { axis: Axis, diameter: F64, touches: List<Touch>, band: Band<Axis> }
+pub type Round {
+  pub readonly axis: Axis,
+  pub readonly diameter: F64,
+  pub readonly band: Band<Axis>,
+
+  // What the axis was fitted to. They're only kept for `axis_problem`.
+  touches: List<Touch>,
+}
 
 pub spec fn is_bunched(around: Axis, points: [Point]) -> Bool {
   fit_four_sectors(bearings_from(around, points), 20)
 }
 
 pub spec fn has_bunched_half(around: Axis, points: [Point]) -> Bool {
-  is_bunched(around, halves(around, points).0) or is_bunched(around, halves(around, points).1)
+  is_bunched(around, halves.split(around, points).lower)
+    or is_bunched(around, halves.split(around, points).upper)
 }
 
 // Fits the points as they're seen along `direction`, whose length is 1. Fails with a `Problem`.
@@ -31,11 +44,12 @@ pub fn fit_circle(points: [Point], direction: Vector, side: Side, probe_radius: 
   sampling.check_count(touches, sampling.points_for_circle)
   fitted = axis.fit_along(direction, touches) else fail Problem.along_a_line
   check_gap(fitted, points)
-  circle = measure(fitted, points, touches, side, probe_radius)
+  check_directions(fitted, points, side)
+  diameter = diameter_of(fitted, touches, side, probe_radius)
 
   // This comes last, so that any other reason is given first.
   if are_bunched(fitted, points) { fail Problem.bunched }
-  circle
+  Round { axis: fitted, diameter, band: band.narrowest(fitted, points), touches }
 }
 
 // Fails with a `Problem`.
@@ -48,14 +62,25 @@ pub fn fit_cylinder(points: [Point], side: Side, probe_radius: F64) -> Round {
   sampling.check_count(touches, sampling.points_for_cylinder)
   fitted = axis.fit_freely(touches) else fail Problem.along_a_line
   check_gap(fitted, points)
-  check_halves(fitted, points, touches)
-  cylinder = measure(fitted, points, touches, side, probe_radius)
+  split = halves.split(fitted, points)
+  check_halves(fitted, split)
+  if split.ring_places(touches).any(middle => middle.lets_axis_lean(points)) {
+    fail Problem.free_to_lean
+  }
+
+  check_directions(fitted, points, side)
+  diameter = diameter_of(fitted, touches, side, probe_radius)
 
   // This comes last too.
-  (lower, upper) = halves(fitted, points)
-  if are_bunched(fitted, lower) or are_bunched(fitted, upper) { fail Problem.bunched_in_one_half }
-  cylinder
+  if are_bunched(fitted, split.lower) or are_bunched(fitted, split.upper) {
+    fail Problem.bunched_in_one_half
+  }
+
+  narrowest = narrowest_band(fitted, fitted.leanings(touches), points)
+  Round { axis: fitted, diameter, band: narrowest, touches }
 }
+
+pub spec fn Round.has_second_axis(self) -> Bool { @axis.has_rival(@touches) }
 
 pub spec fn Round.has_doubtful_axis(self) -> Bool { @axis.has_rival(@touches) or @is_too_shallow() }
 
@@ -84,66 +109,12 @@ fn check_gap(around: Axis, points: [Point]) {
   if gap > sampling.max_gap_degrees { fail Problem.gap(gap) }
 }
 
-// How far a cylinder's points extend along its axis.
-data Extent { low: F64, high: F64 }
-
-fn extent_along(around: Axis, points: [Point]) -> Extent {
-  depths = points.map(point => around.locate(point.center).z)
-  (some(low), some(high)) = (depths.min(), depths.max()) else panic("there are points")
-  Extent { low, high }
-}
-
-fn Extent.middle(self) -> F64 { (@low + @high) / 2.0 }
-
-// Evenly spaced rings can lie right on the overlap's edges, and rounding mustn't shut them out.
-fn Extent.overlap(self) -> F64 { (@high - @low) * sampling.shared_depth + length.nanometer }
-
-// The points in each half of a cylinder's depth. Those near the middle are in both.
-fn halves(around: Axis, points: [Point]) -> (List<Point>, List<Point>) {
-  extent = extent_along(around, points)
-  (middle, overlap) = (extent.middle(), extent.overlap())
-  lower = points.filter(point => around.locate(point.center).z <= middle + overlap)
-  upper = points.filter(point => around.locate(point.center).z >= middle - overlap)
-  (lower, upper)
-}
-
 // It takes a ring toward each end to hold an axis. With less, it could lean to hide an error.
-fn check_halves(around: Axis, points: [Point], touches: [Touch]) {
-  extent = extent_along(around, points)
-  if length.is_under(extent.high - extent.low, sampling.min_spread) { fail Problem.at_one_depth }
+fn check_halves(around: Axis, split: Halves) {
+  if length.is_under(split.depth, sampling.min_spread) { fail Problem.at_one_depth }
 
-  (lower, upper) = halves(around, points)
-  gap = max(widest_gap(around, lower), widest_gap(around, upper))
+  gap = max(widest_gap(around, split.lower), widest_gap(around, split.upper))
   if gap > sampling.max_gap_degrees { fail Problem.gap_in_one_half(gap) }
-
-  overlap = extent.overlap()
-  centered = Axis { ..around, origin: around.origin + around.basis.w * extent.middle() }
-  shared = touches.filter(touch => centered.locate(touch.center).z.abs() <= overlap)
-  if shared.is_empty() { return }
-  check_lone_ring(centered, points, overlap)
-
-  // The fit may have leaned already, to make an oval ring look round. So look along the
-  // ring's own normal too.
-  upright = Axis { ..centered, basis: weighing.principal_axes(shared) }
-  if upright.is_plausible(touches) { check_lone_ring(upright, points, overlap) }
-}
-
-// One ring, level with the axis's origin, can fill both halves. But then it's up to the other
-// points to keep the axis upright.
-fn check_lone_ring(around: Axis, points: [Point], overlap: F64) {
-  depths = points.map(point => around.locate(point.center).z)
-  shared = depths.filter(depth => depth.abs() <= overlap)
-  (some(bottom), some(top)) = (shared.min(), shared.max()) else return
-  is_one_ring = length.is_under(top - bottom, max(sampling.min_spread, overlap))
-  others = points.filter(point => around.locate(point.center).z.abs() > overlap)
-  if is_one_ring and is_in_one_plane(around, others) { fail Problem.free_to_lean }
-}
-
-// Whether the points lie near one plane through the axis, on either side of the axis.
-fn is_in_one_plane(around: Axis, points: [Point]) -> Bool {
-  across = points.map(point => around.locate(point.center).xy())
-  gap = bearings.widest_gap((across + across.map(each => -each)).map(bearings.of))
-  gap >= 180 - 2 * sampling.one_plane_degrees
 }
 
 fn widest_gap(around: Axis, points: [Point]) -> Int {
@@ -160,30 +131,23 @@ pub fn bearings_from(around: Axis, points: [Point]) -> List<Bearing> {
   points.map(point => bearings.of(around.locate(point.center).xy()))
 }
 
-// The ball's center stays one radius off the surface: inside a hole, and outside a boss.
-fn measure(
-  fitted: Axis,
-  points: [Point],
-  touches: [Touch],
-  side: Side,
-  probe_radius: F64,
-) -> Round {
-  sampling.check_directions(points, center => fitted.away_toward(center) * side.outward)
-  diameter = 2.0 * (fitted.mean_radius(touches) - probe_radius * side.outward)
-  if diameter <= 0.0 { fail Problem.ball_too_large }
-  Round {
-    axis: fitted,
-    diameter,
-    touches: copy touches,
-    band: narrowest_band(fitted, points, touches),
-  }
+fn check_directions(around: Axis, points: [Point], side: Side) {
+  sampling.check_directions(points, center => around.away_toward(center) * side.outward)
 }
 
-fn narrowest_band(fitted: Axis, points: [Point], touches: [Touch]) -> Band<Axis> {
+// The ball's center stays one radius off the surface: inside a hole, and outside a boss.
+fn diameter_of(fitted: Axis, touches: [Touch], side: Side, probe_radius: F64) -> F64 {
+  diameter = 2.0 * (fitted.mean_radius(touches) - probe_radius * side.outward)
+  if diameter <= 0.0 { fail Problem.ball_too_large }
+  diameter
+}
+
+// Searches from the fitted axis, and from each of the others.
+fn narrowest_band(fitted: Axis, other_starts: [Axis], points: [Point]) -> Band<Axis> {
   claim identical(result.points, points)
 
   var best = band.narrowest(fitted, points)
-  for start in fitted.leanings(touches) {
+  for start in other_starts {
     tried = band.narrowest(start, points)
     if length.is_under(tried.width(), best.width()) { best = tried }
   }

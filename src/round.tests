@@ -431,7 +431,8 @@ test "no lean gives a bore a narrower band than the one that's found" (seed: u32
   is_four_lines = points[4].outward.dot(points[0].outward) > 0.999
   found = if is_four_lines {
     expect fit_cylinder(placed, :hole, 1.0) fails :bunched_in_one_half
-    narrowest_band(axis_of(placed), placed, weigh(placed)).width()
+    fitted = axis_of(placed)
+    narrowest_band(fitted, fitted.leanings(weigh(placed)), placed).width()
   } else {
     fit_cylinder(placed, :hole, 1.0).band.width()
   }
