@@ -5,6 +5,7 @@ import ./band { Shape }
 import ./geometry { Basis, Vector }
 import ./linear
 import ./minimax { Step }
+import ./thresholds
 import ./weighing { Touch }
 
 pub data Axis {
@@ -100,9 +101,6 @@ const spread_directions = [
   vec3(-1.0, 1.0, 1.0),
 ]
 
-// Exact directions agree with a bore's own axis by 0.29 more than with the best one across it.
-const clear_lead = 0.1
-
 // A cylinder's fit can settle on a wrong axis, so this starts from several and keeps the best. One
 // principal axis is close for a long or a short bore, but not for one that's about as deep as wide.
 pub fn fit_freely(touches: [Touch]) -> Axis? {
@@ -116,41 +114,43 @@ pub fn fit_freely(touches: [Touch]) -> Axis? {
   // Two rings in a slim hole, or four lines down a shallow one, also lie on a cylinder that runs
   // across it, and may fit that one better. Only their directions tell the two apart.
   closest = try fits.min_by(fit => (fit.is_crosswise(touches), fit.misfit(touches)))
-  needed = closest.agreement(touches) + clear_lead
+  needed = closest.agreement(touches) + thresholds.clear_lead
   likelier = fits.filter(fit => fit.is_plausible(touches) and fit.agreement(touches) > needed)
   likelier.min_by(fit => fit.misfit(touches)) else closest
 }
 
-// Whether another axis, a micron or more away at some point, fits as well to a report's last place.
-// Which of the two is found would depend on how the part sits.
+// Whether another axis fits as well. Which of the two is found would depend on how the part sits.
 pub fn Axis.has_rival(self, touches: [Touch]) -> Bool {
   @leanings(touches).map(start => settle(start, touches)).any(other => {
-    other.scatter(touches) < @scatter(touches) + 0.0001
-      and touches.any(
-        touch => other.distance(@origin + @basis.w * @locate(touch.center).z) >= 0.001
-      )
+    other.scatter(touches) < @scatter(touches) + thresholds.rival_scatter and touches.any(touch => {
+      other.distance(@origin + @basis.w * @locate(touch.center).z) >= thresholds.rival_distance
+    })
   })
 }
 
 // The cosine between a touch's direction and the wall's, which is negative in a hole.
 fn Axis.cosine(self, touch: Touch) -> F64 { touch.outward.dot(@away_toward(touch.center)) }
 
-// Rough directions can agree with a wrong axis by chance, but seldom will most of them, and all
-// from one side of its wall.
+// Whether too few of the directions suit this axis, as a hole's or as a boss's.
 fn Axis.is_crosswise(self, touches: [Touch]) -> Bool {
-  outside = weighing.count(touches.filter(touch => @cosine(touch) >= 0.5))
-  inside = weighing.count(touches.filter(touch => @cosine(touch) <= -0.5))
-  4 * max(outside, inside) < 3 * weighing.count(touches)
+  outside = weighing.count(touches.filter(touch => @cosine(touch) >= thresholds.suiting_cosine))
+  inside = weighing.count(touches.filter(touch => @cosine(touch) <= -thresholds.suiting_cosine))
+  F64(max(outside, inside)) < thresholds.min_suiting_share * F64(weighing.count(touches))
 }
 
-// How well the directions suit this axis. It's their mean cosine with the wall's, and 1 more if all
+// This outweighs any difference in the mean cosine.
+const lead_for_aim = 1.0
+
+// How well the directions suit this axis. It's their mean cosine with the wall's, and more if all
 // of them pass through the axis, since chance doesn't do that however far they lean along it.
 fn Axis.agreement(self, touches: [Touch]) -> F64 {
   is_aimed_at = touches.all(touch => {
-    touch.outward.dot(@away_toward(touch.center).cross(@basis.w)).abs() < 0.1
+    touch.outward.dot(@away_toward(touch.center).cross(@basis.w)).abs()
+      < thresholds.max_sideways_part
   })
 
-  weighing.mean(touches, touch => @cosine(touch)).abs() + if is_aimed_at { 1.0 } else { 0.0 }
+  weighing.mean(touches, touch => @cosine(touch)).abs()
+    + if is_aimed_at { lead_for_aim } else { 0.0 }
 }
 
 // The root mean square of the points' distances from the wall.
@@ -158,7 +158,8 @@ fn Axis.scatter(self, touches: [Touch]) -> F64 { @misfit(touches).sqrt() }
 
 // Whether the points could have been touched on a machined wall around this axis, even a poor one.
 pub fn Axis.is_plausible(self, touches: [Touch]) -> Bool {
-  @scatter(touches) < min(0.1, @mean_radius(touches) / 30.0) and not @is_crosswise(touches)
+  for_radius = @mean_radius(touches) / thresholds.min_radius_per_scatter
+  @scatter(touches) < min(thresholds.max_wall_scatter, for_radius) and not @is_crosswise(touches)
 }
 
 // Fits x² + y² = 2ax + 2by + c, which is linear in the center (a, b).

@@ -4,8 +4,8 @@ import ./drawing { Drawing, Feature }
 import ./geometry { Vector }
 import ./plane { Flat }
 import ./probe { Point, Reading }
+import ./problem { Problem }
 import ./round { Round }
-import ./sampling { Problem }
 
 pub type Fit = flat(Flat) | round(Round)
 

@@ -4,7 +4,7 @@ import ./band
 import ./drawing { Datum }
 import ./geometry { Basis, Vector }
 import ./plane { Flat, Plane }
-import ./sampling
+import ./thresholds
 
 pub data DatumFace { name: Text, datum: Datum, face: read Flat }
 
@@ -38,7 +38,7 @@ pub fn find_skew(faces: [DatumFace; 3]) -> Skew? {
 
 fn DatumFace.skew(self, degrees_off: F64) -> Skew? {
   degrees = geometry.whole_degrees(degrees_off)
-  if degrees > sampling.max_out_of_square_degrees { Skew { name: @name, degrees } } else { none }
+  if degrees > thresholds.max_out_of_square_degrees { Skew { name: @name, degrees } } else { none }
 }
 
 // None of the faces may be out of square.

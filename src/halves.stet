@@ -4,7 +4,7 @@ import ./bearings
 import ./geometry { Basis, Vector }
 import ./length
 import ./probe { Point }
-import ./sampling
+import ./thresholds
 import ./weighing { Touch }
 
 // The points near the middle are in both halves. `depth` is how far they all extend along the axis.
@@ -31,7 +31,7 @@ pub fn split(around: Axis, points: [Point]) -> Halves {
   (some(low), some(high)) = (heights.min(), heights.max()) else panic("there are points")
 
   // Evenly spaced rings can lie right on the overlap's edges, and rounding mustn't shut them out.
-  overlap = (high - low) * sampling.shared_depth + length.nanometer
+  overlap = (high - low) * thresholds.shared_depth + length.nanometer
   middle = Middle { axis: around, height: (low + high) / 2.0, overlap }
   Halves {
     lower: points.filter(point => middle.level_of(point.center) != :above),
@@ -64,7 +64,7 @@ pub fn Middle.lets_axis_lean(self, points: [Point]) -> Bool {
   shared = points.filter(point => @level_of(point.center) == :near)
   heights = shared.map(point => @axis.locate(point.center).z)
   (some(bottom), some(top)) = (heights.min(), heights.max()) else return false
-  is_one_ring = length.is_under(top - bottom, max(sampling.min_spread, @overlap))
+  is_one_ring = length.is_under(top - bottom, max(thresholds.min_spread, @overlap))
   is_one_ring and is_in_one_plane(@axis, points.filter(point => @level_of(point.center) != :near))
 }
 
@@ -72,5 +72,5 @@ pub fn Middle.lets_axis_lean(self, points: [Point]) -> Bool {
 fn is_in_one_plane(around: Axis, points: [Point]) -> Bool {
   across = points.map(point => around.locate(point.center).xy())
   gap = bearings.widest_gap((across + across.map(each => -each)).map(bearings.of))
-  gap >= 180 - 2 * sampling.one_plane_degrees
+  gap >= 180 - 2 * thresholds.one_plane_degrees
 }

@@ -4,6 +4,7 @@ import ./geometry { Basis, Vector }
 import ./minimax { Step }
 import ./probe { Point }
 import ./sampling
+import ./thresholds
 import ./weighing
 
 pub data Plane {
@@ -31,12 +32,12 @@ pub data Flat { plane: Plane, band: Band<Plane> }
 
 pub fn Flat.normal(self) -> Vector { @plane.basis.w }
 
-// Fails with a `sampling.Problem`.
+// Fails with a `Problem`.
 pub fn fit(points: [Point]) -> Flat {
   claim if succeeds { identical(result.band.points, points) and points.size >= 6 }
 
   touches = weighing.weigh(points)
-  sampling.check_count(touches, sampling.points_for_plane)
+  sampling.check_count(touches, thresholds.points_for_plane)
   centers = weighing.centers(touches)
   axes = weighing.principal_axes(touches)
   sampling.check_breadth(centers, axes)

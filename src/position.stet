@@ -4,7 +4,8 @@ import ./drawing { Position }
 import ./frame { Frame }
 import ./geometry { Vector }
 import ./length
-import ./sampling { Problem }
+import ./problem { Problem }
+import ./thresholds
 
 // A circle only has a center. A cylinder is judged at whichever end is farther off.
 pub type Place = center | from_end | to_end
@@ -24,7 +25,7 @@ pub fn measure(fitted: Axis, position: Position, frame: Frame) -> Displacement {
 
   angle = geometry.whole_degrees(geometry.degrees_between(direction, intended))
   lean = min(angle, 180 - angle)
-  if lean > sampling.max_lean_degrees { fail Problem.leaning(lean) }
+  if lean > thresholds.max_lean_degrees { fail Problem.leaning(lean) }
 
   depth = (center - from).dot(intended)
   if length.is_under(depth, 0.0) or length.is_under((to - from).length(), depth) {

@@ -3,7 +3,7 @@ import ./drawing { Drawing, Feature, Position }
 import ./fitting { Attempt, Fit, Fits, Refusal, blames }
 import ./frame { DatumFace, Frame, Skew }
 import ./geometry { Vector }
-import ./sampling { Problem }
+import ./problem { Problem }
 
 // Whether a check is blocked depends on `unusable` alone, whatever made a reference so.
 pub type References { pub readonly fits: Fits, pub readonly unusable: Map<Text, Problem> }

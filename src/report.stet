@@ -4,7 +4,8 @@ import ./figure { Decimals }
 import ./fitting { Refusal }
 import ./inspection { Check, Deviation, DiameterCheck, Evidence, Findings, Placement, ZoneCheck }
 import ./length { Millimeters }
-import ./sampling { Problem }
+import ./problem { Problem }
+import ./thresholds
 
 const verdict_column = 12
 
@@ -239,7 +240,7 @@ fn describe_problem(problem: Problem) -> Text {
 }
 
 fn describe_gap(degrees: Int) -> Text {
-  "leave a gap of {degrees}°, and {sampling.max_gap_degrees}° is the most allowed"
+  "leave a gap of {degrees}°, and {thresholds.max_gap_degrees}° is the most allowed"
 }
 
 // Writes three or more lines in a row as a range.

@@ -11,7 +11,9 @@ import ./geometry { Vector }
 import ./halves { Halves }
 import ./length
 import ./probe { Point }
-import ./sampling { Problem }
+import ./problem { Problem }
+import ./sampling
+import ./thresholds
 import ./weighing { Touch }
 
 // The size and the place come from least squares, since one stray point moves those very little.
@@ -41,7 +43,7 @@ pub fn fit_circle(points: [Point], direction: Vector, side: Side, probe_radius: 
   claim if succeeds { not is_bunched(result.axis, points) }
 
   touches = weighing.weigh_along(direction, points)
-  sampling.check_count(touches, sampling.points_for_circle)
+  sampling.check_count(touches, thresholds.points_for_circle)
   fitted = axis.fit_along(direction, touches) else fail Problem.along_a_line
   check_gap(fitted, points)
   check_directions(fitted, points, side)
@@ -59,7 +61,7 @@ pub fn fit_cylinder(points: [Point], side: Side, probe_radius: F64) -> Round {
   claim if succeeds { not has_bunched_half(result.axis, points) }
 
   touches = weighing.weigh(points)
-  sampling.check_count(touches, sampling.points_for_cylinder)
+  sampling.check_count(touches, thresholds.points_for_cylinder)
   fitted = axis.fit_freely(touches) else fail Problem.along_a_line
   check_gap(fitted, points)
   split = halves.split(fitted, points)
@@ -106,15 +108,15 @@ fn check_gap(around: Axis, points: [Point]) {
   claim succeeds == has_no_gap_over(bearings_from(around, points), 90)
 
   gap = widest_gap(around, points)
-  if gap > sampling.max_gap_degrees { fail Problem.gap(gap) }
+  if gap > thresholds.max_gap_degrees { fail Problem.gap(gap) }
 }
 
 // It takes a ring toward each end to hold an axis. With less, it could lean to hide an error.
 fn check_halves(around: Axis, split: Halves) {
-  if length.is_under(split.depth, sampling.min_spread) { fail Problem.at_one_depth }
+  if length.is_under(split.depth, thresholds.min_spread) { fail Problem.at_one_depth }
 
   gap = max(widest_gap(around, split.lower), widest_gap(around, split.upper))
-  if gap > sampling.max_gap_degrees { fail Problem.gap_in_one_half(gap) }
+  if gap > thresholds.max_gap_degrees { fail Problem.gap_in_one_half(gap) }
 }
 
 fn widest_gap(around: Axis, points: [Point]) -> Int {
@@ -124,7 +126,7 @@ fn widest_gap(around: Axis, points: [Point]) -> Int {
 fn are_bunched(around: Axis, points: [Point]) -> Bool {
   claim result == is_bunched(around, points)
 
-  bearings.are_bunched(bearings_from(around, points), sampling.bunch_degrees)
+  bearings.are_bunched(bearings_from(around, points), thresholds.bunch_degrees)
 }
 
 pub fn bearings_from(around: Axis, points: [Point]) -> List<Bearing> {

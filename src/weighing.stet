@@ -3,14 +3,12 @@
 import ./geometry { Basis, Vector }
 import ./neighbors
 import ./probe { Point }
+import ./thresholds
 
 // Fits take these in place of points. Only this module can make one, so none goes unweighted.
 pub type Touch { pub readonly center: Vector, pub readonly outward: Vector, sharers: Sharers }
 
 type Sharers = Int where it >= 1
-
-// Balls whose centers are under this far apart are close.
-const min_spacing = 0.1
 
 pub fn weigh(points: [Point]) -> List<Touch> { weigh_at(points, center => center) }
 
@@ -21,7 +19,7 @@ pub fn weigh_along(direction: Vector, points: [Point]) -> List<Touch> {
 
 fn weigh_at(points: [Point], place_of: fn(Vector) -> Vector) -> List<Touch> {
   distinct = without_repeats(points)
-  counts = neighbors.counts(distinct.map(point => place_of(point.center)), min_spacing)
+  counts = neighbors.counts(distinct.map(point => place_of(point.center)), thresholds.min_spacing)
   List.filled_by(distinct.size, i => {
     Touch { center: distinct[i].center, outward: distinct[i].outward, sharers: counts[i] }
   })
