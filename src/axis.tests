@@ -1,6 +1,6 @@
 import random
 import ./probe { Point }
-import ./samples { in_hole, ring }
+import ./samples { in_hole, oval_rings, ring }
 import ./weighing { weigh }
 
 fn fit(touches: [Touch]) -> Axis { fit_freely(touches) else panic("they aren't in a line") }
@@ -19,16 +19,8 @@ test "a second axis counts if it's 0.001 mm away at either end, and no nearer" {
 // Two rings of eight points, 1.5 mm apart, in a 200 mm bore that's 0.06 out of round. The upper
 // ring is moved along the oval by `shear`.
 fn shallow_bore(shear: F64) -> List<Point> {
-  touches = List.filled_by(16, i => {
-    (F64(i * 45), [100.03, 100.0, 99.97, 100.0][i % 4], F64(i / 8) * 1.5)
-  })
-
-  in_hole(touches).map(point => {
-    Point {
-      ..point,
-      center: point.center + vec3(if point.line > 8 { shear } else { 0.0 }, 0.0, 0.0),
-    }
-  })
+  points = in_hole(oval_rings(100.0, 0.06, [0.0, 1.5]))
+  points[..8] + samples.moved(points[8..], vec3(shear, 0.0, 0.0))
 }
 
 // The shear favors one of two leans. The other's scatter is worse by 0.000093 mm, or by 0.000105.

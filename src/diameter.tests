@@ -1,27 +1,23 @@
 import random
 import vectors { vec3 }
-import ./samples { in_hole, ring }
+import ./samples { Spot, in_hole, lobed, on_wall, oval_rings, ring }
 
 const up = vec3(0.0, 0.0, 1.0)
 
-fn circle(touches: [(F64, F64, F64)]) -> Diameters {
-  measure(round.fit_circle(in_hole(touches), up, :hole, 1.0), :hole, 1.0)
+fn circle(spots: [Spot]) -> Diameters {
+  measure(round.fit_circle(in_hole(spots), up, :hole, 1.0), :hole, 1.0)
 }
 
 // Lines 1 and 5 are at the first radius, 3 and 7 at the second, and the rest halfway between.
-fn oval(along_x: F64, along_y: F64, height: F64 = 0.0) -> List<(F64, F64, F64)> {
-  radii = [along_x, (along_x + along_y) / 2.0, along_y, (along_x + along_y) / 2.0]
-  List.filled_by(8, i => (F64(i * 45), radii[i % 4], height))
+fn oval(along_x: F64, along_y: F64, height: F64 = 0.0) -> List<Spot> {
+  oval_rings((along_x + along_y) / 2.0, along_x - along_y, [height])
 }
 
 test "each point is corrected for the ball, however the part sits" (seed: u32, side: Side) {
   var rng = random.new(seed)
   pose = samples.any_pose(edit rng)
-  touches = in_hole(oval(10.007, 10.003) + oval(10.005, 10.001, height: 20.0))
-  points = pose.place(touches.map(point => {
-    Point { ..point, outward: if side == :hole { point.outward } else { -point.outward } }
-  }))
-
+  spots = oval(10.007, 10.003) + oval(10.005, 10.001, height: 20.0)
+  points = pose.place(on_wall(side, spots))
   found = measure(round.fit_cylinder(points, side, 1.5), side, 1.5)
   expect found.smallest == if side == :hole { 23.002 } else { 17.002 }
   expect found.largest == if side == :hole { 23.014 } else { 17.014 }
@@ -44,9 +40,9 @@ test "the lines are those within a nanometer of the least distance, and of the g
 // One point of eight draws the least-squares axis toward it by a quarter of its height. The
 // narrowest band's axis moves by half.
 test "a dent is measured from the least-squares axis" {
-  var touches = ring(8, 9.0, 0.0)
-  touches[2].1 -= 0.0081
-  expect circle(touches) == Diameters {
+  var spots = ring(8, 9.0, 0.0)
+  spots[2].1 -= 0.0081
+  expect circle(spots) == Diameters {
     smallest: 19.9878,
     largest: 20.0029,
     contacts: Contacts { low: [3], high: [2, 4] },
@@ -54,7 +50,7 @@ test "a dent is measured from the least-squares axis" {
 }
 
 test "three lobes show, though they're the same width all around" {
-  found = circle(List.filled_by(12, i => (F64(i * 30), [9.01, 9.0, 8.99, 9.0][i % 4], 0.0)))
+  found = circle(lobed(ring(12, 9.0, 0.0), 3, 0.02))
   expect found.smallest == 19.98 and found.largest == 20.02
 }
 

@@ -43,17 +43,17 @@ test "one bad point among good ones is never fitted away" (seed: u32) {
 
 // Clouds that are flat, thin, tiny or huge make every fit singular or nearly so.
 fn cloud_widths(seed: u32) -> List<F64> {
-  var rng = random.new(seed), touches = List<(Vector, Vector)>()
+  var rng = random.new(seed), balls = List<(Vector, Vector)>()
   scales = [0.0, 1e-300, 1e-160, 1e-30, 1e-9, 0.001, 1.0, 30.0, 10_000.0]
   size = vec3(scales[rng.below(9)], scales[rng.below(9)], scales[rng.between(6, 8)])
   is_gridded = rng.chance(0.5)
   for _ in 0..rng.between(6, 16) {
     place = samples.any_vector(edit rng)
     center = (if is_gridded { place.map(F64.round) } else { place }).times(size)
-    touches.push((center, if rng.chance(0.5) { up } else { -place.normalize_or_zero() }))
+    balls.push((center, if rng.chance(0.5) { up } else { -place.normalize_or_zero() }))
   }
 
-  shapes.filter_map(feature => width(fit_as(feature, samples.numbered(touches))))
+  shapes.filter_map(feature => width(fit_as(feature, samples.numbered(balls))))
 }
 
 test "a shapeless cloud is fitted or refused, and never stops the program" (seed: u32) {

@@ -7,8 +7,8 @@ import ./weighing
 
 const ball = 1.5
 
-// Nine touches on a face that's where its datum says, apart from these heights.
-fn touches(datum: Datum, heights: [F64; 9] = [0.0; 9]) -> List<Point> {
+// Nine points on a face that's where its datum says, apart from these heights.
+fn face_at(datum: Datum, heights: [F64; 9] = [0.0; 9]) -> List<Point> {
   axes = Basis.around(datum.normal())
   samples.grid(heights).map(point => Point {
     line: point.line,
@@ -39,7 +39,7 @@ test "a true part gives back the drawing's coordinates, however it sits" (seed: 
   datums =
     axes.map(axis => Datum { facing: Facing.all[2 * axis + rng.below(2)], at: rng.normal() * 50.0 })
   pose = samples.any_pose(edit rng)
-  frame = frame_on(datums, datums.map(datum => pose.place(touches(datum))))
+  frame = frame_on(datums, datums.map(datum => pose.place(face_at(datum))))
   position = samples.any_vector(edit rng) * 100.0
   located = frame.locate(pose.turn.coordinates(position) + pose.shift)
   expect (located - position).length() < 1e-8
@@ -56,7 +56,7 @@ fn corner(a: [Point], b: [Point], c: [Point]) -> Frame {
 test "the part rests on its high points" {
   bump = [0.0, 0.0, 0.0, 0.0, 0.02, 0.0, 0.0, 0.0, 0.0]
   dent = [0.0, 0.0, 0.0, 0.0, -0.03, 0.0, 0.0, 0.0, 0.0]
-  frame = corner(touches(bottom, bump), touches(front, dent), touches(left, bump))
+  frame = corner(face_at(bottom, bump), face_at(front, dent), face_at(left, bump))
   expect (frame.locate(vec3(5.0, 6.0, 7.0)) - vec3(5.02, 6.0, 7.02)).length() < 1e-8
   expect frame.stops[0].lines == [5]
   expect frame.stops[1].lines == [1, 2, 3, 4, 6, 7, 8, 9]
@@ -74,10 +74,10 @@ fn squares(points: [Point], normal: Vector) -> F64 {
   total
 }
 
-// Touches off the grid, on a rough face that leans by up to about 1°.
-fn rough_touches(edit rng: random.Rng, datum: Datum) -> List<Point> {
+// Points off the grid, on a rough face that leans by up to about 1°.
+fn rough_face(edit rng: random.Rng, datum: Datum) -> List<Point> {
   lean = samples.any_vector(edit rng).normalize_or_zero() * 0.02
-  var points = touches(datum)
+  var points = face_at(datum)
   for edit point in points {
     point.center += samples.any_vector(edit rng).cross(point.outward) * 3.0
     point.center += point.outward * (point.center.dot(lean) + rng.float() * 0.1)
@@ -91,7 +91,7 @@ test "each datum's plane has its least-squares direction, and touches its highes
 ) {
   var rng = random.new(seed)
   pose = samples.any_pose(edit rng)
-  faces = [bottom, front, left].map(datum => pose.place(rough_touches(edit rng, datum)))
+  faces = [bottom, front, left].map(datum => pose.place(rough_face(edit rng, datum)))
   frame = corner(faces[0], faces[1], faces[2])
   [first, second, third] = frame.stops.map(stop => stop.normal) else panic("three")
   expect vec3(first.dot(second), first.dot(third), second.dot(third)).length() < 1e-12
@@ -114,7 +114,7 @@ test "each datum's plane has its least-squares direction, and touches its highes
   }
 }
 
-// Two rows of touches on the front, at z = 0 and z = 10.
+// Two rows of points on the front, at z = 0 and z = 10.
 fn leaning_front(y_per_x: F64, y_per_z: F64) -> List<Point> {
   outward = geometry.unit(vec3(y_per_x, -1.0, y_per_z))
   samples.numbered(List.filled_by(6, i => {
@@ -124,26 +124,26 @@ fn leaning_front(y_per_x: F64, y_per_z: F64) -> List<Point> {
 }
 
 test "the second face can swing the frame, but can't tip it" {
-  tipped = corner(touches(bottom), leaning_front(0.0, -0.01), touches(left))
+  tipped = corner(face_at(bottom), leaning_front(0.0, -0.01), face_at(left))
   expect (tipped.locate(vec3(5.0, 6.0, 7.0)) - vec3(5.0, 6.1, 7.0)).length() < 1e-8
-  swung = corner(touches(bottom), leaning_front(0.01, 0.0), touches(left))
+  swung = corner(face_at(bottom), leaning_front(0.01, 0.0), face_at(left))
   expect swung.turn(vec3(1.0, 0.01, 0.0)).cross(vec3(1.0, 0.0, 0.0)).length() < 1e-8
 }
 
 test "faces that aren't square, or that mirror the drawing, give no frame" {
   right = Datum { facing: :plus_x }
-  expect corner(touches(bottom), leaning_front(0.0, 0.087), touches(left)) succeeds
-  expect corner(touches(bottom), leaning_front(0.0, 0.1), touches(left)) fails Skew {
+  expect corner(face_at(bottom), leaning_front(0.0, 0.087), face_at(left)) succeeds
+  expect corner(face_at(bottom), leaning_front(0.0, 0.1), face_at(left)) fails Skew {
     name: "B",
     degrees: 6,
   }
 
-  expect corner(touches(bottom), touches(bottom), touches(left)) fails Skew {
+  expect corner(face_at(bottom), face_at(bottom), face_at(left)) fails Skew {
     name: "B",
     degrees: 90,
   }
 
-  expect corner(touches(bottom), touches(front), touches(right)) fails Skew {
+  expect corner(face_at(bottom), face_at(front), face_at(right)) fails Skew {
     name: "C",
     degrees: 180,
   }
@@ -159,7 +159,7 @@ fn turned(datum: Datum, hinge: Vector, degrees: F64) -> List<Point> {
 }
 
 test "the second and third faces may be 5° out of square, to the nearest degree" {
-  (a, b, c) = (touches(bottom), touches(front), touches(left))
+  (a, b, c) = (face_at(bottom), face_at(front), face_at(left))
   (sign, x) = (each(1.0, -1.0), left.normal())
   expect corner(a, turned(front, x, 5.49 * sign), c) succeeds
   expect corner(a, turned(front, x, 5.51 * sign), c) fails Skew { name: "B", degrees: 6 }
@@ -178,7 +178,7 @@ fn front_strip(breadth: F64, degrees: F64) -> List<Point> {
 }
 
 test "a narrow second face that leans still gives a frame" {
-  frame = corner(touches(bottom), front_strip(2.0, 1.5), touches(left))
+  frame = corner(face_at(bottom), front_strip(2.0, 1.5), face_at(left))
   expect (frame.turn(vec3(5.0, 6.0, 7.0)) - vec3(5.0, 6.0, 7.0)).length() < 1e-8
 }
 
@@ -189,10 +189,10 @@ test "a true third face is never blamed for a second one that leans" (seed: u32)
   slant = rng.float() * 0.5
   for edit point in strip { point.center.x += point.center.z * slant }
   pose = samples.any_pose(edit rng)
-  expect corner(pose.place(touches(bottom)), pose.place(strip), pose.place(touches(left))) succeeds
+  expect corner(pose.place(face_at(bottom)), pose.place(strip), pose.place(face_at(left))) succeeds
 }
 
-// Corrected touches on a flat face that falls away from the drawing's origin by these slopes. One
+// Corrected points on a flat face that falls away from the drawing's origin by these slopes. One
 // is at the origin, and the rest are scattered over a patch that may be narrow and slanted.
 fn flat_face(
   edit rng: random.Rng,

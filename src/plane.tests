@@ -94,14 +94,14 @@ test "a point from another side is named and not dropped" {
   expect fit(points) fails :wrong_direction([4])
 }
 
-test "a touch is a repeat if it's under 0.1 mm from any earlier one" {
+test "a touch that's under 0.1 mm from any other isn't a separate point" {
   five = samples.centers(grid([0.0; 9])[..5])
-  (repeated, aside) = (five[each(0..5)], vec3(0.6, 0.8, 0.0))
-  expect fit(from_above(five + [repeated + aside * 0.100001])) succeeds
-  expect fit(from_above(five + [repeated + aside * 0.099999])) fails :too_few_points(5, 6)
+  (other, aside) = (five[each(0..5)], vec3(0.6, 0.8, 0.0))
+  expect fit(from_above(five + [other + aside * 0.100001])) succeeds
+  expect fit(from_above(five + [other + aside * 0.099999])) fails :too_few_points(5, 6)
 }
 
-test "a repeated touch stays in the band" {
+test "a close touch's point stays in the band" {
   points = from_above(samples.centers(grid([0.0; 9])) + [vec3(20.0, 20.0, 0.03)])
   expect fit(points).band.nanometers() == 30_000
   expect fit(points).band.contacts().high == [10]

@@ -25,24 +25,24 @@ test "a row that can't be used is never skipped" {
 type Name = a | b
 type Gap = nothing | blank_line | two_line_note
 
-data Touch { name: Name, x: i16, y: i16, z: i16, gap: Gap, is_repeated: Bool }
+data WrittenRow { name: Name, x: i16, y: i16, z: i16, gap: Gap, is_repeated: Bool }
 
 test "every row becomes one reading, in order" (
-  touches: List<Touch>,
+  rows: List<WrittenRow>,
   is_crlf: Bool,
   is_ended: Bool,
 ) {
   var lines: List<Text> = ["feature,x,y,z,i,j,k,note"], expected = List<Reading>()
-  for touch in touches {
-    center = vec3(F64(touch.x), F64(touch.y), F64(touch.z)) / 4.0
-    for _ in 0..if touch.is_repeated { 2 } else { 1 } {
+  for row in rows {
+    center = vec3(F64(row.x), F64(row.y), F64(row.z)) / 4.0
+    for _ in 0..if row.is_repeated { 2 } else { 1 } {
       point = Point { line: lines.size + 1, center, outward: vec3(0.0, -1.0, 0.0) }
-      expected.push(Reading { feature: touch.name.name, point })
-      row = "{touch.name.name},{center.x},{center.y},{center.z},0,-3,0,"
-      lines.extend(match touch.gap {
-        :nothing => [row].list()
-        :blank_line => [row, ""].list()
-        :two_line_note => [row + `"burr,`, `removed"`].list()
+      expected.push(Reading { feature: row.name.name, point })
+      line = "{row.name.name},{center.x},{center.y},{center.z},0,-3,0,"
+      lines.extend(match row.gap {
+        :nothing => [line].list()
+        :blank_line => [line, ""].list()
+        :two_line_note => [line + `"burr,`, `removed"`].list()
       })
     }
   }
