@@ -27,15 +27,21 @@ test "a circle is square to a plane or a cylinder" {
     == "features.H.square_to: must name a plane or a cylinder"
 }
 
-fn positioned(datums: Str, to: Str = "[0, 0, 9]") -> Text {
+// `before` is the hole's fields before its position, and `tolerance` may have more fields after it.
+fn positioned(
+  datums: Str = `["A", "B", "C"]`,
+  to: Str = "[0, 0, 9]",
+  tolerance: Str = "0.1",
+  before: Str = "",
+) -> Text {
   [
     `"A": {"shape": "plane", "datum": {"facing": "-z"}}`,
     `"B": {"shape": "plane", "datum": {"facing": "-y"}}`,
     `"C": {"shape": "plane", "datum": {"facing": "+x", "at": 80}}`,
     `"D": {"shape": "plane", "datum": {"facing": "+z", "at": 9}}`,
     `"E": {"shape": "plane"}`,
-    `"H": {"shape": "cylinder", "position": {"tolerance": 0.1, "from": [0, 0, 0]`,
-    `"to": ` + to + `, "datums": ` + datums + "}}",
+    `"H": {"shape": "cylinder", ` + before + `"position": {"tolerance": ` + tolerance,
+    `"from": [0, 0, 0], "to": ` + to + `, "datums": ` + datums + "}}",
   ].join(",")
 }
 
@@ -97,8 +103,7 @@ test "a plane has no diameter" {
 }
 
 fn toleranced(fields: Str, diameter: Str = `"diameter": {"min": 8, "max": 8.1}, `) -> Text {
-  positioned(`["A", "B", "C"]`)
-    .replace(`"position": {"tolerance": 0.1`, diameter + `"position": {"tolerance": ` + fields)
+  positioned(tolerance: fields, before: diameter)
 }
 
 test "a position's tolerance may be 0 only with a material, and never negative" {

@@ -4,23 +4,41 @@ import vectors { vec3 }
 import ./geometry { Vector }
 import ./probe { Point }
 import ./report
-import ./samples { Pose, between }
+import ./sample_drawings {
+  circle, cylinder, cylindricity, datum, drawing_with, flatness, plane, roundness, upright,
+}
+import ./samples { Pose, Spot, between, lobed, oval_rings, ring }
 
 const ball = 1.5
 
+// What a test may change on the housing's drawing. `ends` is for both holes, and `limits`,
+// `tolerance` and `material` are the bore's.
+data Drawn {
+  seat_square_to: Text = "A",
+  limits: Limits = Limits { min: 22.99, max: 23.01 },
+  tolerance: Millimeters = 0.05,
+  material: Material? = none,
+  ends: (Vector, Vector) = upright(100, 60),
+}
+
 // The holes have their datums in different orders, so that each face takes more than one role.
-const housing_drawing: Text = [
-  `{"part": "Housing"`,
-  `"features": {"A": {"shape": "plane", "flatness": 0.01, "datum": {"facing": "-z"}}`,
-  `"B": {"shape": "plane", "flatness": 0.01, "datum": {"facing": "-y"}}`,
-  `"C": {"shape": "plane", "flatness": 0.01, "datum": {"facing": "-x"}}`,
-  `"bore": {"shape": "cylinder", "diameter": {"min": 22.99, "max": 23.01}`,
-  `"cylindricity": 0.01, "position": {"tolerance": 0.05`,
-  `"datums": ["A", "B", "C"], "from": [100, 60, 0], "to": [100, 60, 30]}}`,
-  `"seat": {"shape": "circle", "square_to": "A", "diameter": {"min": 30.98, "max": 31.01}`,
-  `"roundness": 0.01, "position": {"tolerance": 0.05`,
-  `"datums": ["C", "A", "B"], "from": [100, 60, 0], "to": [100, 60, 30]}}}}`,
-].join(",")
+fn Drawn.source(self) -> Text {
+  drawing_with([
+    plane("A", [flatness(0.01), datum("-z")]),
+    plane("B", [flatness(0.01), datum("-y")]),
+    plane("C", [flatness(0.01), datum("-x")]),
+    cylinder("bore", [
+      sample_drawings.diameter(@limits.min, @limits.max),
+      cylindricity(0.01),
+      sample_drawings.position(@ends, @tolerance, @material),
+    ]),
+    circle("seat", @seat_square_to, [
+      sample_drawings.diameter(30.98, 31.01),
+      roundness(0.01),
+      sample_drawings.position(@ends, datums: ["C", "A", "B"]),
+    ]),
+  ])
+}
 
 type Part = Map<Text, List<Point>>
 
@@ -28,14 +46,26 @@ fn inspect_in(
   pose: Pose,
   part: Part,
   probe_radius: F64 = ball,
-  source: Str = housing_drawing,
+  drawn: Drawn = Drawn {},
 ) -> List<Findings> {
   var readings = List<Reading>()
   for feature, points in part {
     for point in pose.place(points) { readings.push(Reading { feature, point }) }
   }
 
-  inspect(drawing.read(source), readings, probe_radius)
+  inspect(drawing.read(drawn.source()), readings, probe_radius)
+}
+
+fn Check.name(self) -> Text {
+  match self {
+    :diameter(_) => "diameter"
+    :zone(zone) => zone.characteristic.name
+  }
+}
+
+fn check_in(findings: [Findings], feature: Str, name: Str) -> Check {
+  found = findings.first_where(each => each.name == feature) else panic("it's on the drawing")
+  found.checks.first_where(check => check.name() == name) else panic("it has that tolerance")
 }
 
 // A regular grid on the face that has these two edges.
@@ -48,13 +78,19 @@ fn gridded_face(edit rng: random.Rng, along: Vector, across: Vector) -> List<Poi
   }))
 }
 
-// Evenly spaced rings of eight touches.
+// Where the drawing has both holes.
+const hole_center = vec3(100.0, 60.0, 0.0)
+
+fn in_position(spots: [Spot]) -> List<Point> { samples.moved(samples.in_hole(spots), hole_center) }
+
+// Evenly spaced rings of eight points.
 fn ringed_hole(rings: Size, radius: F64) -> List<Point> {
-  touches = List
-    .filled_by(rings, i => 4.0 + 22.0 * F64(i) / F64(rings - 1))
-    .flat_map(height => samples.ring(8, radius, height))
-  samples.in_hole(touches)
-    .map(point => Point { ..point, center: point.center + vec3(100.0, 60.0, 0.0) })
+  in_position(spread(rings, 4.0, 22.0).flat_map(height => ring(8, radius, height)))
+}
+
+// Evenly spaced heights, from `bottom` up through `depth`.
+fn spread(count: Size, bottom: F64, depth: F64) -> List<F64> {
+  List.filled_by(count, i => bottom + depth * F64(i) / F64(count - 1))
 }
 
 fn smooth_housing(edit rng: random.Rng, take bore: List<Point>) -> Part {
@@ -190,17 +226,17 @@ fn Surface.key(self) -> Text {
   if self is :bore | :seat { @name } else { @name.upper_ascii() }
 }
 
-// The references of each check on the housing's drawing, in the report's order.
-const dependencies: List<(Surface, List<Surface>)> = [
-  (:a, []),
-  (:b, []),
-  (:c, []),
-  (:bore, []),
-  (:bore, []),
-  (:bore, [:a, :b, :c]),
-  (:seat, [:a]),
-  (:seat, [:a]),
-  (:seat, [:a, :b, :c]),
+// Each check on the housing's drawing, and its references.
+const dependencies: List<(Surface, Text, List<Surface>)> = [
+  (:a, "flatness", []),
+  (:b, "flatness", []),
+  (:c, "flatness", []),
+  (:bore, "diameter", []),
+  (:bore, "cylindricity", []),
+  (:bore, "position", [:a, :b, :c]),
+  (:seat, "diameter", [:a]),
+  (:seat, "roundness", [:a]),
+  (:seat, "position", [:a, :b, :c]),
 ]
 
 test "damage to some features leaves the checks that don't depend on them as they were" (
@@ -209,7 +245,7 @@ test "damage to some features leaves the checks that don't depend on them as the
 ) {
   var rng = random.new(seed), part = rough_housing(edit rng, ringed_hole(2, 10.0))
   pose = samples.any_pose(edit rng)
-  before = inspect_in(pose, part).flat_map(feature => feature.checks)
+  before = inspect_in(pose, part)
   damaged = Map.of_pairs(damages.first_items(3))
   for surface, damage in damaged {
     edit points = part.get(surface.key()) else panic("the housing has it")
@@ -220,16 +256,18 @@ test "damage to some features leaves the checks that don't depend on them as the
     }
   }
 
-  after = inspect_in(pose, part).flat_map(feature => feature.checks)
-  expect after.size == dependencies.size
-  for i, (own, references) in dependencies {
-    if references.any(surface => damaged.has(surface)) {
-      expect after[i].refusal() is some(:blocked(culprit, _))
-        and references.any(surface => damaged.has(surface) and surface.key() == culprit)
+  after = inspect_in(pose, part)
+  expect after.flat_map(each => each.checks.map(check => "{each.name} {check.name()}"))
+    == dependencies.map(((own, name, _)) => "{own.key()} {name}")
+  for (own, name, needed) in dependencies {
+    check = check_in(after, own.key(), name)
+    if needed.any(surface => damaged.has(surface)) {
+      expect check.refusal() is some(:blocked(culprit, _))
+        and needed.any(surface => damaged.has(surface) and surface.key() == culprit)
     } else if damaged.has(own) {
-      expect after[i].verdict() == :no_verdict
+      expect check.verdict() == :no_verdict
     } else {
-      expect after[i] == before[i] and after[i].refusal() is none
+      expect check == check_in(before, own.key(), name) and check.refusal() is none
     }
   }
 }
@@ -239,18 +277,16 @@ test "a shallow, oval bore gets the same results, however it sits" (seed: u32) {
   var rng = random.new(seed)
   (radius, depth) = (between(edit rng, 20.0, 50.0), between(edit rng, 1.5, 3.0))
   (rings, oval) = (rng.between(2, 3), between(edit rng, 0.5, 1.2) * depth * depth / radius)
-  touches = List.filled_by(rings * 8, i => {
-    height = 4.0 + depth * F64(i / 8) / F64(rings - 1)
-    (F64(i * 45), radius + oval * [0.5, 0.0, -0.5, 0.0][i % 4], height)
-  })
-
-  bore = samples.in_hole(touches)
-    .map(point => Point { ..point, center: point.center + vec3(100.01, 60.01, 0.0) })
-  part = smooth_housing(edit rng, bore)
+  bore = in_position(oval_rings(radius, oval, spread(rings, 4.0, depth)))
+  part = smooth_housing(edit rng, samples.moved(bore, vec3(0.01, 0.01, 0.0)))
   first = inspect_in(samples.any_pose(edit rng), part)
 
   // So short an axis magnifies a float's error to a few nanometers at the drawing's ends.
   expect_alike(first, inspect_in(samples.any_pose(edit rng), part), nanometers: length.last_place)
+}
+
+fn size_and_position(findings: [Findings]) -> (Check, Check) {
+  (check_in(findings, "bore", "diameter"), check_in(findings, "bore", "position"))
 }
 
 // Two rings fit an upright axis best until they're depth² / radius out of round. Past that, they
@@ -268,15 +304,8 @@ test "a shallow, oval bore that's in position passes, unless it has two axes or 
     depth * depth / radius * rng.float() * 0.9
   }
 
-  touches = List.filled_by(16, i => {
-    (F64(i * 45), radius + oval * [0.5, 0.0, -0.5, 0.0][i % 4], 10.0 + depth * F64(i / 8))
-  })
-
-  bore = samples.in_hole(touches)
-    .map(point => Point { ..point, center: point.center + vec3(100.0, 60.0, 0.0) })
-  part = smooth_housing(edit rng, bore)
-  checks = inspect_in(samples.any_pose(edit rng), part)[3].checks
-  (size, position) = (checks[0], checks[2])
+  part = smooth_housing(edit rng, in_position(oval_rings(radius, oval, [10.0, 10.0 + depth])))
+  (size, position) = size_and_position(inspect_in(samples.any_pose(edit rng), part))
   expect size.refusal() == position.refusal()
   if has_two {
     expect position.refusal() is some(:no_verdict(:two_axes))
@@ -289,11 +318,7 @@ test "a shallow, oval bore that's in position passes, unless it has two axes or 
 
 // The bore's diameter and position, on a drawing that has these figures and maximum material.
 fn gauge(pose: Pose, part: Part, limits: Limits, tolerance: Millimeters) -> (Check, Check) {
-  source = housing_drawing
-    .replace(`"min": 22.99, "max": 23.01`, "\"min\": {limits.min}, \"max\": {limits.max}")
-    .replace(`"tolerance": 0.05`, "\"tolerance\": {tolerance}, \"material\": \"maximum\"")
-  checks = inspect_in(pose, part, source: source)[3].checks
-  (checks[0], checks[2])
+  size_and_position(inspect_in(pose, part, drawn: Drawn { limits, tolerance, material: :maximum }))
 }
 
 // The bore may be shifted, leaning, tapered, lobed and dented. Its narrowest side often faces the
@@ -302,23 +327,20 @@ fn misshapen_bore(edit rng: random.Rng) -> List<Point> {
   faults =
     List.filled_by(5, _ => if rng.chance(0.5) { 0.0 } else { between(edit rng, -0.04, 0.04) })
   [shift, lean, taper, form, dent] = faults else panic("there are five")
-  (lobes, dented) = (F64(rng.between(2, 4)), rng.below(36))
-  samples.in_hole(List.filled_by(36, i => {
-    (degrees, along) = (F64(i * 30), F64(i / 12) / 2.0)
-    wall = form * (lobes * degrees).to_radians().cos() + if i == dented { dent } else { 0.0 }
-    (degrees, 10.0 + taper * along + wall, 30.0 * along)
-  }))
-    .map(point => {
-      off = shift + lean * point.center.z / 30.0
-      Point { ..point, center: point.center + vec3(100.0 + off, 60.0, 0.0) }
-    })
+  (lobes, dented) = (rng.between(2, 4), rng.below(36))
+  rings = [0.0, 0.5, 1.0].flat_map(along => ring(12, 10.0 + taper * along, 30.0 * along))
+  var spots = lobed(rings, lobes, 2.0 * form)
+  spots[dented].1 += dent
+  in_position(spots).map(point => {
+    Point { ..point, center: point.center + vec3(shift + lean * point.center.z / 30.0, 0.0, 0.0) }
+  })
 }
 
 test "a hole that passes at maximum material takes its gauge pin" (seed: u32) {
   var rng = random.new(seed)
   bore = misshapen_bore(edit rng)
   (part, pose) = (smooth_housing(edit rng, bore), samples.any_pose(edit rng))
-  wall = bore.map(point => (point.center - vec3(100.0, 60.0, 0.0)).xy().length() + ball)
+  wall = bore.map(point => (point.center - hole_center).xy().length() + ball)
   room = wall.min() else panic("there are points")
 
   // This pin is the smallest that's over a nanometer into the wall.
@@ -387,18 +409,10 @@ test "touching spots again, a few microns away, gives them no more say" (seed: u
   expect_alike(inspect_in(pose, part), inspect_in(pose, again), nanometers: 20)
 }
 
-// The housing, with a bore whose position is drawn over this depth, and a seat that's square to it.
-fn seat_on_bore(depth: F64) -> Text {
-  housing_drawing
-    .replace(`"square_to": "A"`, `"square_to": "bore"`)
-    .replace("[100, 60, 0]", "[100, 60, 4]")
-    .replace("[100, 60, 30]", "[100, 60, {4.0 + depth}]")
-}
-
 // This is about the harm, and not the rule. The bore is in position and has one dent. It may be
 // shallow, or have most of its points in the middle ring.
 test "a good oval bore isn't rejected, and nor is a true circle that's square to it" (seed: u32) {
-  var rng = random.new(seed), touches = List<(F64, F64, F64)>()
+  var rng = random.new(seed)
   (radius, oval) = (between(edit rng, 10.0, 50.0), between(edit rng, 0.04, 0.1))
   middle_count = if rng.chance(0.25) { 200 } else { 8 }
 
@@ -406,25 +420,23 @@ test "a good oval bore isn't rejected, and nor is a true circle that's square to
   steadiness = (2.0).pow(between(edit rng, -2.0, 4.5))
   depth = (steadiness * oval * radius * F64(16 + middle_count) / 16.0).sqrt()
   other_ball = between(edit rng, 0.5, 3.0)
-  for i, count in [8, middle_count, 8] {
-    for (degrees, _, height) in samples.ring(count, radius, 4.0 + depth * F64(i) / 2.0) {
-      wall = radius + oval / 2.0 * (2.0 * degrees).to_radians().cos()
-      touches.push((degrees, wall + ball - other_ball, height))
-    }
-  }
-
-  touches[rng.below(8)].1 += between(edit rng, -0.01, 0.01)
-  bore = samples.in_hole(touches)
-    .map(point => Point { ..point, center: point.center + vec3(100.0, 60.0, 0.0) })
-  var part = smooth_housing(edit rng, bore)
+  to_ball = radius + ball - other_ball
+  rings = ring(8, to_ball, 4.0)
+    + ring(middle_count, to_ball, 4.0 + depth / 2.0)
+    + ring(8, to_ball, 4.0 + depth)
+  var spots = lobed(rings, 2, oval)
+  spots[rng.below(8)].1 += between(edit rng, -0.01, 0.01)
+  var part = smooth_housing(edit rng, in_position(spots))
   part["seat"] = ringed_hole(2, 14.0)[..8]
   for name, edit points in part {
     if name == "bore" { continue }
     for edit point in points { point.center += point.outward * (other_ball - ball) }
   }
 
-  findings = inspect_in(samples.any_pose(edit rng), part, other_ball, seat_on_bore(depth))
-  (position, roundness) = (findings[3].checks[2].verdict(), findings[4].checks[1].verdict())
-  expect (position, roundness) is (:passed, :passed) | (:no_verdict, :blocked)
-  if steadiness > 12.0 { expect position == :passed }
+  drawn = Drawn { seat_square_to: "bore", ends: upright(100, 60, from: 4.0, to: 4.0 + depth) }
+  findings = inspect_in(samples.any_pose(edit rng), part, other_ball, drawn)
+  located = check_in(findings, "bore", "position").verdict()
+  seat = check_in(findings, "seat", "roundness").verdict()
+  expect (located, seat) is (:passed, :passed) | (:no_verdict, :blocked)
+  if steadiness > 12.0 { expect located == :passed }
 }
