@@ -147,7 +147,7 @@ Given that, the following is proved.
 - A feature's fit depends on no other feature, except that a circle takes its direction from its
   `square_to`, or is blocked by it.
 
-**Poorly placed points get no verdict.**
+**Too few points, wide gaps and bunches get no verdict.**
 - Nothing is passed or failed on fewer than 6 points, or 10 for a cylinder. That close touches count
   as one is only tested.
 - No circle or cylinder is passed or failed with a gap of over 90° around its fitted axis, to the
@@ -158,10 +158,12 @@ Given that, the following is proved.
   little depth. Otherwise, a feature that can be fitted has its diameter judged.
 
 **An unusable reference blocks every check that depends on it, and no other.**
+- A check is blocked exactly when one of its references can't be fitted, was found out of square by
+  any position, or was found to have a second axis or too little depth.
 - If any check calls a reference unusable, every circle that's square to it and every position that
   lists it is blocked.
-- A face is only found out of square if it's over 5° off as a second or third datum. That such a face
-  is always found is only tested, and so are which reference and which reason a check gives.
+- A face is only found out of square if it's over 5° off as a second or third datum. That such a
+  face is always found is only tested, and so are which reference and which reason a check gives.
 
 **Each verdict follows from its measurement.**
 - A form deviation is its band's width. The points responsible are just those within a nanometer of
@@ -179,7 +181,7 @@ Given that, the following is proved.
   tolerance. That a cylinder's points then clear the pin is only tested.
 
 **Rounding hides no excess.**
-- A deviation is never rounded down to four decimals. The smallest diameter is rounded down and the
+- Rounding to four decimals never lowers a deviation. The smallest diameter is rounded down and the
   largest up, by less than 0.0001 mm.
 - With `--decimals 3`, a figure is rounded to the nearest 0.001, with halves away from zero. A check
   keeps four decimals just when three would make a figure that's beyond its limit look within it.

@@ -142,6 +142,9 @@ pub fn inspect(drawing: Drawing, readings: [Reading], probe_radius: F64) -> List
     prove is_blocked_by_square_to(fit, feature, surveyed)
     point_count = readings.count(reading => reading.feature == name)
     checks = checks_of(feature, fit, drawing, surveyed, probe_radius)
+
+    // Without this step, the invariant takes a long search.
+    prove every check in checks { check.follows_blocking_rule(feature, surveyed) }
     findings.push(Findings { name, point_count, fit, checks })
   }
 
