@@ -21,13 +21,13 @@ spec fn gives_no_direction(fit: Attempt<Fit>) -> Bool {
   fit is :refused(_) or (fit is :done(:round(bore)) and bore.has_doubtful_axis())
 }
 
-// Whether this feature's position finds the face over 5° off, as its second or third datum.
-spec fn finds_skewed(feature: Feature, name: Str, part: Drawing, fits: Fits) -> Bool {
+// Whether this feature's position finds the face this far off, as its second or third datum.
+spec fn finds_skewed(feature: Feature, name: Str, degrees: Int, part: Drawing, fits: Fits) -> Bool {
   feature.position() is some(wanted)
     and (name == wanted.datums[1] or name == wanted.datums[2])
     and skew_of(wanted, part, fits) is some(skew)
     and skew.name == name
-    and skew.degrees > 5
+    and skew.degrees == degrees
 }
 
 pub fn survey(part: Drawing, take fits: Fits) -> References {
@@ -48,10 +48,12 @@ pub fn survey(part: Drawing, take fits: Fits) -> References {
     }
   }
 
-  // Nothing else is.
-  claim every name, _ in result.unusable {
+  // Nothing else is, and a face's angle is over 5° and is one that a position found.
+  claim every name, problem in result.unusable {
     (result.fits.get(name) is some(fit) and gives_no_direction(fit))
-      or any _, feature in part.features { finds_skewed(feature, name, part, result.fits) }
+      or (problem is :out_of_square(degrees) and degrees > 5 and any _, feature in part.features {
+        finds_skewed(feature, name, degrees, part, result.fits)
+      })
   }
 
   var unusable = Map<Text, Problem>()
