@@ -129,21 +129,25 @@ pub fn inspect(drawing: Drawing, readings: [Reading], probe_radius: F64) -> List
     invariant every each in findings {
       drawing.features.get(each.name) is some(drawn)
         and fitting.is_sound(each.fit, drawn, probe.points_of(each.name, readings))
+    }
+
+    invariant every each in findings {
+      drawing.features.get(each.name) is some(drawn)
         and every check in each.checks { check.follows_blocking_rule(drawn, surveyed) }
     }
 
-    fit = if feature is :circle(_) {
+    (fit, point_count) = if feature is :circle(_) {
       points = probe.points_of(name, readings)
-      fitting.fit_feature(feature, points, surveyed.axis_for(feature), probe_radius)
+      (fitting.fit_feature(feature, points, surveyed.axis_for(feature), probe_radius), points.size)
     } else {
-      surveyed.fits.get(name) else panic("every plane and cylinder has been tried")
+      earlier = surveyed.fits.get(name) else panic("every plane and cylinder has been tried")
+      (earlier, readings.count(reading => reading.feature == name))
     }
 
     prove is_blocked_by_square_to(fit, feature, surveyed)
-    point_count = readings.count(reading => reading.feature == name)
     checks = checks_of(feature, fit, drawing, surveyed, probe_radius)
 
-    // Without this step, the invariant takes a long search.
+    // This carries the blocking rule from `checks_of` to the second invariant.
     prove every check in checks { check.follows_blocking_rule(feature, surveyed) }
     findings.push(Findings { name, point_count, fit, checks })
   }
